@@ -1,0 +1,16 @@
+import cli
+import ./matrix_command
+
+// Factors large numbers with the quadratic sieve, and shows each stage.
+type Command =
+  // eliminate a generated square matrix
+  | matrix(size: matrix_command.Side, matrix_command.Options)
+
+Command is cli.Cli
+
+fn main() -> u8 {
+  command = cli.read<Command>("qsieve") catch e { return cli.report(e) }
+  match command {
+    :matrix(size, options) => matrix_command.run(size, options)
+  }
+}

@@ -53,3 +53,12 @@ pub simd fn add_row(edit sum: [u64], row: [u64]) {
 
   for at in 0..row.size { sum[at] ^= row[at] }
 }
+
+// Calls `visit` with the position of each bit that's set, from the lowest.
+pub inline fn each_bit(word: u64, visit: fn(Int)) {
+  var rest = word
+  while rest != 0 {
+    visit(rest.trailing_zeros())
+    rest &= rest - 1
+  }
+}

@@ -1,6 +1,7 @@
 // qsieve matrix: a trial of the linear algebra alone, on a generated matrix.
 import cli
 import ./bit_matrix { BitMatrix }
+import ./four_russians { TableWidth, default_table_width }
 import ./plain_elimination
 import ./report
 
@@ -8,7 +9,9 @@ import ./report
 pub type Side = Int where 1 <= it <= 1_000_000
 
 pub data Options {
-  seed: Int = 1,  // which matrix to generate
+  table_width: TableWidth = default_table_width,  // how many columns one table lookup clears
+  seed: Int = 1,                                  // which matrix to generate
+  no_plain: Bool,                                 // don't compare with plain elimination
 }
 
 pub Options is cli.Cli
@@ -19,8 +22,19 @@ pub fn run(size: Side, options: Options) -> u8 {
   Console.print(report.matrix_line(matrix))
 
   start = Clock.monotonic()
-  rank = plain_elimination.rank(matrix)
-  time = report.seconds(Clock.monotonic() - start)
-  Console.print(report.line("Plain", "rank {rank.with_commas()}, in {time}"))
+  rank = four_russians.eliminate(matrix, options.table_width, 0).rank
+  print_rank("Four Russians", rank, start)
+  if options.no_plain { return 0 }
+
+  plain_start = Clock.monotonic()
+  plain_rank = plain_elimination.rank(matrix)
+  print_rank("Plain", plain_rank, plain_start)
+  if rank != plain_rank { panic("the two eliminations found different ranks") }
+  Console.print("The ranks agree.")
   0
+}
+
+fn print_rank(method: Str, rank: Int, start: MonotonicTime) {
+  time = report.seconds(Clock.monotonic() - start)
+  Console.print(report.line(method, "rank {rank.with_commas()}, in {time}"))
 }

@@ -4,3 +4,4 @@ set -eu
 
 timeout 30 "$PROGRAM" matrix 10000 > dense
 grep 'Plain  *rank 9,999,' dense
+grep 'The ranks agree' dense

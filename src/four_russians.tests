@@ -1,0 +1,38 @@
+import ./matrices { are_dependencies, drawn, scattered }
+import ./plain_elimination
+
+fn expect_agreement(matrix: BitMatrix, table_width: TableWidth) {
+  found = eliminate(matrix, table_width, matrix.row_count)
+  expect found.rank == plain_elimination.rank(matrix)
+  expect found.dependencies.size == matrix.row_count - found.rank
+  expect are_dependencies(matrix, found.dependencies)
+}
+
+test "a zero row, a repeated row and a sum of rows are each a dependency" {
+  found = eliminate(drawn("000 110 011 110 101"), 2, 9)
+  expect found == Elimination { rank: 2, dependencies: [[0], [1, 3], [1, 2, 4]] }
+}
+
+test "when fewer are wanted, those of the last rows are returned" {
+  expect eliminate(drawn("000 110 011 110 101"), 2, 1).dependencies == [[1, 2, 4]]
+}
+
+test "it agrees with plain elimination" (
+  row_count: u8,
+  column_count: u8,
+  weight: u8,
+  table_width: TableWidth,
+  seed: Int,
+) {
+  expect_agreement(scattered(row_count, column_count, weight % 8, seed), table_width)
+}
+
+test "it agrees at every table width, on a dense matrix" {
+  expect_agreement(BitMatrix.random_dense(150, 130, 1), each(1..=12))
+}
+
+test "it agrees on matrices that span several strips" {
+  (row_count, column_count) = each((530, 512), (530, 513), (300, 1100), (1100, 1030))
+  expect_agreement(BitMatrix.random_dense(row_count, column_count, 2), 8)
+  expect_agreement(scattered(row_count, column_count, 2, 3), 7)
+}

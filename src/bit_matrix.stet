@@ -31,6 +31,20 @@ pub fn BitMatrix.random_dense(row_count: Size, column_count: Size, seed: Int) ->
   matrix
 }
 
+// Returns a matrix like a sieve's, with `weight` bits scattered in each row. Two that land together
+// cancel. As with small primes, column c is hit about in proportion to 1 / (c + 1).
+pub fn BitMatrix.random_sparse(size: Size, weight: Size, seed: Int) -> BitMatrix {
+  var matrix = BitMatrix(size, size), rng = random.new(seed)
+  for row in 0..size {
+    for _ in 0..weight {
+      // Rounding could carry the power up to size + 1.
+      matrix.flip(row, F64(size + 1).pow(rng.float()).to_int_clamped(1, size) - 1)
+    }
+  }
+
+  matrix
+}
+
 pub fn BitMatrix.row(self, row: Int) -> [u64] { @words[row * @row_words..(row + 1) * @row_words] }
 
 pub fn BitMatrix.has(self, row: Int, column: Int) -> Bool {
@@ -43,6 +57,27 @@ pub fn BitMatrix.flip(edit self, row: Int, column: Int) {
   require 0 <= row < @row_count, 0 <= column < @column_count
 
   @words[row * @row_words + column / word_bits] ^= u64(1) << (column % word_bits)
+}
+
+// Calls `visit` with each column in which the row has a bit, from the lowest.
+pub inline fn BitMatrix.each_column(self, row: Int, visit: fn(Int)) {
+  for at, word in @row(row) { each_bit(word, bit => visit(at * word_bits + bit)) }
+}
+
+// Returns the matrix that has just these rows and columns, in this order. The rows can't have a bit
+// in any other column.
+pub fn BitMatrix.restricted(self, rows: [Int], columns: [Int]) -> BitMatrix {
+  var places = List<Int?>.filled(@column_count, none)
+  for place, column in columns { places[column] = place }
+
+  var smaller = BitMatrix(rows.size, columns.size)
+  for place, row in rows {
+    @each_column(row, column => {
+      smaller.flip(place, places[column] else panic("a column that's in use was dropped"))
+    })
+  }
+
+  smaller
 }
 
 pub fn BitMatrix.count_ones(self) -> Int { @words.sum(word => word.count_ones()) }

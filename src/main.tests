@@ -8,9 +8,33 @@ test "a matrix trial reports each stage" with scenarios {
     expect run_command("matrix 100").stdout == """
       Matrix trial with seed 1
         Matrix          100 rows by 100 columns, with 4,994 bits set
+        Pruning         removed 0 rows in 0 rounds, leaving 100 rows by 100 columns
         Four Russians   rank 99, in 0.000 s
+        Dependencies    1 independent, 1 extracted and checked
         Plain           rank 99, in 0.000 s
       The ranks agree.
+
+      """
+  })
+}
+
+test "a sparse trial is pruned, and can list its rows and dependencies" with scenarios {
+  with_tool(() => {
+    expect run_command("matrix 8 --weight 3 --verbose --no-plain").stdout == """
+      Matrix trial with seed 1
+        Matrix          8 rows by 8 columns, with 18 bits set
+          row 1: 4
+          row 2: 1 2 4
+          row 3: 1 2 6
+          row 4: 3 7 8
+          row 5: 3 4 7
+          row 6: 1 2 7
+          row 7: 2
+          row 8: 3
+        Pruning         removed 2 rows in 1 round, leaving 6 rows by 5 columns
+        Four Russians   rank 7, in 0.000 s
+        Dependencies    1 independent, 1 extracted and checked
+          dependency 1: rows 2 5 6 8
 
       """
   })

@@ -1,6 +1,7 @@
 // qsieve matrix: a trial of the linear algebra alone, on a generated matrix.
 import cli
 import ./bit_matrix { BitMatrix }
+import ./dependencies
 import ./four_russians { TableWidth, default_table_width }
 import ./plain_elimination
 import ./report
@@ -8,28 +9,42 @@ import ./report
 // The largest of these takes 125 GB, so memory sets the real limit.
 pub type Side = Int where 1 <= it <= 1_000_000
 
+const wanted_dependencies = 64
+
 pub data Options {
+  weight: Side?,  // scatter this many bits in each row, as a sieve does, and not half of them
   table_width: TableWidth = default_table_width,  // how many columns one table lookup clears
-  seed: Int = 1,                                  // which matrix to generate
-  no_plain: Bool,                                 // don't compare with plain elimination
+  seed: Int = 1,  // which matrix to generate
+  no_plain: Bool,  // don't compare with plain elimination
+  verbose: Bool,  // list each row's columns, and each dependency's rows
 }
 
-pub Options is cli.Cli
+pub Options is cli.Cli { verbose as "-v --verbose" }
 
 pub fn run(size: Side, options: Options) -> u8 {
   Console.print("Matrix trial with seed {options.seed}")
-  matrix = BitMatrix.random_dense(size, size, options.seed)
+  matrix = if options.weight is some(weight) {
+    BitMatrix.random_sparse(size, weight, options.seed)
+  } else {
+    BitMatrix.random_dense(size, size, options.seed)
+  }
+
   Console.print(report.matrix_line(matrix))
+  if options.verbose { print_rows(matrix) }
 
   start = Clock.monotonic()
-  rank = four_russians.eliminate(matrix, options.table_width, 0).rank
-  print_rank("Four Russians", rank, start)
+  solution = dependencies.solve(matrix, options.table_width, wanted_dependencies)
+  Console.print(report.pruning_line(solution.core))
+  print_rank("Four Russians", solution.rank, start)
+  Console.print(report.dependencies_line(solution))
+  if options.verbose { print_dependencies(solution.dependencies) }
   if options.no_plain { return 0 }
 
+  // This gets the whole matrix, so that it checks the pruning too.
   plain_start = Clock.monotonic()
   plain_rank = plain_elimination.rank(matrix)
   print_rank("Plain", plain_rank, plain_start)
-  if rank != plain_rank { panic("the two eliminations found different ranks") }
+  if solution.rank != plain_rank { panic("the two eliminations found different ranks") }
   Console.print("The ranks agree.")
   0
 }
@@ -37,4 +52,18 @@ pub fn run(size: Side, options: Options) -> u8 {
 fn print_rank(method: Str, rank: Int, start: MonotonicTime) {
   time = report.seconds(Clock.monotonic() - start)
   Console.print(report.line(method, "rank {rank.with_commas()}, in {time}"))
+}
+
+fn print_rows(matrix: BitMatrix) {
+  for row in 0..matrix.row_count {
+    var columns = List<Int>()
+    matrix.each_column(row, column => columns.push(column))
+    Console.print("    row {row + 1}: {report.numbered(columns)}".trim_end())
+  }
+}
+
+fn print_dependencies(found: [List<Int>]) {
+  for at, rows in found {
+    Console.print("    dependency {at + 1}: rows {report.numbered(rows)}")
+  }
 }

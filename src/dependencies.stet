@@ -1,0 +1,42 @@
+// Finds sets of rows that sum to zero, by pruning and then eliminating.
+import ./bit_matrix { BitMatrix, add_row }
+import ./four_russians { TableWidth }
+import ./pruning
+
+// The size of what pruning left, and how much it removed.
+pub data Core { row_count: Int, column_count: Int, pruned_rows: Int, round_count: Int }
+
+// The rank and the rows' numbers are those of the original matrix. `available` is how many
+// independent dependencies it has.
+pub data Solution { core: Core, rank: Int, available: Int, dependencies: List<List<Int>> }
+
+// Returns at most `wanted` dependencies, and prefers those that use the last rows.
+pub fn solve(matrix: BitMatrix, table_width: TableWidth, wanted: Size) -> Solution {
+  pruned = pruning.prune(matrix)
+  core = Core {
+    row_count: pruned.matrix.row_count,
+    column_count: pruned.matrix.column_count,
+    pruned_rows: matrix.row_count - pruned.matrix.row_count,
+    round_count: pruned.round_count,
+  }
+
+  found = four_russians.eliminate(pruned.matrix, table_width, wanted)
+  dependencies = found.dependencies.map(rows => rows.map(row => pruned.origins[row]))
+  if not dependencies.all(rows => is_dependency(matrix, rows)) {
+    panic("elimination gave rows that don't sum to zero")
+  }
+
+  rank = core.pruned_rows + found.rank
+  Solution { core, rank, available: matrix.row_count - rank, dependencies }
+}
+
+// Says whether these are one or more of the matrix's rows, in rising order, that sum to zero.
+fn is_dependency(matrix: BitMatrix, rows: [Int]) -> Bool {
+  var sum = List.filled(matrix.row_words, u64(0))
+  for at, row in rows {
+    if not 0 <= row < matrix.row_count or (at > 0 and rows[at - 1] >= row) { return false }
+    add_row(edit sum, matrix.row(row))
+  }
+
+  not rows.is_empty() and sum.all(word => word == 0)
+}

@@ -1,0 +1,27 @@
+import ./matrices { are_dependencies, drawn, scattered }
+import ./plain_elimination
+
+test "a dependency has the rows' original numbers" {
+  solution = solve(drawn("1100000 0000110 0110000 0000011 0010100 0000101"), 8, 64)
+  expect solution.dependencies == [[1, 3, 5]] and solution.rank == 5
+}
+
+test "a matrix that's pruned to nothing has full rank" {
+  solution = solve(drawn("110 011 001"), 8, 64)
+  expect solution.core.row_count == 0 and solution.rank == 3 and solution.dependencies.is_empty()
+}
+
+test "pruning loses no rank and no dependency" (row_count: u8, column_count: u8, seed: Int) {
+  matrix = scattered(row_count, column_count, 3, seed)
+  solution = solve(matrix, 8, matrix.row_count)
+  expect solution.rank == plain_elimination.rank(matrix)
+  expect solution.dependencies.size == matrix.row_count - solution.rank
+  expect are_dependencies(matrix, solution.dependencies)
+}
+
+test "the check refuses an odd sum, no rows, a repeated row and a row that isn't there" {
+  matrix = drawn("110 011 101")
+  expect is_dependency(matrix, [0, 1, 2])
+  wrong: List<List<Int>> = [[0, 1], [], [1, 1], [0, 1, 0, 1], [0, 1, 2, 3], [-1]]
+  expect not wrong.any(rows => is_dependency(matrix, rows))
+}

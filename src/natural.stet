@@ -1,0 +1,151 @@
+// Whole numbers of any size, from zero up.
+
+pub const limb_bits = 64
+
+// The limbs are digits in base 2^64, from the lowest. The last is never zero, so each number has
+// one form, and == compares values.
+pub type Natural { pub readonly limbs: List<u64> }
+  where limbs.size == 0 or limbs[limbs.size - 1] != 0
+
+pub fn Natural.new(word: u64) -> Natural { Natural.from_limbs([word]) }
+
+pub fn Natural.from_limbs(take limbs: List<u64>) -> Natural {
+  var trimmed = limbs
+  while trimmed.size > 0 and trimmed[trimmed.size - 1] == 0 { trimmed.pop() }
+  Natural { limbs: trimmed }
+}
+
+pub fn Natural.is_zero(self) -> Bool { @limbs.is_empty() }
+
+pub fn Natural.is_one(self) -> Bool { @limbs.size == 1 and @limbs[0] == 1 }
+
+// The limbs above the last are zero.
+pub fn Natural.limb(self, at: Size) -> u64 {
+  if at < @limbs.size { @limbs[at] } else { 0 }
+}
+
+pub fn Natural.is_below(self, other: Natural) -> Bool {
+  if @limbs.size != other.limbs.size { return @limbs.size < other.limbs.size }
+  for at in reverse 0..@limbs.size {
+    if @limbs[at] != other.limbs[at] { return @limbs[at] < other.limbs[at] }
+  }
+
+  false
+}
+
+pub fn Natural.plus(self, other: Natural) -> Natural {
+  size = max(@limbs.size, other.limbs.size)
+  var sum = List.filled(size + 1, u64(0)), carry: u64 = 0
+  for at in 0..size {
+    (carry, sum[at]) = multiply_add(@limb(at), 1, other.limb(at), carry)
+  }
+
+  sum[size] = carry
+  Natural.from_limbs(sum)
+}
+
+pub fn Natural.minus(self, other: Natural) -> Natural {
+  var difference = copy @limbs
+  if other.limbs.size > @limbs.size or subtract_multiple(edit difference, other.limbs, 1) != 0 {
+    panic("a larger number was taken from a smaller one")
+  }
+
+  Natural.from_limbs(difference)
+}
+
+// Returns the larger number minus the smaller.
+pub fn Natural.distance(self, other: Natural) -> Natural {
+  if @is_below(other) { other.minus(self) } else { @minus(other) }
+}
+
+pub fn Natural.times(self, other: Natural) -> Natural {
+  var product = List.filled(@limbs.size + other.limbs.size, u64(0))
+  for i, factor in @limbs {
+    var carry: u64 = 0
+    for j, limb in other.limbs {
+      (carry, product[i + j]) = multiply_add(factor, limb, product[i + j], carry)
+    }
+
+    product[i + other.limbs.size] = carry
+  }
+
+  Natural.from_limbs(product)
+}
+
+pub fn Natural.times_word(self, factor: u64) -> Natural { @times(Natural(factor)) }
+
+pub fn Natural.to_power(self, exponent: Size) -> Natural {
+  if exponent == 0 { return Natural(1) }
+  half = @to_power(exponent / 2)
+  square = half.times(half)
+  if exponent % 2 == 1 { square.times(self) } else { square }
+}
+
+// Returns the quotient and the remainder.
+pub fn Natural.divide_by_word(self, divisor: u64) -> (Natural, u64) {
+  require divisor > 0
+
+  var quotient = copy @limbs, remainder: u64 = 0
+  for at in reverse 0..quotient.size {
+    (quotient[at], remainder) = remainder.div_wide(quotient[at], divisor)
+  }
+
+  (Natural.from_limbs(quotient), remainder)
+}
+
+pub fn Natural.modulo_word(self, divisor: u64) -> u64 {
+  require divisor > 0
+
+  var remainder: u64 = 0
+  for limb in reverse @limbs { remainder = remainder.div_wide(limb, divisor).1 }
+  remainder
+}
+
+// The most decimal digits that always fit in a limb.
+const group_digits = 19
+
+// Reads one or more decimal digits, and nothing else.
+pub fn Natural.parse(text: Str) -> Natural? {
+  if text.is_empty() { return none }
+  var number = Natural(0)
+  for group in text.bytes.chunks(group_digits) {
+    number = number.times_word(u64(10).pow(group.size)).plus(Natural(try group.to_u64()))
+  }
+
+  number
+}
+
+pub fn Natural.decimal(self) -> Text {
+  var rest = copy self, groups = List<Text>()
+  loop {
+    (quotient, group) = rest.divide_by_word(u64(10).pow(group_digits))
+    groups.push(group.zero_pad(if quotient.is_zero() { 1 } else { group_digits }))
+    if quotient.is_zero() { return groups.reversed().join("") }
+    rest = quotient
+  }
+}
+
+pub Natural is Shown {
+  fn text(self) -> Text { @decimal() }
+}
+
+// Returns the high and low words of a * b + c + d, which always fits in two.
+inline fn multiply_add(a: u64, b: u64, c: u64, d: u64) -> (u64, u64) {
+  with_c = (a *% b) +% c
+  low = with_c +% d
+  (a.mul_high(b) + u64(with_c < c) + u64(low < d), low)
+}
+
+// Takes factor * limbs from `target`, and returns what had to be borrowed from above its last limb.
+fn subtract_multiple(edit target: [u64], limbs: [u64], factor: u64) -> u64 {
+  require limbs.size <= target.size
+
+  var borrow: u64 = 0
+  for at in 0..target.size {
+    (high, low) = multiply_add(if at < limbs.size { limbs[at] } else { 0 }, factor, borrow, 0)
+    borrow = high + u64(target[at] < low)
+    target[at] = target[at] -% low
+  }
+
+  borrow
+}

@@ -24,6 +24,27 @@ pub fn Natural.limb(self, at: Size) -> u64 {
   if at < @limbs.size { @limbs[at] } else { 0 }
 }
 
+pub fn Natural.bit_width(self) -> Size {
+  top = @limbs.last() else return 0
+  (@limbs.size - 1) * limb_bits + top.bit_width()
+}
+
+pub fn Natural.has_bit(self, bit: Size) -> Bool {
+  (@limb(bit / limb_bits) >> (bit % limb_bits)) & 1 == 1
+}
+
+// Returns how many times 2 divides the number, which can't be zero.
+pub fn Natural.trailing_zeros(self) -> Size {
+  at = @limbs.find_where(limb => limb != 0) else panic("zero has no lowest bit")
+  at * limb_bits + @limbs[at].trailing_zeros()
+}
+
+// This is as exact as a float can be. The number can't be zero.
+pub fn Natural.log2(self) -> F64 {
+  dropped = max(@bit_width() - limb_bits, 0)
+  F64(@shifted_right(dropped).limb(0)).log2() + F64(dropped)
+}
+
 pub fn Natural.is_below(self, other: Natural) -> Bool {
   if @limbs.size != other.limbs.size { return @limbs.size < other.limbs.size }
   for at in reverse 0..@limbs.size {
@@ -34,13 +55,10 @@ pub fn Natural.is_below(self, other: Natural) -> Bool {
 }
 
 pub fn Natural.plus(self, other: Natural) -> Natural {
-  size = max(@limbs.size, other.limbs.size)
-  var sum = List.filled(size + 1, u64(0)), carry: u64 = 0
-  for at in 0..size {
-    (carry, sum[at]) = multiply_add(@limb(at), 1, other.limb(at), carry)
-  }
-
-  sum[size] = carry
+  var sum = copy @limbs
+  sum.grow_to(other.limbs.size, 0)
+  carry = add_limbs(edit sum, other.limbs)
+  sum.push(carry)
   Natural.from_limbs(sum)
 }
 
@@ -79,6 +97,76 @@ pub fn Natural.to_power(self, exponent: Size) -> Natural {
   half = @to_power(exponent / 2)
   square = half.times(half)
   if exponent % 2 == 1 { square.times(self) } else { square }
+}
+
+pub fn Natural.shifted_left(self, bits: Size) -> Natural {
+  scaled = @times_word(u64(1) << (bits % limb_bits))
+  Natural.from_limbs(List.filled(bits / limb_bits, u64(0)) + scaled.limbs)
+}
+
+pub fn Natural.shifted_right(self, bits: Size) -> Natural {
+  skipped = bits / limb_bits
+  shift = bits % limb_bits
+  Natural.from_limbs(List.filled_by(max(@limbs.size - skipped, 0), at => {
+    above = if shift == 0 { 0 } else { @limb(at + skipped + 1) <<% (limb_bits - shift) }
+    above | (@limbs[at + skipped] >> shift)
+  }))
+}
+
+// Returns the quotient and the remainder, by long division (Knuth's algorithm D).
+pub fn Natural.divide(self, divisor: Natural) -> (Natural, Natural) {
+  require divisor.limbs.size > 0
+
+  if @is_below(divisor) { return (Natural(0), self) }
+
+  // With the divisor's top bit set, its top limb gives a guess that's at most 2 too large.
+  size = divisor.limbs.size
+  shift = divisor.limbs[size - 1].leading_zeros()
+  scaled = divisor.shifted_left(shift)
+  top = scaled.limbs[size - 1]
+  var rest = copy @shifted_left(shift).limbs
+  rest.grow_to(@limbs.size + 1, 0)
+
+  var quotient = List.filled(rest.size - size, u64(0))
+  for at in reverse 0..quotient.size {
+    edit window = rest[at..at + size + 1]
+    var guess = u64.max_value()
+    if window[size] < top { guess = window[size].div_wide(window[size - 1], top).0 }
+
+    var borrow = subtract_multiple(edit window, scaled.limbs, guess)
+    while borrow > 0 {
+      guess -= 1
+      borrow -= add_limbs(edit window, scaled.limbs)
+    }
+
+    quotient[at] = guess
+  }
+
+  (Natural.from_limbs(quotient), Natural.from_limbs(rest).shifted_right(shift))
+}
+
+pub fn Natural.quotient(self, divisor: Natural) -> Natural { @divide(divisor).0 }
+
+pub fn Natural.modulo(self, divisor: Natural) -> Natural { @divide(divisor).1 }
+
+pub fn Natural.times_modulo(self, other: Natural, modulus: Natural) -> Natural {
+  @times(other).modulo(modulus)
+}
+
+pub fn Natural.power_modulo(self, exponent: Natural, modulus: Natural) -> Natural {
+  var power = Natural(1).modulo(modulus)
+  for bit in reverse 0..exponent.bit_width() {
+    power = power.times_modulo(power, modulus)
+    if exponent.has_bit(bit) { power = power.times_modulo(self, modulus) }
+  }
+
+  power
+}
+
+pub fn Natural.gcd(self, other: Natural) -> Natural {
+  var a = copy self, b = copy other
+  while not b.is_zero() { (a, b) = (b, a.modulo(b)) }
+  a
 }
 
 // Returns the quotient and the remainder.
@@ -134,6 +222,19 @@ inline fn multiply_add(a: u64, b: u64, c: u64, d: u64) -> (u64, u64) {
   with_c = (a *% b) +% c
   low = with_c +% d
   (a.mul_high(b) + u64(with_c < c) + u64(low < d), low)
+}
+
+// Adds `limbs` to `target`, and returns the carry out of its last limb.
+fn add_limbs(edit target: [u64], limbs: [u64]) -> u64 {
+  require limbs.size <= target.size
+
+  var carry: u64 = 0
+  for at in 0..target.size {
+    limb = if at < limbs.size { limbs[at] } else { 0 }
+    (carry, target[at]) = multiply_add(limb, 1, target[at], carry)
+  }
+
+  carry
 }
 
 // Takes factor * limbs from `target`, and returns what had to be borrowed from above its last limb.

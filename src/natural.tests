@@ -1,3 +1,4 @@
+import big
 import ./numbers { Limb, from_limbs, number, reference }
 
 test "sums, differences and products agree with the reference" (x: List<Limb>, y: List<Limb>) {
@@ -35,4 +36,50 @@ test "zeros inside a number are kept, and those in front of it aren't" {
 test "only digits are a number" {
   text = each("", "-5", "+5", "1 2", "1,000", "1e9", "0x1f", "1_000", "٣", "1234567890123456789+1")
   expect Natural.parse(text) is none
+}
+
+test "bits and shifts agree with the reference" (x: List<Limb>, bits: u8) {
+  a = from_limbs(x)
+  expect reference(a.shifted_left(bits)) == reference(a).shl(bits)
+  expect reference(a.shifted_right(bits)) == reference(a).shr(bits)
+  expect a.bit_width() == reference(a).bit_length()
+  expect a.has_bit(bits) == reference(a).has_bit(bits)
+  if not a.is_zero() { expect a.trailing_zeros() == reference(a).trailing_zeros() }
+}
+
+expect Natural(3).to_power(500).log2().is_near(792.481_250_360_578, 1e-9)
+
+fn expect_division(a: Natural, b: Natural) {
+  expected = reference(a).div_rem(reference(b)) else return
+  (quotient, remainder) = a.divide(b)
+  expect reference(quotient) == expected.quotient and reference(remainder) == expected.remainder
+}
+
+test "long division agrees with the reference" (x: List<Limb>, y: List<Limb>) {
+  expect_division(from_limbs(x), from_limbs(y))
+  expect_division(from_limbs(y + x), from_limbs(y))
+}
+
+// These include guesses that are 1 and 2 too large, and guesses that don't fit in a limb.
+test "long division is right on every mix of edge limbs" {
+  edges = [Limb.zero, :one, :half, :full]
+  for mix in 0..4096 {
+    limbs = List.filled_by(6, at => edges[(mix >> (2 * at)) & 3])
+    expect_division(from_limbs(limbs[..4]), from_limbs(limbs[4..]))
+  }
+}
+
+test "the greatest common divisor agrees with the reference" (x: List<Limb>, y: Limb, z: Limb) {
+  common = from_limbs([y, z])
+  a = from_limbs(x).times(common)
+  b = from_limbs([z, y, z]).times(common)
+  expect reference(a.gcd(b)) == reference(a).gcd(reference(b))
+}
+
+test "modular powers agree with the reference" (x: List<Limb>, y: Limb, z: Limb) {
+  base = from_limbs(x)
+  exponent = from_limbs([z, y])
+  modulus = from_limbs([y, z]).plus(Natural(1))
+  expected = big.pow_mod(reference(base), reference(exponent), reference(modulus))
+  expect reference(base.power_modulo(exponent, modulus)) == expected
 }

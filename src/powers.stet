@@ -1,0 +1,46 @@
+// Whole roots, and the test for a perfect power.
+import ./natural { Natural }
+import ./small_primes
+
+pub data Power { base: Natural, exponent: Size }
+
+// Returns the largest number whose power of this degree is at most `number`, by Newton's method.
+pub fn root(number: Natural, degree: Size) -> Natural {
+  require degree >= 2
+
+  if number.is_zero() { return number }
+
+  // One step from any guess lands on or above the root, and the steps after it go down to the root.
+  var guess = newton_step(number, degree, estimate(number.log2() / F64(degree)))
+  loop {
+    next = newton_step(number, degree, guess)
+    if not next.is_below(guess) { return guess }
+    guess = next
+  }
+}
+
+// Returns about 2^bits, rounded up. From a guess that's much too small, a step overshoots by far.
+fn estimate(bits: F64) -> Natural {
+  shift = max(whole_part(bits) - 50, 0)
+  Natural(u64(whole_part((bits - F64(shift)).exp2()) + 1)).shifted_left(shift)
+}
+
+fn whole_part(x: F64) -> Int { x.to_int() else panic("a root's size is out of range") }
+
+fn newton_step(number: Natural, degree: Size, guess: Natural) -> Natural {
+  quotient = number.quotient(guess.to_power(degree - 1))
+  guess.times_word(u64(degree - 1)).plus(quotient).divide_by_word(u64(degree)).0
+}
+
+// Writes the number as a power with the smallest prime exponent that it has, if any. Only bases of
+// at least 2^min_base_bits are looked for.
+pub fn perfect_power(number: Natural, min_base_bits: Size) -> Power? {
+  require min_base_bits >= 1
+
+  for exponent in small_primes.below(number.bit_width().ceil_div(min_base_bits)) {
+    base = root(number, exponent)
+    if base.to_power(exponent) == number { return Power { base, exponent } }
+  }
+
+  none
+}

@@ -1,8 +1,11 @@
 import cli
+import ./factor_command
 import ./matrix_command
 
 // Factors large numbers with the quadratic sieve, and shows each stage.
 type Command =
+  // take a whole number apart
+  | factor(number: Text, factor_command.Options)
   // eliminate a generated square matrix
   | matrix(size: matrix_command.Side, matrix_command.Options)
 
@@ -11,6 +14,7 @@ Command is cli.Cli
 fn main() -> u8 {
   command = cli.read<Command>("qsieve") catch e { return cli.report(e) }
   match command {
+    :factor(number, options) => factor_command.run(number, options)
     :matrix(size, options) => matrix_command.run(size, options)
   }
 }

@@ -3,6 +3,61 @@ import server/scenarios { CommandResult, run_command }
 
 fn with_tool(scene: fn()) { scenarios.run(main, autostart: false, scene) }
 
+test "small factors, a power and a prime are each reported" with scenarios {
+  with_tool(() => {
+    expect run_command("factor 103082360856").stdout == """
+      Factoring 103082360856 (12 digits)
+         0.000 s  Trial division  by the primes below 65,536 found 2^3 * 3
+
+      Piece 4295098369 (10 digits)
+         0.000 s  Prime test      composite
+         0.000 s  Power test      65537^2
+
+      Piece 65537 (5 digits)
+         0.000 s  Prime test      prime
+
+      103082360856 =
+          2^3      (prime)
+        * 3        (prime)
+        * 65537^2  (prime)
+
+      """
+  })
+}
+
+test "a quiet run prints only the factors, with their labels" with scenarios {
+  with_tool(() => {
+    expect run_command("factor -q 1") == CommandResult { stdout: "1 has no prime factors\n" }
+    expect run_command("factor -q 36893488147419103258") == CommandResult {
+      stdout: """
+        36893488147419103258 =
+            2                     (prime)
+          * 18446744073709551629  (probable prime)
+
+        """,
+    }
+  })
+}
+
+test "an unsplit piece is labelled, and sets the exit code" with scenarios {
+  with_tool(() => {
+    expect run_command("factor -q 4295229443") == CommandResult {
+      exit_code: 1,
+      stdout: "4295229443 =\n    4295229443  (composite, unsplit)\n",
+    }
+  })
+}
+
+test "a number has to be positive and in digits" with scenarios {
+  number = each("0", "000", "-7", "1.5", "12x", "''")
+  with_tool(() => {
+    outcome = run_command("factor {number}")
+    expect outcome.exit_code == 2
+      and outcome.stdout == ""
+      and outcome.stderr.starts_with("qsieve: ")
+  })
+}
+
 test "a matrix trial reports each stage" with scenarios {
   with_tool(() => {
     expect run_command("matrix 100").stdout == """

@@ -189,6 +189,19 @@ pub fn Natural.modulo_word(self, divisor: u64) -> u64 {
   remainder
 }
 
+// Divides by `divisor` as many times as it goes exactly, and returns how many that was.
+pub fn Natural.divide_out(edit self, divisor: u64) -> Size {
+  require divisor > 1, @limbs.size > 0
+
+  var count = 0
+  while @modulo_word(divisor) == 0 {
+    self = @divide_by_word(divisor).0
+    count += 1
+  }
+
+  count
+}
+
 // The most decimal digits that always fit in a limb.
 const group_digits = 19
 

@@ -1,0 +1,35 @@
+// qsieve factor: takes a number apart, and prints each stage as it finishes.
+import cli
+import ./factoring
+import ./natural { Natural }
+import ./report
+
+pub data Options {
+  quiet: Bool,  // print only the factors
+}
+
+pub Options is cli.Cli { quiet as "-q --quiet" }
+
+const unsplit_exit_code: u8 = 1
+
+pub fn run(digits: Str, options: Options) -> u8 {
+  number = Natural.parse(digits) else return refuse("NUMBER has to be written in digits alone")
+  if number.is_zero() { return refuse("0 has no factorization") }
+
+  start = Clock.monotonic()
+  if not options.quiet { Console.print("Factoring {report.sized(number)}") }
+  found = factoring.factor(number, stage => {
+    if options.quiet { return }
+    Console.print(report.stage_text(stage, Clock.monotonic() - start))
+
+    // The next stage may be long, and a pipe's reader shouldn't have to wait for it. Lost output
+    // sets the exit code by itself.
+    _ = Stdout.flush()
+  })
+
+  if not options.quiet { Console.print("") }
+  Console.print(report.factorization_text(found))
+  if found.is_complete() { 0 } else { unsplit_exit_code }
+}
+
+fn refuse(message: LogLine) -> u8 { cli.report(cli.invalid("qsieve", message)) }

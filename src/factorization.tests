@@ -1,0 +1,9 @@
+test "factors are accepted only if they multiply back" {
+  factors: List<Factor> = [
+    Factor { base: Natural(2), exponent: 3, standing: :prime },
+    Factor { base: Natural(15), exponent: 1, standing: :unsplit },
+  ]
+
+  expect Factorization.checked(Natural(120), factors) is some(found) and not found.is_complete()
+  expect Factorization.checked(Natural(each(u64(0), 30, 60, 121, 240)), factors) is none
+}

@@ -117,7 +117,7 @@ pub fn Natural.shifted_right(self, bits: Size) -> Natural {
 pub fn Natural.divide(self, divisor: Natural) -> (Natural, Natural) {
   require divisor.limbs.size > 0
 
-  if @is_below(divisor) { return (Natural(0), self) }
+  if @is_below(divisor) { return (Natural(0), copy self) }
 
   // With the divisor's top bit set, its top limb gives a guess that's at most 2 too large.
   size = divisor.limbs.size

@@ -33,3 +33,56 @@ pub fn jacobi(value: Int, modulus: Modulus) -> Int {
 
   if bottom == 1 { sign } else { 0 }
 }
+
+// Returns the value's reciprocal, by Euclid's algorithm. The prime can't divide the value.
+pub fn inverse(value: Int, prime: Modulus) -> Int {
+  require 0 < value < prime
+
+  // Each remainder is its coefficient times the value, modulo the prime.
+  var remainder = u32(value), last_remainder = u32(prime), coefficient = 1, last_coefficient = 0
+  while remainder > 1 {
+    quotient = Int(last_remainder / remainder)
+    (last_remainder, remainder) = (remainder, last_remainder % remainder)
+    (last_coefficient, coefficient) = (coefficient, last_coefficient - quotient * coefficient)
+  }
+
+  coefficient.floor_mod(prime)
+}
+
+// Returns a square root modulo an odd prime, if there is one, by the method of Tonelli and Shanks.
+pub fn square_root(value: Int, prime: Modulus) -> Int? {
+  require 0 <= value < prime
+
+  if value == 0 { return 0 }
+  if jacobi(value, prime) == -1 { return none }
+
+  var non_square = 2
+  while jacobi(non_square, prime) != -1 { non_square += 1 }
+
+  // The root's square is always the value times `excess`, whose order is halved until it's 1.
+  twos = (prime - 1).trailing_zeros()
+  odd = (prime - 1) >> twos
+  var root = power(value, (odd + 1) / 2, prime), excess = power(value, odd, prime)
+  var correction = power(non_square, odd, prime)
+  for order_bits in reverse 1..twos {
+    squared = correction * correction % prime
+    if power(excess, 1 << (order_bits - 1), prime) != 1 {
+      root = root * correction % prime
+      excess = excess * squared % prime
+    }
+
+    correction = squared
+  }
+
+  root
+}
+
+fn power(base: Int, exponent: Size, modulus: Modulus) -> Int {
+  var product = 1
+  for bit in reverse 0..exponent.bit_width() {
+    product = product * product % modulus
+    if (exponent >> bit) & 1 == 1 { product = product * base % modulus }
+  }
+
+  product
+}

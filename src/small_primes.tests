@@ -17,3 +17,17 @@ test "the symbol of a product is the product of the symbols" (value: Int, x: u8,
   (a, b) = (2 * Int(x) + 1, 2 * Int(y) + 1)
   expect jacobi(value, a * b) == jacobi(value, a) * jacobi(value, b)
 }
+
+// The primes above 120 are each one more than a multiple of a large power of two, or the largest.
+test "inverses and square roots can be undone" {
+  for prime in below(120)[1..] + [257, 65_537, 2_013_265_921, 2_147_483_647] {
+    for value in max(prime - 300, 1)..prime {
+      expect inverse(value, prime) * value % prime == 1
+      if square_root(value, prime) is some(root) {
+        expect root * root % prime == value
+      } else {
+        expect jacobi(value, prime) == -1
+      }
+    }
+  }
+}

@@ -1,0 +1,59 @@
+// Turns relations into a matrix of parities, and a dependency into congruent squares.
+import ./bit_matrix { BitMatrix }
+import ./natural { Natural }
+import ./relations { Relation }
+
+// x^2 = y^2 modulo the number, and `divisor` is the greatest common divisor of it and x - y.
+pub data Congruence { x: Natural, y: Natural, divisor: Natural }
+
+// The columns are for -1, 2 and the odd primes of the base.
+pub fn column_count(odd_primes: [u32]) -> Size { odd_primes.size + 2 }
+
+// Has a row for each relation, with a bit for each factor whose exponent is odd.
+pub fn parity_matrix(relations: [Relation], odd_primes: [u32]) -> BitMatrix {
+  var columns = Map.of_pairs([(-1, 0), (2, 1)])
+  for at, prime in odd_primes { columns[Int(prime)] = at + 2 }
+
+  var matrix = BitMatrix(relations.size, column_count(odd_primes))
+  for row, relation in relations {
+    for run in relation.factors.chunks_by(factor => factor) {
+      if run.size % 2 == 0 { continue }
+      matrix.flip(row, columns.get(run[0]) else panic("a large prime wasn't paired"))
+    }
+  }
+
+  matrix
+}
+
+// Returns the factors of the square root of these relations' product, or none unless every
+// factor's exponents sum to an even number.
+fn halved_factors(relations: [Relation], rows: [Int]) -> List<Int>? {
+  factors = rows.flat_map(row => relations[row].factors).sorted()
+  if factors.size % 2 == 1 { return none }
+
+  var half = List<Int>()
+  for pair in 0..factors.size / 2 {
+    if factors[2 * pair] != factors[2 * pair + 1] { return none }
+    half.push(factors[2 * pair])
+  }
+
+  half
+}
+
+// The rows have to be a dependency of the relations' parity matrix.
+pub fn congruence(number: Natural, relations: [Relation], rows: [Int]) -> Congruence {
+  half = halved_factors(relations, rows) else panic("a dependency has an odd exponent")
+
+  // The sign of y doesn't change its square.
+  var x = Natural(1), y = Natural(1)
+  for row in rows { x = x.times_modulo(relations[row].root, number) }
+  for factor in half { y = y.times_modulo(Natural(u64(factor.abs())), number) }
+  if x.times_modulo(x, number) != y.times_modulo(y, number) { panic("a relation is false") }
+
+  Congruence { x, y, divisor: number.gcd(x.distance(y)) }
+}
+
+// It doesn't if x is y or -y.
+pub fn Congruence.splits(self, number: Natural) -> Bool {
+  not @divisor.is_one() and @divisor != number
+}

@@ -11,6 +11,8 @@ pub type BitMatrix {
   words: List<u64>,
 }
 
+pub data Summary { row_count: Size, column_count: Size, one_count: Int }
+
 // Returns a matrix of zeros.
 pub fn BitMatrix.new(row_count: Size, column_count: Size) -> BitMatrix {
   row_words = column_count.ceil_div(word_bits)
@@ -81,6 +83,10 @@ pub fn BitMatrix.restricted(self, rows: [Int], columns: [Int]) -> BitMatrix {
 }
 
 pub fn BitMatrix.count_ones(self) -> Int { @words.sum(word => word.count_ones()) }
+
+pub fn BitMatrix.summary(self) -> Summary {
+  Summary { row_count: @row_count, column_count: @column_count, one_count: @count_ones() }
+}
 
 // Adds one row to another, bit by bit and with no carries.
 pub simd fn add_row(edit sum: [u64], row: [u64]) {

@@ -1,11 +1,16 @@
 // qsieve factor: takes a number apart, and prints each stage as it finishes.
 import cli
-import ./factoring
+import ./factoring { SieveDigits, default_sieve_digits }
+import ./four_russians { TableWidth, default_table_width }
 import ./natural { Natural }
+import ./quadratic_sieve
 import ./report
 
 pub data Options {
-  quiet: Bool,  // print only the factors
+  sieve_digits: SieveDigits = default_sieve_digits,  // leave a longer composite unsplit
+  table_width: TableWidth = default_table_width,     // how many columns one table lookup clears
+  seed: Int = 1,                                     // which polynomials to sieve
+  quiet: Bool,                                       // print only the factors
 }
 
 pub Options is cli.Cli { quiet as "-q --quiet" }
@@ -16,9 +21,14 @@ pub fn run(digits: Str, options: Options) -> u8 {
   number = Natural.parse(digits) else return refuse("NUMBER has to be written in digits alone")
   if number.is_zero() { return refuse("0 has no factorization") }
 
+  settings = factoring.Settings {
+    sieve_digits: options.sieve_digits,
+    sieve: quadratic_sieve.Settings { table_width: options.table_width, seed: options.seed },
+  }
+
   start = Clock.monotonic()
   if not options.quiet { Console.print("Factoring {report.sized(number)}") }
-  found = factoring.factor(number, stage => {
+  found = factoring.factor(number, settings, stage => {
     if options.quiet { return }
     Console.print(report.stage_text(stage, Clock.monotonic() - start))
 

@@ -1,8 +1,10 @@
 // Takes a number apart, one piece at a time.
 import ./factorization { Factor, Factorization, Standing }
 import ./natural { Natural }
+import ./parameters
 import ./powers { Power }
 import ./primality
+import ./quadratic_sieve
 import ./small_primes
 import ./stages { Stage }
 
@@ -10,11 +12,21 @@ const trial_bits = 16
 const trial_limit = 1 << trial_bits
 const trial_primes: List<small_primes.Modulus> = small_primes.below(trial_limit)
 
+pub type SieveDigits = Int where 0 <= it <= parameters.max_digits
+
+pub const default_sieve_digits = 80
+
+// A composite piece with more than `sieve_digits` digits is left unsplit.
+pub data Settings {
+  sieve_digits: SieveDigits = default_sieve_digits,
+  sieve: quadratic_sieve.Settings = quadratic_sieve.Settings {},
+}
+
 // A piece is either finished with, or broken into smaller ones.
 type Outcome = settled(Standing) | broken(List<Power>)
 
 // The factors are in rising order, and no two have the same base.
-pub fn factor(number: Natural, tell: fn(Stage)) -> Factorization {
+pub fn factor(number: Natural, settings: Settings, tell: fn(Stage)) -> Factorization {
   require not number.is_zero()
 
   (small_factors, rest) = trial_divide(number)
@@ -23,7 +35,7 @@ pub fn factor(number: Natural, tell: fn(Stage)) -> Factorization {
   var factors = small_factors, pieces = List<Power>()
   if not rest.is_one() { pieces.push(Power { base: rest, exponent: 1 }) }
   while pieces.pop() is some(piece) {
-    match examine(piece.base, tell) {
+    match examine(piece.base, settings, tell) {
       :settled(standing) => {
         add_factor(edit factors, Factor { base: piece.base, exponent: piece.exponent, standing })
       }
@@ -50,7 +62,7 @@ fn trial_divide(number: Natural) -> (List<Factor>, Natural) {
 }
 
 // The piece has no factor below the trial limit.
-fn examine(piece: Natural, tell: fn(Stage)) -> Outcome {
+fn examine(piece: Natural, settings: Settings, tell: fn(Stage)) -> Outcome {
   tell(:piece(piece))
   verdict = primality.classify(piece)
   tell(:prime_test(verdict))
@@ -64,7 +76,15 @@ fn examine(piece: Natural, tell: fn(Stage)) -> Outcome {
   tell(:power_test(power))
   if power is some(found) { return :broken([found]) }
 
-  :settled(:unsplit)
+  if piece.decimal().size > settings.sieve_digits {
+    tell(:too_long(settings.sieve_digits))
+    return :settled(:unsplit)
+  }
+
+  divisor = quadratic_sieve.find_divisor(piece, settings.sieve, tell)
+  cofactor = piece.quotient(divisor)
+  tell(:split(divisor, cofactor))
+  :broken([Power { base: cofactor, exponent: 1 }, Power { base: divisor, exponent: 1 }])
 }
 
 fn add_factor(edit factors: List<Factor>, take factor: Factor) {

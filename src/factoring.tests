@@ -1,7 +1,7 @@
 import ./numbers { number }
 
 fn described(value: Natural) -> Text {
-  found = factor(value, _ => {})
+  found = factor(value, Settings {}, _ => {})
   found.factors.map(each => "{each.base}^{each.exponent} {each.standing.name}").join(", ")
 }
 
@@ -15,6 +15,20 @@ test "a power of a power is taken all the way down" {
   expect described(Natural(65_537).to_power(12).times_word(4)) == "2^2 prime, 65537^12 prime"
   expect described(number("18446744073709551629").to_power(3))
     == "18446744073709551629^3 probable_prime"
+}
+
+test "a prime that turns up in several pieces is listed once" {
+  (p, q, r) = (Natural(65_537), Natural(65_539), Natural(1_000_003))
+  expect described(p.to_power(3).times(q.to_power(2)).times(r))
+    == "65537^3 prime, 65539^2 prime, 1000003^1 prime"
+  expect described(p.to_power(2).times(q).to_power(3)) == "65537^6 prime, 65539^3 prime"
+}
+
+test "a piece is sieved up to the limit on its digits, and no further" {
+  value = number("4295229443").to_power(2).times_word(3)
+  expect factor(value, Settings { sieve_digits: 10 }, _ => {}).is_complete()
+  expect factor(value, Settings { sieve_digits: 9 }, _ => {}).factors[1]
+    == Factor { base: number("4295229443"), exponent: 2, standing: :unsplit }
 }
 
 // Divides by every number in turn.
@@ -34,7 +48,7 @@ fn plain_factors(value: u64) -> List<u64> {
 }
 
 fn expect_plain_factors(value: u64, expected: [u64]) {
-  found = factor(Natural(value), _ => {}).factors
+  found = factor(Natural(value), Settings {}, _ => {}).factors
   expect found.flat_map(each => List.filled(each.exponent, each.base.limb(0))) == expected
   expect found.all(each => each.standing is :prime)
 }
@@ -42,4 +56,10 @@ fn expect_plain_factors(value: u64, expected: [u64]) {
 test "it agrees with dividing by every number" (below: u32) {
   value = u64(below) + 1
   expect_plain_factors(value, plain_factors(value))
+}
+
+test "it finds the factors of a product of two numbers" (x: u32, y: u32) {
+  // These land all over the range, whatever sizes were generated.
+  (a, b) = (u64(x *% 0x9e37_79b9) + 1, u64(y *% 0x85eb_ca6b) | 1)
+  expect_plain_factors(a * b, (plain_factors(a) + plain_factors(b)).sorted())
 }

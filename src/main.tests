@@ -25,6 +25,46 @@ test "small factors, a power and a prime are each reported" with scenarios {
   })
 }
 
+test "a sieved number shows every stage" with scenarios {
+  with_tool(() => {
+    expect run_command("factor 18446743979220271189").stdout == """
+      Factoring 18446743979220271189 (20 digits)
+         0.000 s  Trial division  by the primes below 65,536 found no factor
+
+      Piece 18446743979220271189 (20 digits)
+         0.000 s  Prime test      composite
+         0.000 s  Power test      not a perfect power
+         0.000 s  Factor base     97 primes up to 937, and one large prime below 18,740
+         0.000 s  Polynomials     multiplier 21, with 2,048 positions each
+         0.000 s  Sieve           130 of 130 relations (26 paired, 120 waiting) from 8 polynomials
+         0.000 s  Matrix          130 rows by 98 columns, with 1,318 bits set
+         0.000 s  Pruning         removed 5 rows in 1 round, leaving 125 rows by 90 columns
+         0.000 s  Four Russians   rank 92
+         0.000 s  Dependencies    38 independent, 32 extracted and checked
+         0.000 s  Dependency 1    33 relations give x^2 = y^2 modulo the piece
+                                  x = 9891427379526914503
+                                  y = 8555316599693356686
+                                  gcd(x - y, piece) = 1, which doesn't split it
+         0.000 s  Dependency 2    45 relations give x^2 = y^2 modulo the piece
+                                  x = 13798068286778465048
+                                  y = 4246997493377692815
+                                  gcd(x - y, piece) = 4294967291
+         0.000 s  Split           4294967291 * 4294967279
+
+      Piece 4294967291 (10 digits)
+         0.000 s  Prime test      prime
+
+      Piece 4294967279 (10 digits)
+         0.000 s  Prime test      prime
+
+      18446743979220271189 =
+          4294967279  (prime)
+        * 4294967291  (prime)
+
+      """
+  })
+}
+
 test "a quiet run prints only the factors, with their labels" with scenarios {
   with_tool(() => {
     expect run_command("factor -q 1") == CommandResult { stdout: "1 has no prime factors\n" }
@@ -41,7 +81,7 @@ test "a quiet run prints only the factors, with their labels" with scenarios {
 
 test "an unsplit piece is labelled, and sets the exit code" with scenarios {
   with_tool(() => {
-    expect run_command("factor -q 4295229443") == CommandResult {
+    expect run_command("factor -q 4295229443 --sieve-digits 9") == CommandResult {
       exit_code: 1,
       stdout: "4295229443 =\n    4295229443  (composite, unsplit)\n",
     }

@@ -29,7 +29,7 @@ pub fn run(size: Side, options: Options) -> u8 {
     BitMatrix.random_dense(size, size, options.seed)
   }
 
-  Console.print(report.matrix_line(matrix))
+  Console.print(report.matrix_line(matrix.summary()))
   if options.verbose { print_rows(matrix) }
 
   start = Clock.monotonic()

@@ -1,9 +1,9 @@
 // The wording of what the program prints.
-import ./bit_matrix { BitMatrix }
+import ./bit_matrix
 import ./dependencies { Core, Solution }
 import ./factorization { Factorization }
 import ./natural { Natural }
-import ./stages { Stage }
+import ./stages { Attempt, BaseSummary, Progress, Stage }
 
 const label_width = 16
 const time_width = 10
@@ -13,8 +13,8 @@ pub fn line(label: Str, detail: Str) -> Text { "  {label.pad_end(label_width)}{d
 
 pub fn seconds(time: Duration) -> Text { "{time.float_seconds().to_fixed(3)} s" }
 
-pub fn matrix_line(matrix: BitMatrix) -> Text {
-  ones = matrix.count_ones().with_noun("bit")
+pub fn matrix_line(matrix: bit_matrix.Summary) -> Text {
+  ones = matrix.one_count.with_noun("bit")
   line("Matrix", "{shape(matrix.row_count, matrix.column_count)}, with {ones} set")
 }
 
@@ -48,7 +48,53 @@ pub fn stage_text(stage: Stage, elapsed: Duration) -> Text {
     :prime_test(verdict) => time + line("Prime test", verdict.name.replace("_", " "))
     :power_test(none) => time + line("Power test", "not a perfect power")
     :power_test(some(power)) => time + line("Power test", power_text(power.base, power.exponent))
+    :too_long(limit) => time + line("Sieve", "skipped, since --sieve-digits is {limit}")
+    :lucky_divisor(prime) => time + line("Factor base", "ran into the divisor {prime}")
+    :factor_base(base) => time + base_line(base) + "\n" + time + polynomials_line(base)
+    :sieving(progress) => time + progress_line(progress)
+    :matrix(matrix) => time + matrix_line(matrix)
+    :solved(solution) => {
+      rank = line("Four Russians", "rank {solution.rank.with_commas()}")
+      [pruning_line(solution.core), rank, dependencies_line(solution)]
+        .map(each => time + each)
+        .join("\n")
+    }
+    :attempt(attempt) => time + attempt_lines(attempt)
+    :split(a, b) => time + line("Split", "{a} * {b}")
   }
+}
+
+fn base_line(base: BaseSummary) -> Text {
+  primes = "{base.prime_count.with_noun("prime")} up to {base.largest_prime.with_commas()}"
+  line("Factor base", "{primes}, and one large prime below {base.large_limit.with_commas()}")
+}
+
+fn polynomials_line(base: BaseSummary) -> Text {
+  line(
+    "Polynomials",
+    "multiplier {base.multiplier}, with {base.width.with_commas()} positions each",
+  )
+}
+
+fn progress_line(progress: Progress) -> Text {
+  found = "{progress.found.with_commas()} of {progress.wanted.with_noun("relation")}"
+  partial = "{progress.paired.with_commas()} paired, {progress.waiting.with_commas()} waiting"
+  line("Sieve", "{found} ({partial}) from {progress.polynomial_count.with_noun("polynomial")}")
+}
+
+fn attempt_lines(attempt: Attempt) -> Text {
+  outcome = if attempt.splits { "" } else { ", which doesn't split it" }
+  details = [
+    "{attempt.rows.size.with_noun("relation")} give x^2 = y^2 modulo the piece",
+    "x = {attempt.congruence.x}",
+    "y = {attempt.congruence.y}",
+    "gcd(x - y, piece) = {attempt.congruence.divisor}{outcome}",
+  ]
+
+  line(
+    "Dependency {attempt.position + 1}",
+    details.join("\n" + " ".repeat(time_width) + line("", "")),
+  )
 }
 
 // Has a line for each factor, with its label.

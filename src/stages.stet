@@ -1,11 +1,36 @@
 // What the work tells its caller as it goes, so that it can be shown.
+import ./bit_matrix
+import ./dependencies { Solution }
 import ./factorization { Factor }
 import ./natural { Natural }
 import ./powers { Power }
 import ./primality { Primality }
+import ./squares { Congruence }
 
 pub type Stage =
   | trial_division(limit: Int, found: List<Factor>)
   | piece(Natural)
   | prime_test(Primality)
   | power_test(Power?)
+  | too_long(digit_limit: Int)
+  | lucky_divisor(Int)
+  | factor_base(BaseSummary)
+  | sieving(Progress)
+  | matrix(bit_matrix.Summary)
+  | solved(Solution)
+  | attempt(Attempt)
+  | split(Natural, Natural)
+
+pub data BaseSummary {
+  multiplier: Int,
+  prime_count: Int,
+  largest_prime: Int,
+  large_limit: Int,
+  width: Int,
+}
+
+// Of the relations that have been found, `paired` are products of two partial ones.
+pub data Progress { found: Int, wanted: Int, paired: Int, waiting: Int, polynomial_count: Int }
+
+// The dependency at this position of the solution was tried.
+pub data Attempt { position: Int, rows: List<Int>, congruence: Congruence, splits: Bool }

@@ -1,0 +1,121 @@
+// Splits a number in two: gathers relations, finds dependencies among them, and tries each.
+import parallel
+import ./coefficients { Chooser }
+import ./dependencies
+import ./factor_base { FactorBase, LuckyDivisor }
+import ./four_russians { TableWidth, default_table_width }
+import ./natural { Natural }
+import ./parameters
+import ./relations { Pool, Relation }
+import ./sieve { Sieve }
+import ./squares
+import ./stages { BaseSummary, Progress, Stage }
+
+// The sieve gathers `surplus` more relations than there are columns, and tries that many
+// dependencies. Each has at least an even chance, and if they all fail it gathers as many again.
+pub data Settings {
+  table_width: TableWidth = default_table_width,
+  seed: Int = 1,
+  surplus: Size = 32,
+} where surplus > 0
+
+// How many families are sieved at once, on all cores. It doesn't depend on how many cores there
+// are, so that a run is the same on every machine.
+const batch_size = 16
+
+const progress_reports = 10
+
+type Gatherer { sieve: Sieve, chooser: Chooser, pool: Pool, polynomial_count: Int }
+
+// Returns a divisor other than 1 and the number. The number has to be odd and have two different
+// prime factors, since no congruence splits a prime or its powers.
+pub fn find_divisor(number: Natural, settings: Settings, tell: fn(Stage)) -> Natural {
+  chosen = parameters.for_bits(number.bit_width())
+  base = FactorBase(number, chosen.base_size) catch LuckyDivisor(lucky) {
+    tell(:lucky_divisor(lucky.prime))
+    return Natural(u64(lucky.prime))
+  }
+
+  var wanted = squares.column_count(base.primes) + settings.surplus
+  var gatherer = Gatherer {
+    chooser: Chooser(base, chosen.width, settings.seed),
+    pool: Pool(number, base.largest_prime()),
+    sieve: Sieve(base, chosen),
+    polynomial_count: 0,
+  }
+
+  tell(:factor_base(summary(gatherer.sieve)))
+  loop {
+    gatherer.gather(wanted, tell)
+    (relations, primes) = (gatherer.pool.relations[..], gatherer.sieve.base.primes[..])
+    if try_dependencies(number, relations, primes, settings, tell) is some(divisor) {
+      return divisor
+    }
+
+    wanted += settings.surplus
+  }
+}
+
+fn summary(sieve: Sieve) -> BaseSummary {
+  BaseSummary {
+    multiplier: sieve.base.multiplier,
+    prime_count: sieve.base.primes.size + 1,  // The base doesn't list 2.
+    largest_prime: sieve.base.largest_prime(),
+    large_limit: sieve.large_limit,
+    width: sieve.width,
+  }
+}
+
+fn Gatherer.gather(edit self, wanted: Int, tell: fn(Stage)) {
+  require @pool.relations.size < wanted
+
+  var reported = 0
+  loop {
+    batch = List.filled_by(batch_size, _ => @chooser.next_members())
+    for harvest in take parallel.map(batch, members => @sieve.harvest(members)) {
+      @polynomial_count += harvest.polynomial_count
+      for relation in take harvest.relations {
+        @pool.add(relation)
+
+        // For a small number, the rest of the batch would swamp the matrix with rows.
+        if @pool.relations.size == wanted { return tell(:sieving(@progress(wanted))) }
+      }
+    }
+
+    reached = progress_reports * @pool.relations.size / wanted
+    if reached > reported { tell(:sieving(@progress(wanted))) }
+    reported = reached
+  }
+}
+
+fn Gatherer.progress(self, wanted: Int) -> Progress {
+  Progress {
+    found: @pool.relations.size,
+    wanted,
+    paired: @pool.paired_count,
+    waiting: @pool.waiting_count(),
+    polynomial_count: @polynomial_count,
+  }
+}
+
+fn try_dependencies(
+  number: Natural,
+  relations: [Relation],
+  primes: [u32],
+  settings: Settings,
+  tell: fn(Stage),
+) -> Natural? {
+  matrix = squares.parity_matrix(relations, primes)
+  tell(:matrix(matrix.summary()))
+  solution = dependencies.solve(matrix, settings.table_width, settings.surplus)
+  tell(:solved(solution))
+
+  for at, rows in solution.dependencies {
+    congruence = squares.congruence(number, relations, rows)
+    splits = congruence.splits(number)
+    tell(:attempt(stages.Attempt { position: at, rows, congruence, splits }))
+    if splits { return congruence.divisor }
+  }
+
+  none
+}

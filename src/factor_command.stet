@@ -8,12 +8,13 @@ import ./report
 
 pub data Options {
   sieve_digits: SieveDigits = default_sieve_digits,  // leave a longer composite unsplit
-  table_width: TableWidth = default_table_width,     // how many columns one table lookup clears
-  seed: Int = 1,                                     // which polynomials to sieve
-  quiet: Bool,                                       // print only the factors
-}
+  table_width: TableWidth = default_table_width,  // how many columns one table lookup clears
+  seed: Int = 1,  // which polynomials to sieve
+  quiet: Bool,  // print only the factors
+  verbose: Bool,  // list the relations, and those in each dependency that's tried
+} where not (quiet and verbose), "--quiet and --verbose can't be used together"
 
-pub Options is cli.Cli { quiet as "-q --quiet" }
+pub Options is cli.Cli { quiet as "-q --quiet", verbose as "-v --verbose" }
 
 const unsplit_exit_code: u8 = 1
 
@@ -30,7 +31,8 @@ pub fn run(digits: Str, options: Options) -> u8 {
   if not options.quiet { Console.print("Factoring {report.sized(number)}") }
   found = factoring.factor(number, settings, stage => {
     if options.quiet { return }
-    Console.print(report.stage_text(stage, Clock.monotonic() - start))
+    text = report.stage_text(stage, Clock.monotonic() - start, options.verbose) else return
+    Console.print(text)
 
     // The next stage may be long, and a pipe's reader shouldn't have to wait for it. Lost output
     // sets the exit code by itself.

@@ -105,6 +105,7 @@ fn try_dependencies(
   settings: Settings,
   tell: fn(Stage),
 ) -> Natural? {
+  tell(:relations(relations.list()))
   matrix = squares.parity_matrix(relations, primes)
   tell(:matrix(matrix.summary()))
   solution = dependencies.solve(matrix, settings.table_width, settings.surplus)

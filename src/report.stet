@@ -3,6 +3,7 @@ import ./bit_matrix
 import ./dependencies { Core, Solution }
 import ./factorization { Factorization }
 import ./natural { Natural }
+import ./relations { Relation }
 import ./stages { Attempt, BaseSummary, Progress, Stage }
 
 const label_width = 16
@@ -35,8 +36,9 @@ fn shape(row_count: Int, column_count: Int) -> Text {
   "{row_count.with_noun("row")} by {column_count.with_noun("column")}"
 }
 
-// `elapsed` is the time since the run began.
-pub fn stage_text(stage: Stage, elapsed: Duration) -> Text {
+// Returns none for a stage that only a verbose run shows. `elapsed` is the time since the run
+// began.
+pub fn stage_text(stage: Stage, elapsed: Duration, is_verbose: Bool) -> Text? {
   time = seconds(elapsed).pad_start(time_width)
   match stage {
     :trial_division(limit, found) => {
@@ -52,6 +54,7 @@ pub fn stage_text(stage: Stage, elapsed: Duration) -> Text {
     :lucky_divisor(prime) => time + line("Factor base", "ran into the divisor {prime}")
     :factor_base(base) => time + base_line(base) + "\n" + time + polynomials_line(base)
     :sieving(progress) => time + progress_line(progress)
+    :relations(found) => if is_verbose { relation_lines(found) } else { none }
     :matrix(matrix) => time + matrix_line(matrix)
     :solved(solution) => {
       rank = line("Four Russians", "rank {solution.rank.with_commas()}")
@@ -59,7 +62,7 @@ pub fn stage_text(stage: Stage, elapsed: Duration) -> Text {
         .map(each => time + each)
         .join("\n")
     }
-    :attempt(attempt) => time + attempt_lines(attempt)
+    :attempt(attempt) => time + attempt_lines(attempt, is_verbose)
     :split(a, b) => time + line("Split", "{a} * {b}")
   }
 }
@@ -82,15 +85,29 @@ fn progress_line(progress: Progress) -> Text {
   line("Sieve", "{found} ({partial}) from {progress.polynomial_count.with_noun("polynomial")}")
 }
 
-fn attempt_lines(attempt: Attempt) -> Text {
+fn relation_lines(found: [Relation]) -> Text {
+  var lines = List<Text>()
+  for at, relation in found {
+    runs = relation.factors.chunks_by(factor => factor)
+
+    // Two negative values make a pair whose sign is (-1)^2.
+    powers = runs.map(run => power_text(if run[0] < 0 { "(-1)" } else { "{run[0]}" }, run.size))
+    lines.push("    relation {at + 1}: {relation.root}^2 = {powers.join(" * ")}")
+  }
+
+  lines.join("\n")
+}
+
+fn attempt_lines(attempt: Attempt, is_verbose: Bool) -> Text {
   outcome = if attempt.splits { "" } else { ", which doesn't split it" }
-  details = [
+  var details: List<Text> = [
     "{attempt.rows.size.with_noun("relation")} give x^2 = y^2 modulo the piece",
     "x = {attempt.congruence.x}",
     "y = {attempt.congruence.y}",
     "gcd(x - y, piece) = {attempt.congruence.divisor}{outcome}",
   ]
 
+  if is_verbose { details.insert(1, "relations {numbered(attempt.rows)}") }
   line(
     "Dependency {attempt.position + 1}",
     details.join("\n" + " ".repeat(time_width) + line("", "")),
@@ -117,6 +134,6 @@ pub fn sized(number: Natural) -> Text {
   "{digits} ({digits.size.with_noun("digit")})"
 }
 
-fn power_text(base: Natural, exponent: Int) -> Text {
+fn power_text<T: Shown>(base: T, exponent: Int) -> Text {
   if exponent == 1 { "{base}" } else { "{base}^{exponent}" }
 }

@@ -5,6 +5,7 @@ import ./factorization { Factor }
 import ./natural { Natural }
 import ./powers { Power }
 import ./primality { Primality }
+import ./relations { Relation }
 import ./squares { Congruence }
 
 pub type Stage =
@@ -16,6 +17,7 @@ pub type Stage =
   | lucky_divisor(Int)
   | factor_base(BaseSummary)
   | sieving(Progress)
+  | relations(List<Relation>)
   | matrix(bit_matrix.Summary)
   | solved(Solution)
   | attempt(Attempt)

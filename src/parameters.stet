@@ -15,7 +15,8 @@ pub data Parameters {
 // The size of a base is a multiple of this, so that vectors can go through it with none left over.
 pub const base_step = 32
 
-// These were found by timing products of two primes. The base's size is interpolated between rows.
+// The rows from 40 to 80 digits were tuned by timing, and the others follow their trend. The base's
+// size is interpolated between rows.
 table Tier | bits: Int | base_size: Size | width: Size | large_factor: Int | skip_limit: Int
     | slack_bits: Int {
   digits_0   | 0   | 32      | 512     | 10  | 5   | 2
@@ -23,12 +24,12 @@ table Tier | bits: Int | base_size: Size | width: Size | large_factor: Int | ski
   digits_25  | 83  | 128     | 8192    | 30  | 20  | 4
   digits_30  | 100 | 200     | 16_384  | 40  | 30  | 5
   digits_40  | 133 | 550     | 32_768  | 50  | 50  | 7
-  digits_50  | 166 | 1500    | 32_768  | 60  | 100 | 9
-  digits_60  | 199 | 4500    | 65_536  | 80  | 150 | 11
-  digits_70  | 233 | 12_000  | 131_072 | 100 | 250 | 13
-  digits_80  | 266 | 30_000  | 262_144 | 120 | 250 | 15
-  digits_90  | 299 | 60_000  | 524_288 | 150 | 250 | 16
-  digits_100 | 333 | 100_000 | 524_288 | 150 | 250 | 16
+  digits_50  | 166 | 1500    | 32_768  | 60  | 50  | 11
+  digits_60  | 199 | 4500    | 65_536  | 80  | 100 | 14
+  digits_70  | 233 | 12_000  | 131_072 | 100 | 150 | 18
+  digits_80  | 266 | 30_000  | 262_144 | 120 | 250 | 21
+  digits_90  | 299 | 60_000  | 524_288 | 150 | 250 | 22
+  digits_100 | 333 | 100_000 | 524_288 | 150 | 250 | 23
 }
 
 // The last row covers every number of this many digits.

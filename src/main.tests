@@ -151,6 +151,14 @@ test "an unsplit piece is labelled, and sets the exit code" with scenarios {
   })
 }
 
+test "a long factor doesn't move the labels of short ones" with scenarios {
+  prime = "1" + "0".repeat(97) + "267"
+  with_tool(() => {
+    expect run_command("factor -q {prime}0").stdout
+      == "{prime}0 =\n    2  (prime)\n  * 5  (prime)\n  * {prime}  (probable prime)\n"
+  })
+}
+
 test "a number has to be positive and in digits" with scenarios {
   number = each("0", "000", "-7", "1.5", "12x", "''")
   with_tool(() => {

@@ -9,6 +9,9 @@ import ./stages { Attempt, BaseSummary, Progress, Stage }
 const label_width = 16
 const time_width = 10
 
+// A factor that's longer than this doesn't push the other factors' labels off the screen.
+const max_aligned = 56
+
 // Returns a line that names a stage, and says what happened in it.
 pub fn line(label: Str, detail: Str) -> Text { "  {label.pad_end(label_width)}{detail}" }
 
@@ -119,7 +122,7 @@ pub fn factorization_text(found: Factorization) -> Text {
   if found.factors.is_empty() { return "{found.number} has no prime factors" }
 
   powers = found.factors.map(factor => power_text(factor.base, factor.exponent))
-  width = powers.map(power => power.size).max() else 0
+  width = powers.map(power => power.size).filter(size => size <= max_aligned).max() else 0
   var text = "{found.number} ="
   for at, factor in found.factors {
     sign = if at == 0 { " " } else { "*" }

@@ -28,6 +28,7 @@ type Outcome = settled(Standing) | broken(List<Power>)
 // The factors are in rising order, and no two have the same base.
 pub fn factor(number: Natural, settings: Settings, tell: fn(Stage)) -> Factorization {
   require not number.is_zero()
+  claim factorization.product(result.factors) == number.value() and result.number == number
 
   (small_factors, rest) = trial_divide(number)
   tell(:trial_division(trial_limit, small_factors))

@@ -10,15 +10,26 @@ pub table Standing | label: Str {
 pub data Factor { base: Natural, exponent: Size, standing: Standing }
 
 pub type Factorization { pub readonly number: Natural, pub readonly factors: List<Factor> }
+  // The factors multiply back to the number.
+  claim product(@factors) == @number.value()
+
+pub spec fn product(factors: [Factor]) -> Int {
+  last = factors.last() else return 1
+  product(factors[..factors.size - 1]) * last.base.value().power(last.exponent)
+}
 
 // Returns none unless the factors multiply to the number.
 pub fn Factorization.checked(number: Natural, factors: List<Factor>) -> Factorization? {
-  var product = Natural(1)
-  for factor in factors {
-    product = product.times(factor.base.to_power(factor.exponent))
+  claim if result is some(found) { found.number == number and found.factors == factors }
+
+  var total = Natural(1)
+  for at, factor in factors {
+    invariant total.value() == product(factors[..at])
+
+    total = total.times(factor.base.to_power(factor.exponent))
   }
 
-  if product == number { Factorization { number, factors } } else { none }
+  if total == number { Factorization { number, factors } } else { none }
 }
 
 pub fn Factorization.is_complete(self) -> Bool {

@@ -1,4 +1,5 @@
 // Whole numbers of any size, from zero up.
+part proofs/natural
 
 pub const limb_bits = 64
 
@@ -7,11 +8,34 @@ pub const limb_bits = 64
 pub type Natural { pub readonly limbs: List<u64> }
   where limbs.size == 0 or limbs[limbs.size - 1] != 0
 
-pub fn Natural.new(word: u64) -> Natural { Natural.from_limbs([word]) }
+// The number that this stands for, for claims to use.
+pub spec fn Natural.value(self) -> Int { limbs_value(@limbs) }
+
+pub spec fn limbs_value(limbs: [u64]) -> Int {
+  last = limbs.last() else return 0
+  limbs_value(limbs[..limbs.size - 1]) + last * place_value(limbs.size - 1)
+}
+
+pub spec fn place_value(at: Int) -> Int {
+  if at <= 0 { 1 } else { (1 << 64) * place_value(at - 1) }
+}
+
+pub fn Natural.new(word: u64) -> Natural {
+  claim result.value() == word
+
+  Natural.from_limbs([word])
+}
 
 pub fn Natural.from_limbs(take limbs: List<u64>) -> Natural {
+  claim result.value() == limbs_value(old limbs)
+
   var trimmed = limbs
-  while trimmed.size > 0 and trimmed[trimmed.size - 1] == 0 { trimmed.pop() }
+  while trimmed.size > 0 and trimmed[trimmed.size - 1] == 0 {
+    invariant limbs_value(trimmed) == limbs_value(old limbs)
+
+    trimmed.pop()
+  }
+
   Natural { limbs: trimmed }
 }
 
@@ -77,14 +101,16 @@ pub fn Natural.distance(self, other: Natural) -> Natural {
 }
 
 pub fn Natural.times(self, other: Natural) -> Natural {
-  var product = List.filled(@limbs.size + other.limbs.size, u64(0))
-  for i, factor in @limbs {
-    var carry: u64 = 0
-    for j, limb in other.limbs {
-      (carry, product[i + j]) = multiply_add(factor, limb, product[i + j], carry)
-    }
+  claim result.value() == @value() * other.value()
 
-    product[i + other.limbs.size] = carry
+  var product = List.filled(@limbs.size + other.limbs.size, u64(0))
+  proof zeros_have_no_value(product)
+  for i, factor in @limbs {
+    invariant limbs_value(product) == limbs_value(@limbs[..i]) * other.value()
+    invariant every at in i + other.limbs.size..product.size { product[at] == 0 }
+
+    add_multiple(edit product, i, other.limbs, factor)
+    proof one_more_limb(@limbs, i)
   }
 
   Natural.from_limbs(product)
@@ -93,8 +119,11 @@ pub fn Natural.times(self, other: Natural) -> Natural {
 pub fn Natural.times_word(self, factor: u64) -> Natural { @times(Natural(factor)) }
 
 pub fn Natural.to_power(self, exponent: Size) -> Natural {
+  claim result.value() == @value().power(exponent)
+
   if exponent == 0 { return Natural(1) }
   half = @to_power(exponent / 2)
+  proof power_of_sum(@value(), exponent / 2, exponent / 2)
   square = half.times(half)
   if exponent % 2 == 1 { square.times(self) } else { square }
 }
@@ -232,6 +261,8 @@ pub Natural is Shown {
 
 // Returns the high and low words of a * b + c + d, which always fits in two.
 inline fn multiply_add(a: u64, b: u64, c: u64, d: u64) -> (u64, u64) {
+  claim result.0 * (1 << 64) + result.1 == a * b + c + d
+
   with_c = (a *% b) +% c
   low = with_c +% d
   (a.mul_high(b) + u64(with_c < c) + u64(low < d), low)
@@ -248,6 +279,33 @@ fn add_limbs(edit target: [u64], limbs: [u64]) -> u64 {
   }
 
   carry
+}
+
+// Adds factor * limbs to `target`, from its limb at `start`. The carry goes in a limb that's
+// unused.
+fn add_multiple(edit target: [u64], start: Size, limbs: [u64], factor: u64) {
+  require start + limbs.size < target.size
+  proved require target[start + limbs.size] == 0
+  claim limbs_value(target)
+    == limbs_value(old target) + factor * place_value(start) * limbs_value(limbs)
+  claim every at in start + limbs.size + 1..target.size { target[at] == (old target)[at] }
+
+  var carry: u64 = 0
+  for j, limb in limbs {
+    invariant limbs_value(target) + carry * place_value(start + j)
+      == limbs_value(old target) + factor * place_value(start) * limbs_value(limbs[..j])
+    invariant every at in start + j..target.size { target[at] == (old target)[at] }
+
+    (high, low) = multiply_add(factor, limb, target[start + j], carry)
+    proof changing_a_limb(target, start + j, low)
+    proof one_more_limb(limbs, j)
+    proof places_add(start, j)
+    target[start + j] = low
+    carry = high
+  }
+
+  proof changing_a_limb(target, start + limbs.size, carry)
+  target[start + limbs.size] = carry
 }
 
 // Takes factor * limbs from `target`, and returns what had to be borrowed from above its last limb.

@@ -10,6 +10,16 @@ pub type BitMatrix {
   pub readonly row_words: Size,
   words: List<u64>,
 }
+  claim @row_words == @column_count.ceil_div(word_bits) and @words.size == @row_count * @row_words
+
+// Says whether a packed row has a bit in this column, for claims to use.
+pub spec fn has_column(row: [u64], column: Int) -> Bool {
+  0 <= column < row.size * 64 and (row[column / 64] >> (column % 64)) & 1 == 1
+}
+
+pub spec fn BitMatrix.entry(self, row: Int, column: Int) -> Bool {
+  0 <= row < @row_count and has_column(@words[row * @row_words..(row + 1) * @row_words], column)
+}
 
 pub data Summary { row_count: Size, column_count: Size, one_count: Int }
 
@@ -91,6 +101,10 @@ pub fn BitMatrix.summary(self) -> Summary {
 // Adds one row to another, bit by bit and with no carries.
 pub simd fn add_row(edit sum: [u64], row: [u64]) {
   require sum.size == row.size
+
+  claim every column in 0..row.size * word_bits {
+    has_column(sum, column) == (has_column(old sum, column) != has_column(row, column))
+  }
 
   for at in 0..row.size { sum[at] ^= row[at] }
 }

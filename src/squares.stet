@@ -25,14 +25,42 @@ pub fn parity_matrix(relations: [Relation], odd_primes: [u32]) -> BitMatrix {
   matrix
 }
 
+// The sum of one factor's exponents, in the relations that the rows pick out.
+pub spec fn exponent_sum(relations: [Relation], rows: [Int], factor: Int) -> Int {
+  rows.sum(row => if 0 <= row < relations.size {
+    relations[row].factors.count_of(factor)
+  } else {
+    0
+  })
+}
+
 // Returns the factors of the square root of these relations' product, or none unless every
 // factor's exponents sum to an even number.
 fn halved_factors(relations: [Relation], rows: [Int]) -> List<Int>? {
-  factors = rows.flat_map(row => relations[row].factors).sorted()
+  claim if result is some(half) {
+    every factor: Int {
+      exponent_sum(relations, rows, factor) == 2 * half.count_of(factor)
+    }
+  }
+
+  var factors = List<Int>()
+  for at, row in rows {
+    invariant every factor: Int {
+      factors.count_of(factor) == exponent_sum(relations, rows[..at], factor)
+    }
+
+    factors.extend(relations[row].factors)
+  }
+
+  factors.sort()
   if factors.size % 2 == 1 { return none }
 
   var half = List<Int>()
   for pair in 0..factors.size / 2 {
+    invariant every factor: Int {
+      factors[..2 * pair].count_of(factor) == 2 * half.count_of(factor)
+    }
+
     if factors[2 * pair] != factors[2 * pair + 1] { return none }
     half.push(factors[2 * pair])
   }
@@ -42,6 +70,8 @@ fn halved_factors(relations: [Relation], rows: [Int]) -> List<Int>? {
 
 // The rows have to be a dependency of the relations' parity matrix.
 pub fn congruence(number: Natural, relations: [Relation], rows: [Int]) -> Congruence {
+  claim every factor: Int { exponent_sum(relations, rows, factor) % 2 == 0 }
+
   half = halved_factors(relations, rows) else panic("a dependency has an odd exponent")
 
   // The sign of y doesn't change its square.

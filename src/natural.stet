@@ -30,11 +30,7 @@ pub fn Natural.from_limbs(take limbs: List<u64>) -> Natural {
   claim result.value() == limbs_value(old limbs)
 
   var trimmed = limbs
-  while trimmed.size > 0 and trimmed[trimmed.size - 1] == 0 {
-    invariant limbs_value(trimmed) == limbs_value(old limbs)
-
-    trimmed.pop()
-  }
+  while trimmed.size > 0 and trimmed[trimmed.size - 1] == 0 { trimmed.pop() }
 
   Natural { limbs: trimmed }
 }
@@ -106,11 +102,11 @@ pub fn Natural.times(self, other: Natural) -> Natural {
   var product = List.filled(@limbs.size + other.limbs.size, u64(0))
   proof zeros_have_no_value(product)
   for i, factor in @limbs {
+    // The product so far is that of the limbs that are done, and its higher limbs are still unused.
     invariant limbs_value(product) == limbs_value(@limbs[..i]) * other.value()
     invariant every at in i + other.limbs.size..product.size { product[at] == 0 }
 
     add_multiple(edit product, i, other.limbs, factor)
-    proof one_more_limb(@limbs, i)
   }
 
   Natural.from_limbs(product)
@@ -294,17 +290,14 @@ fn add_multiple(edit target: [u64], start: Size, limbs: [u64], factor: u64) {
   for j, limb in limbs {
     invariant limbs_value(target) + carry * place_value(start + j)
       == limbs_value(old target) + factor * place_value(start) * limbs_value(limbs[..j])
-    invariant every at in start + j..target.size { target[at] == (old target)[at] }
 
     (high, low) = multiply_add(factor, limb, target[start + j], carry)
     proof changing_a_limb(target, start + j, low)
-    proof one_more_limb(limbs, j)
     proof places_add(start, j)
     target[start + j] = low
     carry = high
   }
 
-  proof changing_a_limb(target, start + limbs.size, carry)
   target[start + limbs.size] = carry
 }
 

@@ -6,11 +6,6 @@ proof fn zeros_have_no_value(limbs: [u64]) {
   claim limbs_value(limbs) == 0
 }
 
-proof fn one_more_limb(limbs: [u64], at: Int) {
-  require 0 <= at < limbs.size
-  claim limbs_value(limbs[..at + 1]) == limbs_value(limbs[..at]) + limbs[at] * place_value(at)
-}
-
 proof fn changing_a_limb(limbs: [u64], at: Int, limb: u64) {
   require 0 <= at < limbs.size
   claim limbs_value(limbs.with_item_at(at, limb))

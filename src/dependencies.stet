@@ -8,7 +8,7 @@ pub data Core { row_count: Int, column_count: Int, pruned_rows: Int, round_count
 
 // The rank and the rows' numbers are those of the original matrix. `available` is how many
 // independent dependencies it has.
-pub data Solution { core: Core, rank: Int, available: Int, dependencies: List<List<Int>> }
+pub data Solution { rank: Int, available: Int, dependencies: List<List<Int>> }
 
 // These are one or more of the matrix's rows, with none twice, and they have an even number of bits
 // in every column.
@@ -22,7 +22,12 @@ pub spec fn cancel_out(matrix: BitMatrix, rows: [Int]) -> Bool {
 }
 
 // Returns at most `wanted` dependencies, and prefers those that use the last rows.
-pub fn solve(matrix: BitMatrix, table_width: TableWidth, wanted: Size) -> Solution {
+pub fn solve(
+  matrix: BitMatrix,
+  table_width: TableWidth,
+  wanted: Size,
+  on_pruned: fn(Core),
+) -> Solution {
   claim every rows in result.dependencies { cancel_out(matrix, rows) }
 
   pruned = pruning.prune(matrix)
@@ -33,6 +38,7 @@ pub fn solve(matrix: BitMatrix, table_width: TableWidth, wanted: Size) -> Soluti
     round_count: pruned.round_count,
   }
 
+  on_pruned(core)
   found = four_russians.eliminate(pruned.matrix, table_width, wanted)
   dependencies = found.dependencies.map(rows => rows.map(row => pruned.origins[row]))
   if not dependencies.all(rows => is_dependency(matrix, rows)) {
@@ -40,7 +46,7 @@ pub fn solve(matrix: BitMatrix, table_width: TableWidth, wanted: Size) -> Soluti
   }
 
   rank = core.pruned_rows + found.rank
-  Solution { core, rank, available: matrix.row_count - rank, dependencies }
+  Solution { rank, available: matrix.row_count - rank, dependencies }
 }
 
 fn is_dependency(matrix: BitMatrix, rows: [Int]) -> Bool {

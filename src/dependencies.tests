@@ -2,18 +2,20 @@ import ./matrices { are_dependencies, drawn, scattered }
 import ./plain_elimination
 
 test "a dependency has the rows' original numbers" {
-  solution = solve(drawn("1100000 0000110 0110000 0000011 0010100 0000101"), 8, 64)
+  solution = solve(drawn("1100000 0000110 0110000 0000011 0010100 0000101"), 8, 64, _ => {})
   expect solution.dependencies == [[1, 3, 5]] and solution.rank == 5
 }
 
 test "a matrix that's pruned to nothing has full rank" {
-  solution = solve(drawn("110 011 001"), 8, 64)
-  expect solution.core.row_count == 0 and solution.rank == 3 and solution.dependencies.is_empty()
+  var cores = List<Core>()
+  solution = solve(drawn("110 011 001"), 8, 64, core => cores.push(core))
+  expect cores == [Core { row_count: 0, column_count: 0, pruned_rows: 3, round_count: 3 }]
+  expect solution.rank == 3 and solution.dependencies.is_empty()
 }
 
 test "pruning loses no rank and no dependency" (row_count: u8, column_count: u8, seed: Int) {
   matrix = scattered(row_count, column_count, 3, seed)
-  solution = solve(matrix, 8, matrix.row_count)
+  solution = solve(matrix, 8, matrix.row_count, _ => {})
   expect solution.rank == plain_elimination.rank(matrix)
   expect solution.dependencies.size == matrix.row_count - solution.rank
   expect are_dependencies(matrix, solution.dependencies)

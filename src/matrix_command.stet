@@ -33,8 +33,10 @@ pub fn run(size: Side, options: Options) -> u8 {
   if options.verbose { print_rows(matrix) }
 
   start = Clock.monotonic()
-  solution = dependencies.solve(matrix, options.table_width, wanted_dependencies)
-  Console.print(report.pruning_line(solution.core))
+  solution = dependencies.solve(matrix, options.table_width, wanted_dependencies, core => {
+    Console.print(report.pruning_line(core))
+  })
+
   print_rank("Four Russians", solution.rank, start)
   Console.print(report.dependencies_line(solution))
   if options.verbose { print_dependencies(solution.dependencies) }

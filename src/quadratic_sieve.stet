@@ -108,7 +108,10 @@ fn try_dependencies(
   tell(:relations(relations.list()))
   matrix = squares.parity_matrix(relations, primes)
   tell(:matrix(matrix.summary()))
-  solution = dependencies.solve(matrix, settings.table_width, settings.surplus)
+  solution = dependencies.solve(matrix, settings.table_width, settings.surplus, core => {
+    tell(:pruned(core))
+  })
+
   tell(:solved(solution))
 
   for at, rows in solution.dependencies {

@@ -59,11 +59,10 @@ pub fn stage_text(stage: Stage, elapsed: Duration, is_verbose: Bool) -> Text? {
     :sieving(progress) => time + progress_line(progress)
     :relations(found) => if is_verbose { relation_lines(found) } else { none }
     :matrix(matrix) => time + matrix_line(matrix)
+    :pruned(core) => time + pruning_line(core)
     :solved(solution) => {
       rank = line("Four Russians", "rank {solution.rank.with_commas()}")
-      [pruning_line(solution.core), rank, dependencies_line(solution)]
-        .map(each => time + each)
-        .join("\n")
+      time + rank + "\n" + time + dependencies_line(solution)
     }
     :attempt(attempt) => time + attempt_lines(attempt, is_verbose)
     :split(a, b) => time + line("Split", "{a} * {b}")

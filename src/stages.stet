@@ -1,6 +1,6 @@
 // What the work tells its caller as it goes, so that it can be shown.
 import ./bit_matrix
-import ./dependencies { Solution }
+import ./dependencies { Core, Solution }
 import ./factorization { Factor }
 import ./natural { Natural }
 import ./powers { Power }
@@ -19,6 +19,7 @@ pub type Stage =
   | sieving(Progress)
   | relations(List<Relation>)
   | matrix(bit_matrix.Summary)
+  | pruned(Core)
   | solved(Solution)
   | attempt(Attempt)
   | split(Natural, Natural)

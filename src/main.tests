@@ -42,11 +42,11 @@ test "a sieved number shows every stage" with scenarios {
          0.000 s  Pruning         removed 5 rows in 1 round, leaving 125 rows by 90 columns
          0.000 s  Four Russians   rank 92
          0.000 s  Dependencies    38 independent, 32 extracted and checked
-         0.000 s  Dependency 1    33 relations give x^2 = y^2 modulo the piece
+         0.000 s  Dependency 1    x^2 = y^2 modulo the piece, from 33 relations
                                   x = 9891427379526914503
                                   y = 8555316599693356686
                                   gcd(x - y, piece) = 1, which doesn't split it
-         0.000 s  Dependency 2    45 relations give x^2 = y^2 modulo the piece
+         0.000 s  Dependency 2    x^2 = y^2 modulo the piece, from 45 relations
                                   x = 13798068286778465048
                                   y = 4246997493377692815
                                   gcd(x - y, piece) = 4294967291

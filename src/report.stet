@@ -103,7 +103,7 @@ fn relation_lines(found: [Relation]) -> Text {
 fn attempt_lines(attempt: Attempt, is_verbose: Bool) -> Text {
   outcome = if attempt.splits { "" } else { ", which doesn't split it" }
   var details: List<Text> = [
-    "{attempt.rows.size.with_noun("relation")} give x^2 = y^2 modulo the piece",
+    "x^2 = y^2 modulo the piece, from {attempt.rows.size.with_noun("relation")}",
     "x = {attempt.congruence.x}",
     "y = {attempt.congruence.y}",
     "gcd(x - y, piece) = {attempt.congruence.divisor}{outcome}",

@@ -17,11 +17,18 @@ test "a power of a power is taken all the way down" {
     == "18446744073709551629^3 probable_prime"
 }
 
-test "a prime that turns up in several pieces is listed once" {
+test "repeated primes above the trial limit get their exponents" {
   (p, q, r) = (Natural(65_537), Natural(65_539), Natural(1_000_003))
   expect described(p.to_power(3).times(q.to_power(2)).times(r))
     == "65537^3 prime, 65539^2 prime, 1000003^1 prime"
   expect described(p.to_power(2).times(q).to_power(3)) == "65537^6 prime, 65539^3 prime"
+}
+
+// The factor base runs into the small prime, and takes out one copy of it at a time.
+test "a prime that turns up in several pieces is listed once" {
+  large = Natural(10).to_power(60).plus(Natural(7))
+  expect described(Natural(65_537).to_power(2).times(large))
+    == "65537^2 prime, {large}^1 probable_prime"
 }
 
 test "a piece is sieved up to the limit on its digits, and no further" {

@@ -151,6 +151,17 @@ test "an unsplit piece is labelled, and sets the exit code" with scenarios {
   })
 }
 
+test "it says why a piece wasn't sieved" with scenarios {
+  with_tool(() => {
+    too_long = run_command("factor 4295229443 --sieve-digits 9").stdout
+    expect too_long.contains("Sieve           skipped, since --sieve-digits is 9\n")
+
+    // This is 65537 * (10^60 + 7).
+    lucky = run_command("factor 65537{"0".repeat(54)}458759").stdout
+    expect lucky.contains("Factor base     ran into the divisor 65537\n")
+  })
+}
+
 test "a long factor doesn't move the labels of short ones" with scenarios {
   prime = "1" + "0".repeat(97) + "267"
   with_tool(() => {

@@ -12,6 +12,18 @@ test "a product of two primes is split" {
   expect divisor == number(p) or divisor == number(q)
 }
 
+test "forty digits are split, and progress is told on the way" {
+  (p, q) = (number("48514814308861679881"), number("98271930908280733543"))
+  var told = List<Progress>()
+  divisor = find_divisor(p.times(q), Settings {}, stage => {
+    if stage is :sieving(progress) { told.push(progress) }
+  })
+
+  expect divisor == p or divisor == q
+  expect told.size > 1 and told.is_sorted_by(progress => progress.found)
+  expect told.last() is some(last) and last.found == last.wanted
+}
+
 test "a prime of the base that divides the number splits it, with no sieving" {
   var told = List<Stage>()
   value = number("65537").times(Natural(10).to_power(70).plus(Natural(33)))

@@ -15,3 +15,17 @@
 5. Every relation is true: its root squared equals the product of its factors, modulo the number.
 6. A forty-digit product of two primes takes seconds at most, and so does a trial on a matrix that's
    ten thousand rows square.
+
+## Other rules that a user would notice
+- The number is written in decimal digits alone, and may have zeros in front. 0 is refused, and 1 is
+  reported as having no prime factors.
+- The factors are listed in rising order, each once, with an exponent if it's repeated.
+- Only trial division and the sieve look for factors. So a piece that's too long to sieve stays
+  unsplit even if it has a factor just above 65,536.
+- The same command prints the same thing on any number of cores, apart from the times.
+- A factoring run's times count from its start. A matrix trial's are for each method, and the time
+  for Four Russians includes the pruning and the checks.
+- A rank is that of the matrix before pruning. Relations, rows and columns are numbered from 1.
+- The sieve extracts at most 32 dependencies at a time, and sieves some more if none splits the
+  piece. A matrix trial extracts at most 64.
+- A trial's size and weight can be at most 1,000,000. Memory runs out well before that size.

@@ -4,8 +4,10 @@
 // root squared minus the scaled number. The offset is odd, and its square is the scaled number
 // modulo a, so 8a divides every value. When a is a product of s primes from the base, there are
 // 2^(s - 1) such offsets, and stepping from one to the next takes just an addition for each prime.
+import arrays
 import ./factor_base { FactorBase }
 import ./natural { Natural }
+import ./residues { Moduli, Residues, block_size, by_lane }
 import ./small_primes { residue }
 
 // The polynomials that share one value of a, and the one that's being sieved.
@@ -31,41 +33,82 @@ pub fn Family.new(base: FactorBase, members: [Int], width: Size) -> Family {
 
   var a = Natural(1)
   for member in members { a = a.times_word(base.primes[member]) }
-  terms = members.map(member => term(base, a, member))
+  weights = members.map(member => weight(base, a, member))
+  terms = List.filled_by(members.size, j => {
+    a.divide_by_word(base.primes[members[j]]).0.times_word(u64(weights[j]))
+  })
 
-  var offset = a.times_word(u64(width))
+  var offset = a.times_word(u64(width)), multiple = width
   for each in terms { offset = offset.minus(each) }
-  if not offset.has_bit(0) { offset = offset.minus(a) }
+  if not offset.has_bit(0) { (offset, multiple) = (offset.minus(a), width - 1) }
 
-  zeros = List.filled(base.primes.size, u32(0))
-  moves = List.filled(terms.size - 1, zeros)
-  var family = Family { a, first_hits: zeros, second_hits: zeros, offset, terms, moves, index: 0 }
-  for at in 0..base.primes.size {
-    if not members.has(at) {
-      family.place_prime(at, base.primes[at], base.square_roots[at])
-    }
+  shape = Shape {
+    factors: members.map(member => F64(base.primes[member])),
+    weights: weights.map(each => F64(each)),
+    multiple: F64(multiple),
   }
 
-  family
+  var first_hits = List<u32>(), second_hits = List<u32>()
+  var moves = List.filled(terms.size - 1, List<u32>())
+  var block_moves = List.filled(terms.size, [0.0; block_size])
+  for start in 0..base.primes.size by block_size {
+    moduli = Moduli(base.primes[start..start + block_size])
+    roots = residues.of(base.square_roots[start..start + block_size])
+    (firsts, seconds) = shape.place(moduli, roots, edit block_moves)
+    first_hits.extend(whole(firsts))
+    second_hits.extend(whole(seconds))
+    for j, edit each in moves { each.extend(whole(block_moves[j])) }
+  }
+
+  Family { a, first_hits, second_hits, offset, terms, moves, index: 0 }
 }
 
-// Returns a square root of the scaled number modulo one of a's primes, which the others all divide.
-fn term(base: FactorBase, a: Natural, member: Int) -> Natural {
+simd fn whole(values: Residues) -> [u32; block_size] {
+  arrays.map(values, value => u32(value.to_int_clamped(0, residues.prime_limit)))
+}
+
+// A term is a square root of the scaled number modulo one of a's primes, which the others all
+// divide. Returns how many times their product it is.
+fn weight(base: FactorBase, a: Natural, member: Int) -> Int {
   prime = Int(base.primes[member])
   others = a.divide_by_word(u64(prime)).0
-  inverse = small_primes.inverse(residue(others, prime), prime)
-  others.times_word(u64(inverse * base.square_roots[member] % prime))
+  small_primes.inverse(residue(others, prime), prime) * base.square_roots[member] % prime
 }
 
-// Solves 2a * x - offset = ±square_root, modulo the prime.
-fn Family.place_prime(edit self, at: Int, prime: Int, square_root: Int) {
-  inverse = small_primes.inverse(2 * residue(@a, prime) % prime, prime)
-  offset = residue(@offset, prime)
-  @first_hits[at] = u32((offset + square_root) * inverse % prime)
-  @second_hits[at] = u32((offset + prime - square_root) * inverse % prime)
-  for j in 0..@moves.size {
-    @moves[j][at] = u32(2 * residue(@terms[j], prime) * inverse % prime)
+// A family in small numbers, so that finding its hits takes no multiword arithmetic. a is the
+// product of the factors, and the first offset is a * (multiple - the sum of weight / factor).
+type Shape { factors: List<F64>, weights: List<F64>, multiple: F64 }
+
+// Solves 2a * x - offset = ±square_root modulo a block of primes, for the first offset. It also
+// sets how far each term moves those hits.
+simd fn Shape.place(
+  self,
+  moduli: Moduli,
+  square_roots: Residues,
+  edit moves: [Residues],
+) -> (Residues, Residues) {
+  // One inverse serves for every factor. Until it's known, `moves` has the products before each.
+  var product = [2.0; block_size]
+  for j, factor in @factors {
+    moves[j] = product
+    product = moduli.scaled(product, factor)
   }
+
+  var inverse = moduli.inverse(product), total = [@multiple; block_size]
+  spread = moduli.times(inverse, square_roots)
+  for j in reverse 0..@factors.size {
+    move = moduli.scaled(moduli.times(inverse, moves[j]), @weights[j])
+    total = by_lane(k => total[k] - move[k])
+    moves[j] = moduli.positive(move)
+    inverse = moduli.scaled(inverse, @factors[j])
+  }
+
+  // With every factor taken out, the inverse is that of 2.
+  middle = moduli.times(moduli.reduced(total), inverse)
+  (
+    moduli.positive(moduli.reduced(by_lane(k => middle[k] + spread[k]))),
+    moduli.positive(moduli.reduced(by_lane(k => middle[k] - spread[k]))),
+  )
 }
 
 // The last term keeps its sign, since changing every sign would give the same values again.

@@ -37,18 +37,14 @@ test "a sieved number shows every stage" with scenarios {
          0.000 s  Power test      not a perfect power
          0.000 s  Factor base     97 primes up to 937, and one large prime below 18,740
          0.000 s  Polynomials     multiplier 21, with 2,048 positions each
-         0.000 s  Sieve           130 of 130 relations (26 paired, 120 waiting) from 8 polynomials
-         0.000 s  Matrix          130 rows by 98 columns, with 1,318 bits set
-         0.000 s  Pruning         removed 5 rows in 1 round, leaving 125 rows by 90 columns
-         0.000 s  Four Russians   rank 92
-         0.000 s  Dependencies    38 independent, 32 extracted and checked
-         0.000 s  Dependency 1    x^2 = y^2 modulo the piece, from 33 relations
-                                  x = 9891427379526914503
-                                  y = 8555316599693356686
-                                  gcd(x - y, piece) = 1, which doesn't split it
-         0.000 s  Dependency 2    x^2 = y^2 modulo the piece, from 45 relations
-                                  x = 13798068286778465048
-                                  y = 4246997493377692815
+         0.000 s  Sieve           130 of 130 relations (52 paired, 202 waiting) from 8 polynomials
+         0.000 s  Matrix          130 rows by 98 columns, with 1,256 bits set
+         0.000 s  Pruning         removed 4 rows in 2 rounds, leaving 126 rows by 93 columns
+         0.000 s  Four Russians   rank 94
+         0.000 s  Dependencies    36 independent, 32 extracted and checked
+         0.000 s  Dependency 1    x^2 = y^2 modulo the piece, from 41 relations
+                                  x = 16296613470694240715
+                                  y = 10828498790692990073
                                   gcd(x - y, piece) = 4294967291
          0.000 s  Split           4294967291 * 4294967279
 

@@ -4,141 +4,106 @@
 // root squared minus the scaled number. The offset is odd, and its square is the scaled number
 // modulo a, so 8a divides every value. When a is a product of s primes from the base, there are
 // 2^(s - 1) such offsets, and stepping from one to the next takes just an addition for each prime.
-import arrays
+import ./bit_matrix
 import ./factor_base { FactorBase }
 import ./natural { Natural }
 import ./residues { Moduli, Residues, block_size, by_lane }
 import ./small_primes { residue }
 
-// The polynomials that share one value of a, and the one that's being sieved.
+// The polynomials that share one value of a, which is the product of the members' primes.
 //
-// The offset is a constant plus or minus each of the `terms`, and `index` picks the signs by a Gray
-// code. The base's prime i divides the values at `first_hits[i]` and `second_hits[i]`, and every
-// prime's length after them. Changing the sign of term j moves both by `moves[j][i]`. For a's own
-// primes, all of those are 0.
+// Term j is a * weight / prime, for member j. The first offset is `multiple` times a, less every
+// term. A polynomial's index picks terms by a Gray code, and its offset has their signs changed.
 pub type Family {
   pub readonly a: Natural,
-  pub readonly first_hits: List<u32>,
-  pub readonly second_hits: List<u32>,
-  offset: Natural,
-  terms: List<Natural>,
-  moves: List<List<u32>>,
-  index: Size,
+  pub readonly members: List<Member>,
+  first_offset: Natural,
+  doubled_terms: List<Natural>,
+  multiple: Int,
 }
 
-// `members` are the positions in the base of a's primes, none of which may divide the multiplier.
-// The values are smallest around the middle of an interval of this width.
-pub fn Family.new(base: FactorBase, members: [Int], width: Size) -> Family {
-  require 0 < members.size < width
+pub data Member { prime: u32, weight: u32 }
+
+// How one polynomial's offset differs from the last one's: by twice this term, up or down.
+pub data Step { term: Size, is_up: Bool }
+
+// `places` are those in the base of a's primes, none of which may divide the multiplier. The values
+// are smallest around the middle of an interval of this width.
+pub fn Family.new(base: FactorBase, places: [Int], width: Size) -> Family {
+  require 2 <= places.size < width
 
   var a = Natural(1)
-  for member in members { a = a.times_word(base.primes[member]) }
-  weights = members.map(member => weight(base, a, member))
-  terms = List.filled_by(members.size, j => {
-    a.divide_by_word(base.primes[members[j]]).0.times_word(u64(weights[j]))
-  })
+  for place in places { a = a.times_word(base.primes[place]) }
 
   var offset = a.times_word(u64(width)), multiple = width
-  for each in terms { offset = offset.minus(each) }
+  var members = List<Member>(), doubled_terms = List<Natural>()
+  for place in places {
+    // A term is a square root of the scaled number modulo its own prime, and the others divide it.
+    prime = base.primes[place]
+    others = a.divide_by_word(prime).0
+    weight = small_primes.inverse(residue(others, prime), prime) * base.square_roots[place] % prime
+    members.push(Member { prime, weight: u32(weight) })
+    doubled_terms.push(others.times_word(u64(2 * weight)))
+    offset = offset.minus(others.times_word(u64(weight)))
+  }
+
   if not offset.has_bit(0) { (offset, multiple) = (offset.minus(a), width - 1) }
+  Family { a, members, first_offset: offset, doubled_terms, multiple }
+}
 
-  shape = Shape {
-    factors: members.map(member => F64(base.primes[member])),
-    weights: weights.map(each => F64(each)),
-    multiple: F64(multiple),
+// The last term keeps its sign, since changing every sign would give the same values again.
+pub fn Family.size(self) -> Int { 1 << (@members.size - 1) }
+
+// Calls `visit` with each polynomial's index, and the step to it. The walk is a circle, which
+// leaves from index 0 and so comes to it last.
+pub inline fn Family.each_polynomial(self, visit: fn(Size, Step)) {
+  for count in 1..=@size() {
+    index = count % @size()
+    term = min(count.trailing_zeros(), @members.size - 2)
+    visit(index, Step { term, is_up: (gray_code(index) >> term) & 1 == 1 })
   }
-
-  var first_hits = List<u32>(), second_hits = List<u32>()
-  var moves = List.filled(terms.size - 1, List<u32>())
-  var block_moves = List.filled(terms.size, [0.0; block_size])
-  for start in 0..base.primes.size by block_size {
-    moduli = Moduli(base.primes[start..start + block_size])
-    roots = residues.of(base.square_roots[start..start + block_size])
-    (firsts, seconds) = shape.place(moduli, roots, edit block_moves)
-    first_hits.extend(whole(firsts))
-    second_hits.extend(whole(seconds))
-    for j, edit each in moves { each.extend(whole(block_moves[j])) }
-  }
-
-  Family { a, first_hits, second_hits, offset, terms, moves, index: 0 }
 }
 
-simd fn whole(values: Residues) -> [u32; block_size] {
-  arrays.map(values, value => u32(value.to_int_clamped(0, residues.prime_limit)))
+fn gray_code(index: Size) -> u64 { u64(index ^ (index >> 1)) }
+
+fn Family.offset(self, index: Size) -> Natural {
+  var offset = copy @first_offset
+  bit_matrix.each_bit(gray_code(index), j => { offset = offset.plus(@doubled_terms[j]) })
+  offset
 }
 
-// A term is a square root of the scaled number modulo one of a's primes, which the others all
-// divide. Returns how many times their product it is.
-fn weight(base: FactorBase, a: Natural, member: Int) -> Int {
-  prime = Int(base.primes[member])
-  others = a.divide_by_word(u64(prime)).0
-  small_primes.inverse(residue(others, prime), prime) * base.square_roots[member] % prime
+pub fn Family.root_at(self, index: Size, position: Size) -> Natural {
+  @a.times_word(u64(2 * position)).distance(@offset(index))
 }
-
-// A family in small numbers, so that finding its hits takes no multiword arithmetic. a is the
-// product of the factors, and the first offset is a * (multiple - the sum of weight / factor).
-type Shape { factors: List<F64>, weights: List<F64>, multiple: F64 }
 
 // Solves 2a * x - offset = ±square_root modulo a block of primes, for the first offset. It also
-// sets how far each term moves those hits.
-simd fn Shape.place(
+// sets how far each term moves those hits. For a's own primes, all of them are 0.
+pub inline fn Family.place(
   self,
   moduli: Moduli,
   square_roots: Residues,
   edit moves: [Residues],
 ) -> (Residues, Residues) {
-  // One inverse serves for every factor. Until it's known, `moves` has the products before each.
+  // One inverse serves for every member. Until it's known, `moves` has the products before each.
   var product = [2.0; block_size]
-  for j, factor in @factors {
+  for j, member in @members {
     moves[j] = product
-    product = moduli.scaled(product, factor)
+    product = moduli.scaled(product, F64(member.prime))
   }
 
-  var inverse = moduli.inverse(product), total = [@multiple; block_size]
+  var inverse = moduli.inverse(product), total = [F64(@multiple); block_size]
   spread = moduli.times(inverse, square_roots)
-  for j in reverse 0..@factors.size {
-    move = moduli.scaled(moduli.times(inverse, moves[j]), @weights[j])
+  for j, member in reverse @members {
+    move = moduli.scaled(moduli.times(inverse, moves[j]), F64(member.weight))
     total = by_lane(k => total[k] - move[k])
     moves[j] = moduli.positive(move)
-    inverse = moduli.scaled(inverse, @factors[j])
+    inverse = moduli.scaled(inverse, F64(member.prime))
   }
 
-  // With every factor taken out, the inverse is that of 2.
+  // With every member taken out, the inverse is that of 2.
   middle = moduli.times(moduli.reduced(total), inverse)
   (
     moduli.positive(moduli.reduced(by_lane(k => middle[k] + spread[k]))),
     moduli.positive(moduli.reduced(by_lane(k => middle[k] - spread[k]))),
   )
-}
-
-// The last term keeps its sign, since changing every sign would give the same values again.
-pub fn Family.size(self) -> Int { 1 << @moves.size }
-
-// Steps to the next polynomial, or returns false if this is the last.
-pub fn Family.advance(edit self, base: FactorBase) -> Bool {
-  if @index + 1 == @size() { return false }
-
-  @index += 1
-  changed = @index.trailing_zeros()
-  is_up = (@index >> (changed + 1)) & 1 == 0
-  change = @terms[changed].times_word(2)
-  @offset = if is_up { @offset.plus(change) } else { @offset.minus(change) }
-  move_hits(edit @first_hits, @moves[changed], base.primes, is_up)
-  move_hits(edit @second_hits, @moves[changed], base.primes, is_up)
-  true
-}
-
-pub fn Family.root_at(self, position: Size) -> Natural {
-  @a.times_word(u64(2 * position)).distance(@offset)
-}
-
-// Adds or subtracts modulo each prime. Of the two candidates, the wrong one is too large or has
-// wrapped around, so the smaller is right.
-simd fn move_hits(edit hits: [u32], moves: [u32], primes: [u32], is_up: Bool) {
-  require moves.size == hits.size, primes.size == hits.size
-
-  for at in 0..hits.size {
-    moved = hits[at] +% if is_up { moves[at] } else { primes[at] -% moves[at] }
-    hits[at] = min(moved, moved -% primes[at])
-  }
 }

@@ -1,26 +1,33 @@
 import ./numbers { number }
 
-test "each polynomial is new, 8a divides its values, and each prime hits where it's said to" {
+fn sample_family(base: FactorBase) -> Family {
+  Family(base, [25, 27, 28, 31][..each(2, 3, 4)], 512)
+}
+
+test "each polynomial is new, and 8a divides its values" {
   base = FactorBase(number(each("4295229443", "340282366920938463463374607431768211457")), 32)
-  members = [25, 27, 28, 31][..each(1, 2, 4)].list()
-  var family = Family(base, members, 512), offsets = Set<Text>()
-  loop {
+  family = sample_family(base)
+  var offsets = Set<Text>()
+  family.each_polynomial((index, _) => {
     // Offsets that differ by a multiple of a, or only in sign, would give the same values.
-    remainder = family.offset.modulo(family.a)
+    remainder = family.offset(index).modulo(family.a)
     offsets.extend(["{remainder}", "{family.a.minus(remainder)}"])
 
     for position in 0..512 {
-      value = family.root_at(position).to_power(2).distance(base.scaled)
+      value = family.root_at(index, position).to_power(2).distance(base.scaled)
       expect value.modulo(family.a.times_word(8)).is_zero()
-      for at, prime in base.primes {
-        if members.has(at) { continue }
-        hits = [family.first_hits[at], family.second_hits[at]]
-        expect (residue(value, prime) == 0) == hits.has(u32(position % prime))
-      }
     }
+  })
 
-    if not family.advance(base) { break }
-  }
+  expect offsets.size == 2 * family.size() and family.size() == 1 << (family.members.size - 1)
+}
 
-  expect offsets.size == 2 * family.size() and family.size() == 1 << (members.size - 1)
+test "each step leads from one offset to the next" {
+  family = sample_family(FactorBase(number("4295229443"), 32))
+  var offset = family.offset(0)
+  family.each_polynomial((index, step) => {
+    change = family.doubled_terms[step.term]
+    offset = if step.is_up { offset.plus(change) } else { offset.minus(change) }
+    expect offset == family.offset(index)
+  })
 }

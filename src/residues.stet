@@ -13,7 +13,7 @@ pub type Residues = [F64; block_size]
 
 pub type Moduli {
   pub readonly primes: Residues,
-  reciprocals: Residues,
+  pub readonly reciprocals: Residues,
   exponents: [u64; block_size],
 }
 

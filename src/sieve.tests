@@ -34,37 +34,20 @@ test "every relation is true, and its factors are prime" {
   }
 }
 
-test "a total is the sum of the logarithms of the sieved primes that hit there" {
-  sieve = sieve_for(number(samples[each(0, 1)]))
-  family = Family(sieve.base, [28, 31], sieve.width)
-  var totals = List.filled(sieve.width + spare_totals, u8(0))
-  for band in sieve.bands { sieve.add_logs(edit totals, band, family, sieve.logs) }
-  for position in 0..sieve.width {
-    var expected = 0
-    for at in sieve.skipped_count..sieve.base.primes.size {
-      hits = [family.first_hits[at], family.second_hits[at]]
-      expected += hits.count(hit => hit == position % sieve.base.primes[at]) * sieve.logs[at]
-    }
-
-    expect totals[position] == expected
-  }
-}
-
 // A sieve trades some relations for speed, but one that lost most of them would only seem slow.
 test "it finds most of the values that dividing at every position shows to be smooth" {
   sieve = sieve_for(number(samples[1]))
   var chooser = Chooser(sieve.base, sieve.width, 1)
   members = chooser.next_members()
-  var family = Family(sieve.base, members, sieve.width), smooth = List<Natural>()
-  loop {
+  family = Family(sieve.base, members, sieve.width)
+  var smooth = List<Natural>()
+  for index in 0..family.size() {
     for position in 0..sieve.width {
-      root = family.root_at(position)
+      root = family.root_at(index, position)
       var rest = root.times(root).distance(sieve.base.scaled)
       for prime in [u32(2)] + sieve.base.primes { _ = rest.divide_out(prime) }
       if rest.is_one() { smooth.push(root) }
     }
-
-    if not family.advance(sieve.base) { break }
   }
 
   roots = sieve.harvest(members).relations.map(relation => relation.root)

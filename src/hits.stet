@@ -1,0 +1,376 @@
+// Where in the interval each prime divides the values of the polynomial that's being sieved.
+//
+// All of it is kept in 16 bits, so that one vector has a whole block of primes. A small prime is
+// shorter than the interval, and its two hits repeat along it. A large prime's hits land in it
+// once at most, and usually not at all.
+import hint
+import masks
+import ./bit_matrix { each_bit }
+import ./factor_base { FactorBase }
+import ./polynomials { Family, Step }
+import ./residues { Lane, Moduli, Residues, block_size }
+
+// A position plus a small prime has to fit in 16 bits.
+pub const max_width = 1 << 15
+
+pub type Width = Int where 0 < it <= max_width
+type Lanes = [u16; block_size]
+
+// There's a total for every u16, so that a hit needn't be tested for being in the interval.
+pub type Totals = [u8; 1 << 16]
+
+// What's the same for every polynomial. The first primes are skipped by the sieve, and there's one
+// of `skipped_logs` for each. Small prime i divides a u16 just when that number times `inverses[i]`
+// wraps around to at most `quotient_limits[i]`.
+pub type Layout {
+  small_primes: List<u16>,
+  inverses: List<u16>,
+  quotient_limits: List<u16>,
+  skipped_logs: List<u16>,
+  small_bands: List<Band>,
+  large_blocks: List<LargeBlock>,
+  large_bands: List<Band>,
+}
+
+// A run of small primes or of large blocks. They have about the same logarithm, and each hit comes
+// round `hit_count` times in the interval, or once less.
+data Band { start: Size, end: Size, log: u8, hit_count: Size }
+
+// Each prime's low 16 bits, and the interval's width in 65,536ths of that prime.
+type LargeBlock { low: Lanes, reach: Lanes }
+
+// Residues modulo large primes, as their low bits and as 65,536ths of the prime. Adding fractions
+// carries when the sum passes the prime, and that says when to take the prime from the low bits.
+//
+// The fractions are rounded down, so a carry can come a little late. That loses about one hit in a
+// thousand, at the very start of the interval, but never makes a false one: the low bits are always
+// those of a true hit, which is short of 65,536 whenever its fraction is within the reach.
+type Spots { fraction: Lanes, low: Lanes }
+
+// Changing the sign of the family's term j moves both hits of each prime by `moves[j]`. `landings`
+// has the positions that the large primes hit, and `landing_ends` cuts it up by their bands.
+pub type Hits {
+  firsts: List<u16>,
+  seconds: List<u16>,
+  large: List<[Spots; 2]>,
+  moves: List<Moves>,
+  landings: List<u16>,
+  landing_ends: List<Size>,
+}
+
+type Moves { small: List<u16>, large: List<Spots> }
+
+// The block in which the primes pass the width counts as large, so its first few lose some hits.
+pub fn Layout.new(base: FactorBase, width: Width, skipped_count: Size) -> Layout {
+  require skipped_count % block_size == 0
+
+  small_count = base.primes.partition_point(prime => prime < width).round_down(block_size)
+  small_primes = base.primes[..small_count].map(prime => u16(prime))
+  large_blocks = base.primes[small_count..].chunks(block_size).list()
+  Layout {
+    inverses: small_primes.map(prime => wrapping_inverse(prime)),
+    quotient_limits: small_primes.map(prime => u16.max_value() / prime),
+    skipped_logs: base.primes[..skipped_count].map(prime => u16(rounded_log(prime))),
+    small_bands: bands(skipped_count, small_count, at => {
+      (rounded_log(base.primes[at]), width.ceil_div(base.primes[at]))
+    }),
+    large_blocks: large_blocks.map(primes => LargeBlock {
+      low: lanes(k => u16.wrap(primes[k])),
+      reach: lanes(k => u16(min((width << 16).ceil_div(primes[k]), u16.max_value()))),
+    }),
+    large_bands: bands(
+      0,
+      large_blocks.size,
+      at => (rounded_log(large_blocks[at][block_size / 2]), 1),
+    ),
+    small_primes,
+  }
+}
+
+// Cuts a range into runs that have the same logarithm and count of hits.
+fn bands(start: Size, end: Size, describe: fn(Int) -> (u8, Size)) -> List<Band> {
+  var found = List<Band>()
+  for at in start..end {
+    (log, hit_count) = describe(at)
+    if edit found.last() is some(band) and band.log == log and band.hit_count == hit_count {
+      band.end += 1
+    } else {
+      found.push(Band { start: at, end: at + 1, log, hit_count })
+    }
+  }
+
+  found
+}
+
+// Half the bits of the square, rounded down, are the nearest whole number to the logarithm.
+fn rounded_log(prime: u32) -> u8 { u8((Int(prime) * prime).bit_width() / 2) }
+
+// An odd number is its own inverse to 3 bits, and each of Newton's steps doubles that.
+fn wrapping_inverse(odd: u16) -> u16 {
+  var inverse = odd
+  for _ in 0..3 { inverse = inverse *% (2 -% odd *% inverse) }
+  inverse
+}
+
+inline fn lanes(value: fn(Lane) -> u16) -> Lanes {
+  var row = [u16(0); block_size]
+  for k in 0..block_size { row[k] = value(k) }
+  row
+}
+
+// Returns the hits for the family's first offset, which have to be moved before they're used. Those
+// of a's own primes mean nothing.
+pub simd fn Hits.new(base: FactorBase, layout: Layout, family: Family) -> Hits {
+  var hits = Hits.reserved(layout, family.members.size - 1)
+  var moves = List.filled(family.members.size, [0.0; block_size])
+  for start in 0..base.primes.size by block_size {
+    moduli = Moduli(base.primes[start..start + block_size])
+    roots = residues.of(base.square_roots[start..start + block_size])
+    (first, second) = family.place(moduli, roots, edit moves)
+    if start < layout.small_primes.size {
+      hits.firsts.extend(low_bits(first))
+      hits.seconds.extend(low_bits(second))
+      for j, edit each in hits.moves { each.small.extend(low_bits(moves[j])) }
+    } else {
+      hits.large.push([Spots(first, moduli), Spots(second, moduli)])
+      for j, edit each in hits.moves { each.large.push(Spots(moves[j], moduli)) }
+    }
+  }
+
+  hits
+}
+
+fn Hits.reserved(layout: Layout, move_count: Size) -> Hits {
+  (small, large) = (layout.small_primes.size, layout.large_blocks.size)
+  Hits {
+    firsts: with_room<u16>(small),
+    seconds: with_room<u16>(small),
+    large: with_room<[Spots; 2]>(large),
+    moves: List.filled_by(move_count, _ => Moves {
+      small: with_room<u16>(small),
+      large: with_room<Spots>(large),
+    }),
+    landings: List.filled(2 * block_size * large, 0),
+    landing_ends: List.filled(layout.large_bands.size + 1, 0),
+  }
+}
+
+fn with_room<T>(size: Size) -> List<T> {
+  var items = List<T>()
+  items.reserve_exact(size)
+  items
+}
+
+inline fn low_bits(values: Residues) -> Lanes {
+  lanes(k => u16.wrap(values[k].to_int_clamped(0, residues.prime_limit)))
+}
+
+inline fn Spots.new(values: Residues, moduli: Moduli) -> Spots {
+  fractions = residues.by_lane(k => values[k] * 65_536.0 * moduli.reciprocals[k])
+  Spots { fraction: low_bits(fractions), low: low_bits(values) }
+}
+
+// Steps to the family's next polynomial.
+pub fn Hits.move(edit self, layout: Layout, step: Step) {
+  moves = @moves[step.term]
+  move_small(edit @firsts, edit @seconds, moves.small, layout.small_primes, step.is_up)
+
+  var count: Size = 0
+  for at, band in layout.large_bands {
+    edit large = @large[band.start..band.end]
+    (moved, blocks) = (moves.large[band.start..band.end], layout.large_blocks[band.start..band.end])
+    count += move_large(edit large, moved, blocks, step.is_up, edit @landings[count..])
+    @landing_ends[at + 1] = count
+  }
+}
+
+// Adds each prime's logarithm to the totals at its hits, apart from the primes that are skipped.
+// Most of the time goes here. A total stays below 256, as a value has fewer bits than that.
+pub fn Hits.add_logs(self, layout: Layout, edit totals: Totals) {
+  for band in layout.small_bands {
+    (start, end) = (band.start, band.end)
+    add_repeating(
+      edit totals,
+      layout.small_primes[start..end],
+      @firsts[start..end],
+      @seconds[start..end],
+      band,
+    )
+  }
+
+  for at, band in layout.large_bands {
+    add_once(edit totals, @landings[@landing_ends[at]..@landing_ends[at + 1]], band.log)
+  }
+}
+
+// The last hit may be past the interval, which saves a branch.
+fn add_repeating(edit totals: Totals, primes: [u16], firsts: [u16], seconds: [u16], band: Band) {
+  require firsts.size == primes.size, seconds.size == primes.size
+
+  hint.no_inline()
+  (log, hit_count) = (band.log, band.hit_count)
+  for at, prime in primes {
+    var first = firsts[at], second = seconds[at]
+    for _ in 0..hit_count {
+      totals[first] = totals[first] +% log
+      totals[second] = totals[second] +% log
+      first = first +% prime
+      second = second +% prime
+    }
+  }
+}
+
+fn add_once(edit totals: Totals, positions: [u16], log: u8) {
+  hint.no_inline()
+  for position in positions { totals[position] = totals[position] +% log }
+}
+
+// Of the two candidates for each hit, the wrong one is too large or has wrapped around, so the
+// smaller is right.
+simd fn move_small(
+  edit firsts: [u16],
+  edit seconds: [u16],
+  moves: [u16],
+  primes: [u16],
+  is_up: Bool,
+) {
+  require firsts.size == primes.size, seconds.size == primes.size, moves.size == primes.size
+
+  for start in 0..primes.size - block_size + 1 by block_size {
+    prime = lanes(k => primes[start + k])
+    move = lanes(k => if is_up { moves[start + k] } else { prime[k] -% moves[start + k] })
+    first = lanes(k => firsts[start + k] +% move[k])
+    second = lanes(k => seconds[start + k] +% move[k])
+    for k in 0..block_size { firsts[start + k] = min(first[k], first[k] -% prime[k]) }
+    for k in 0..block_size { seconds[start + k] = min(second[k], second[k] -% prime[k]) }
+  }
+}
+
+// Also writes the positions where the moved hits land, and returns how many there are. A few may be
+// just past the interval.
+simd fn move_large(
+  edit large: [[Spots; 2]],
+  moves: [Spots],
+  blocks: [LargeBlock],
+  is_up: Bool,
+  edit landings: [u16],
+) -> Size {
+  require large.size == blocks.size, moves.size == blocks.size
+
+  var count: Size = 0
+  for at in 0..blocks.size {
+    edit window = landings[count..count + 2 * block_size]
+    var added: Size = 0
+    for side in 0..2 {
+      spots = if is_up {
+        large[at][side].plus(moves[at], blocks[at].low)
+      } else {
+        large[at][side].minus(moves[at], blocks[at].low)
+      }
+
+      large[at][side] = spots
+      inside = masks.bitmask_x32(k => spots.fraction[k] < blocks[at].reach[k])
+      for group in 0..block_size / group_size {
+        mask = u8.wrap(inside >> (group * group_size))
+        var lows = [u16(0); group_size], packed = [u16(0); group_size]
+        for k in 0..group_size { lows[k] = spots.low[group * group_size + k] }
+        for k in 0..group_size { packed[k] = lows[Int(packing_orders[mask][k] & 7)] }
+        for k in 0..group_size { window[added + k] = packed[k] }
+        added += mask.count_ones()
+      }
+    }
+
+    count += added
+  }
+
+  count
+}
+
+inline fn Spots.plus(self, move: Spots, prime: Lanes) -> Spots {
+  fraction = lanes(k => @fraction[k] +% move.fraction[k])
+  sum = lanes(k => @low[k] +% move.low[k])
+  low = lanes(k => if fraction[k] < move.fraction[k] { sum[k] -% prime[k] } else { sum[k] })
+  Spots { fraction, low }
+}
+
+inline fn Spots.minus(self, move: Spots, prime: Lanes) -> Spots {
+  rest = lanes(k => @low[k] -% move.low[k])
+  low = lanes(k => if @fraction[k] < move.fraction[k] { rest[k] +% prime[k] } else { rest[k] })
+  Spots { fraction: lanes(k => @fraction[k] -% move.fraction[k]), low }
+}
+
+// Hits are packed this many lanes at a time. For each mask, the table lists the lanes that it has.
+const group_size = 8
+const packing_orders: [[u16; group_size]; 1 << group_size] = all_packing_orders()
+
+fn all_packing_orders() -> [[u16; group_size]; 1 << group_size] {
+  var orders = [[u16(0); group_size]; 1 << group_size]
+  for mask in 0..1 << group_size {
+    var count = 0
+    each_bit(u64(mask), lane => {
+      orders[mask][count] = u16(lane)
+      count += 1
+    })
+  }
+
+  orders
+}
+
+// Has a bit for each small prime of the block at `start`, which says whether it hits the position.
+inline fn Hits.small_mask(self, layout: Layout, start: Size, position: u16) -> u32 {
+  end = start + block_size
+  (primes, inverses, limits) = (
+    layout.small_primes[start..end],
+    layout.inverses[start..end],
+    layout.quotient_limits[start..end],
+  )
+  (firsts, seconds) = (@firsts[start..end], @seconds[start..end])
+  masks.bitmask_x32(
+    k => is_hit(position +% primes[k], firsts[k], seconds[k], inverses[k], limits[k])
+  )
+}
+
+// `ahead` is the position plus the prime, so that it's past both hits.
+inline fn is_hit(ahead: u16, first: u16, second: u16, inverse: u16, limit: u16) -> Bool {
+  min((ahead -% first) *% inverse, (ahead -% second) *% inverse) <= limit
+}
+
+// Returns the sum of the logarithms of the skipped primes that hit the position.
+pub inline fn Hits.skipped_logs(self, layout: Layout, position: u16) -> u16 {
+  size = layout.skipped_logs.size
+  (primes, inverses, limits) =
+    (layout.small_primes[..size], layout.inverses[..size], layout.quotient_limits[..size])
+  (firsts, seconds, logs) = (@firsts[..size], @seconds[..size], layout.skipped_logs[..size])
+  var sums = [u16(0); block_size]
+  for start in 0..size - block_size + 1 by block_size {
+    for k in 0..block_size {
+      at = start + k
+      hit = is_hit(position +% primes[at], firsts[at], seconds[at], inverses[at], limits[at])
+      sums[k] = if hit { sums[k] +% logs[at] } else { sums[k] }
+    }
+  }
+
+  var sum: u16 = 0
+  for k in 0..block_size { sum = sum +% sums[k] }
+  sum
+}
+
+// Replaces `found` with the places in the base of the primes that hit the position, in order.
+pub simd fn Hits.list_primes_at(self, layout: Layout, position: u16, edit found: List<Int>) {
+  found.clear()
+  small_count = layout.small_primes.size
+  for start in 0..small_count by block_size {
+    each_bit(@small_mask(layout, start, position), k => found.push(start + k))
+  }
+
+  for at, pair in @large {
+    alike = masks.bitmask_x32(k => pair[0].low[k] == position)
+      | masks.bitmask_x32(k => pair[1].low[k] == position)
+    each_bit(alike, k => {
+      reach = layout.large_blocks[at].reach[k]
+      if pair.any(spots => spots.low[k] == position and spots.fraction[k] < reach) {
+        found.push(small_count + at * block_size + k)
+      }
+    })
+  }
+}

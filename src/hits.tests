@@ -1,0 +1,94 @@
+// The hits are compared with dividing each value by each prime.
+import ./numbers { number }
+import ./small_primes { residue }
+
+const samples: List<Text> = ["4295229443", "340282366920938463463374607431768211457"]
+
+// Returns the places of the primes that divide the value, apart from a's own.
+fn dividing(base: FactorBase, family: Family, index: Size, position: Size) -> List<Int> {
+  value = family.root_at(index, position).to_power(2).distance(base.scaled)
+  others(base, family, List.filled_by(base.primes.size, at => at))
+    .filter(at => residue(value, base.primes[at]) == 0)
+}
+
+fn others(base: FactorBase, family: Family, places: [Int]) -> List<Int> {
+  places.filter(at => not family.members.any(member => member.prime == base.primes[at]))
+}
+
+fn listed(hits: Hits, layout: Layout, position: Size) -> List<Int> {
+  var places = List<Int>()
+  hits.list_primes_at(layout, u16(position), edit places)
+  places
+}
+
+test "each small prime hits just where it divides" {
+  base = FactorBase(number(each(samples)), 64)
+  layout = Layout(base, 1024, 0)
+  expect layout.large_blocks.is_empty()
+
+  family = Family(base, [25, 27, 28, 31][..each(2, 4)], 1024)
+  var hits = Hits(base, layout, family)
+  family.each_polynomial((index, step) => {
+    hits.move(layout, step)
+    for position in 0..1024 {
+      expect others(base, family, listed(hits, layout, position))
+        == dividing(base, family, index, position)
+    }
+  })
+}
+
+// The largest of these primes are longer than 16 bits.
+test "a large prime never hits where it doesn't divide, and seldom misses" {
+  base = FactorBase(number(samples[1]), 4800)
+  layout = Layout(base, max_width, 0)
+  expect base.largest_prime() > 90_000
+
+  family = Family(base, [125, 127, 128, 131, 140], max_width)
+  var hits = Hits(base, layout, family), found_count = 0, true_count = 0
+  family.each_polynomial((index, step) => {
+    hits.move(layout, step)
+    for position in [0, 1, 2, 77, 10_000, 20_011, 30_000, max_width - 2, max_width - 1] {
+      found = others(base, family, listed(hits, layout, position))
+      expected = dividing(base, family, index, position)
+      expect found.all(at => expected.has(at))
+      if 77 <= position <= 30_000 {
+        found_count += found.count(at => at >= layout.small_primes.size)
+        true_count += expected.count(at => at >= layout.small_primes.size)
+      }
+    }
+  })
+
+  expect true_count > 0 and found_count == true_count
+}
+
+test "a total is the sum of the logarithms of the primes that hit there" {
+  base = FactorBase(number(each(samples)), 256)
+  skipped_count = each(0, 32)
+  layout = Layout(base, 1024, skipped_count)
+  family = Family(base, [28, 31, 40], 1024)
+  small_count = layout.small_primes.size
+  var hits = Hits(base, layout, family)
+  family.each_polynomial((_, step) => {
+    var totals: Totals = [0; 1 << 16]
+    hits.move(layout, step)
+    hits.add_logs(layout, edit totals)
+    for position in 0..1024 {
+      var sieved = 0, skipped = 0
+      for at in listed(hits, layout, position) {
+        // A block of large primes has one logarithm, that of its middle prime.
+        like = if at < small_count { at } else { at.round_down(block_size) + block_size / 2 }
+        log = F64(base.primes[like]).log2().round().to_int_clamped(0, 255)
+        count = if at < small_count {
+          [hits.firsts[at], hits.seconds[at]].count(hit => hit == position % base.primes[at])
+        } else {
+          spots = hits.large[(at - small_count) / block_size]
+          spots.count(each => each.low[at % block_size] == position)
+        }
+
+        if at < skipped_count { skipped += log } else { sieved += count * log }
+      }
+
+      expect totals[position] == sieved and hits.skipped_logs(layout, u16(position)) == skipped
+    }
+  })
+}

@@ -8,11 +8,17 @@ import ./small_primes { Modulus, jacobi, residue }
 const multiplier_limit = 256
 const scoring_primes: List<Modulus> = small_primes.below(1000)
 
+// Where a prime is in the base.
+pub type Place = u16
+
+pub const max_size = 1 << 16
+
 // `scaled` is the number times the multiplier, and is 1 modulo 8. The primes are odd and rising,
 // and `square_roots` has a root of `scaled` for each. That's 0 if the prime divides the multiplier.
 pub type FactorBase {
   pub readonly multiplier: Int,
   pub readonly scaled: Natural,
+  pub readonly scaled_size: F64,
   pub readonly primes: List<u32>,
   pub readonly square_roots: List<u32>,
 }
@@ -21,11 +27,18 @@ pub type FactorBase {
 pub data LuckyDivisor { prime: Int }
 
 pub fn FactorBase.new(number: Natural, size: Size) -> FactorBase {
-  require number.has_bit(0), size > 0
+  require number.has_bit(0), 0 < size <= max_size
 
   multiplier = best_multiplier(number)
   scaled = number.times_word(u64(multiplier))
-  var base = FactorBase { multiplier, scaled, primes: [], square_roots: [] }
+  var base = FactorBase {
+    multiplier,
+    scaled,
+    scaled_size: scaled.to_float(),
+    primes: [],
+    square_roots: [],
+  }
+
   var done = 2, limit = 16 * size
   loop {
     for prime in small_primes.below(limit).filter(prime => prime > done) {

@@ -6,9 +6,10 @@
 import hint
 import masks
 import ./bit_matrix { each_bit }
-import ./factor_base { FactorBase }
+import ./factor_base { FactorBase, Place }
 import ./polynomials { Family, Step }
 import ./residues { Lane, Moduli, Residues, block_size }
+import ./small_primes as words { wrapping_inverse }
 
 // A position plus a small prime has to fit in 16 bits.
 pub const max_width = 1 << 15
@@ -61,14 +62,18 @@ pub type Hits {
 type Moves { small: List<u16>, large: List<Spots> }
 
 // The block in which the primes pass the width counts as large, so its first few lose some hits.
+pub fn count_small(base: FactorBase, width: Width) -> Size {
+  base.primes.partition_point(prime => prime < width).round_down(block_size)
+}
+
 pub fn Layout.new(base: FactorBase, width: Width, skipped_count: Size) -> Layout {
   require skipped_count % block_size == 0
 
-  small_count = base.primes.partition_point(prime => prime < width).round_down(block_size)
+  small_count = count_small(base, width)
   small_primes = base.primes[..small_count].map(prime => u16(prime))
   large_blocks = base.primes[small_count..].chunks(block_size).list()
   Layout {
-    inverses: small_primes.map(prime => wrapping_inverse(prime)),
+    inverses: small_primes.map(prime => u16.wrap(wrapping_inverse(prime))),
     quotient_limits: small_primes.map(prime => u16.max_value() / prime),
     skipped_logs: base.primes[..skipped_count].map(prime => u16(rounded_log(prime))),
     small_bands: bands(skipped_count, small_count, at => {
@@ -104,13 +109,6 @@ fn bands(start: Size, end: Size, describe: fn(Int) -> (u8, Size)) -> List<Band> 
 
 // Half the bits of the square, rounded down, are the nearest whole number to the logarithm.
 fn rounded_log(prime: u32) -> u8 { u8((Int(prime) * prime).bit_width() / 2) }
-
-// An odd number is its own inverse to 3 bits, and each of Newton's steps doubles that.
-fn wrapping_inverse(odd: u16) -> u16 {
-  var inverse = odd
-  for _ in 0..3 { inverse = inverse *% (2 -% odd *% inverse) }
-  inverse
-}
 
 inline fn lanes(value: fn(Lane) -> u16) -> Lanes {
   var row = [u16(0); block_size]
@@ -356,11 +354,11 @@ pub inline fn Hits.skipped_logs(self, layout: Layout, position: u16) -> u16 {
 }
 
 // Replaces `found` with the places in the base of the primes that hit the position, in order.
-pub simd fn Hits.list_primes_at(self, layout: Layout, position: u16, edit found: List<Int>) {
+pub simd fn Hits.list_primes_at(self, layout: Layout, position: u16, edit found: List<Place>) {
   found.clear()
   small_count = layout.small_primes.size
   for start in 0..small_count by block_size {
-    each_bit(@small_mask(layout, start, position), k => found.push(start + k))
+    each_bit(@small_mask(layout, start, position), k => found.push(Place(start + k)))
   }
 
   for at, pair in @large {
@@ -369,7 +367,7 @@ pub simd fn Hits.list_primes_at(self, layout: Layout, position: u16, edit found:
     each_bit(alike, k => {
       reach = layout.large_blocks[at].reach[k]
       if pair.any(spots => spots.low[k] == position and spots.fraction[k] < reach) {
-        found.push(small_count + at * block_size + k)
+        found.push(Place(small_count + at * block_size + k))
       }
     })
   }

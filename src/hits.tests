@@ -1,6 +1,5 @@
 // The hits are compared with dividing each value by each prime.
 import ./numbers { number }
-import ./small_primes { residue }
 
 const samples: List<Text> = ["4295229443", "340282366920938463463374607431768211457"]
 
@@ -8,7 +7,7 @@ const samples: List<Text> = ["4295229443", "340282366920938463463374607431768211
 fn dividing(base: FactorBase, family: Family, index: Size, position: Size) -> List<Int> {
   value = family.root_at(index, position).to_power(2).distance(base.scaled)
   others(base, family, List.filled_by(base.primes.size, at => at))
-    .filter(at => residue(value, base.primes[at]) == 0)
+    .filter(at => words.residue(value, base.primes[at]) == 0)
 }
 
 fn others(base: FactorBase, family: Family, places: [Int]) -> List<Int> {
@@ -16,9 +15,9 @@ fn others(base: FactorBase, family: Family, places: [Int]) -> List<Int> {
 }
 
 fn listed(hits: Hits, layout: Layout, position: Size) -> List<Int> {
-  var places = List<Int>()
+  var places = List<Place>()
   hits.list_primes_at(layout, u16(position), edit places)
-  places
+  places.map(place => Int(place))
 }
 
 test "each small prime hits just where it divides" {
@@ -28,11 +27,11 @@ test "each small prime hits just where it divides" {
 
   family = Family(base, [25, 27, 28, 31][..each(2, 4)], 1024)
   var hits = Hits(base, layout, family)
-  family.each_polynomial((index, step) => {
+  family.each_polynomial((polynomial, step) => {
     hits.move(layout, step)
     for position in 0..1024 {
       expect others(base, family, listed(hits, layout, position))
-        == dividing(base, family, index, position)
+        == dividing(base, family, polynomial.index, position)
     }
   })
 }
@@ -45,11 +44,11 @@ test "a large prime never hits where it doesn't divide, and seldom misses" {
 
   family = Family(base, [125, 127, 128, 131, 140], max_width)
   var hits = Hits(base, layout, family), found_count = 0, true_count = 0
-  family.each_polynomial((index, step) => {
+  family.each_polynomial((polynomial, step) => {
     hits.move(layout, step)
     for position in [0, 1, 2, 77, 10_000, 20_011, 30_000, max_width - 2, max_width - 1] {
       found = others(base, family, listed(hits, layout, position))
-      expected = dividing(base, family, index, position)
+      expected = dividing(base, family, polynomial.index, position)
       expect found.all(at => expected.has(at))
       if 77 <= position <= 30_000 {
         found_count += found.count(at => at >= layout.small_primes.size)

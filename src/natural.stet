@@ -59,6 +59,13 @@ pub fn Natural.trailing_zeros(self) -> Size {
   at * limb_bits + @limbs[at].trailing_zeros()
 }
 
+// This is within a few of a float's last bits.
+pub fn Natural.to_float(self) -> F64 {
+  var total = 0.0
+  for limb in reverse @limbs { total = total * 18_446_744_073_709_551_616.0 + F64(limb) }
+  total
+}
+
 // This is as exact as a float can be. The number can't be zero.
 pub fn Natural.log2(self) -> F64 {
   dropped = max(@bit_width() - limb_bits, 0)

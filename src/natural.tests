@@ -47,6 +47,7 @@ test "bits and shifts agree with the reference" (x: List<Limb>, bits: u8) {
   if not a.is_zero() { expect a.trailing_zeros() == reference(a).trailing_zeros() }
 }
 
+expect (Natural(10).to_power(100).to_float() / 1e100).is_near(1.0, 1e-15)
 expect Natural(3).to_power(500).log2().is_near(792.481_250_360_578, 1e-9)
 
 fn expect_division(a: Natural, b: Natural) {

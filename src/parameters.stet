@@ -28,7 +28,7 @@ table Tier | bits: Int | base_size: Size | width: Width | large_factor: Int | sk
   digits_70  | 233 | 11_000 | 32_768 | 100 | 128 | 34
   digits_80  | 266 | 22_000 | 32_768 | 120 | 128 | 38
   digits_90  | 299 | 45_000 | 32_768 | 150 | 128 | 42
-  digits_100 | 333 | 80_000 | 32_768 | 150 | 128 | 44
+  digits_100 | 333 | 65_536 | 32_768 | 150 | 128 | 44
 }
 
 // The last row covers every number of this many digits.

@@ -5,7 +5,7 @@
 // modulo a, so 8a divides every value. When a is a product of s primes from the base, there are
 // 2^(s - 1) such offsets, and stepping from one to the next takes just an addition for each prime.
 import ./bit_matrix
-import ./factor_base { FactorBase }
+import ./factor_base { FactorBase, Place }
 import ./natural { Natural }
 import ./residues { Moduli, Residues, block_size, by_lane }
 import ./small_primes { residue }
@@ -22,7 +22,13 @@ pub type Family {
   multiple: Int,
 }
 
-pub data Member { prime: u32, weight: u32 }
+pub data Member { place: Place, prime: u32, weight: u32 }
+
+// What's enough to know of a long number while sieving: its low word, and about how large it is.
+// It may be negative.
+pub data Sketch { low: u64, size: F64 }
+
+pub data Polynomial { index: Size, a: Sketch, offset: Sketch }
 
 // How one polynomial's offset differs from the last one's: by twice this term, up or down.
 pub data Step { term: Size, is_up: Bool }
@@ -42,7 +48,7 @@ pub fn Family.new(base: FactorBase, places: [Int], width: Size) -> Family {
     prime = base.primes[place]
     others = a.divide_by_word(prime).0
     weight = small_primes.inverse(residue(others, prime), prime) * base.square_roots[place] % prime
-    members.push(Member { prime, weight: u32(weight) })
+    members.push(Member { place: Place(place), prime, weight: u32(weight) })
     doubled_terms.push(others.times_word(u64(2 * weight)))
     offset = offset.minus(others.times_word(u64(weight)))
   }
@@ -54,14 +60,41 @@ pub fn Family.new(base: FactorBase, places: [Int], width: Size) -> Family {
 // The last term keeps its sign, since changing every sign would give the same values again.
 pub fn Family.size(self) -> Int { 1 << (@members.size - 1) }
 
-// Calls `visit` with each polynomial's index, and the step to it. The walk is a circle, which
-// leaves from index 0 and so comes to it last.
-pub inline fn Family.each_polynomial(self, visit: fn(Size, Step)) {
+pub fn Family.has_member(self, place: Place) -> Bool {
+  @members.any(member => member.place == place)
+}
+
+// Calls `visit` with each polynomial, and the step to it. The walk is a circle, which leaves from
+// index 0 and so comes to it last.
+pub inline fn Family.each_polynomial(self, visit: fn(Polynomial, Step)) {
+  (a, changes) = (Sketch.of(@a), @doubled_terms.map(term => Sketch.of(term)))
+  var offset = Sketch.of(@first_offset)
   for count in 1..=@size() {
-    index = count % @size()
+    index = count & (@size() - 1)
     term = min(count.trailing_zeros(), @members.size - 2)
-    visit(index, Step { term, is_up: (gray_code(index) >> term) & 1 == 1 })
+    is_up = (gray_code(index) >> term) & 1 == 1
+    offset = if is_up { offset.plus(changes[term]) } else { offset.minus(changes[term]) }
+    visit(Polynomial { index, a, offset }, Step { term, is_up })
   }
+}
+
+// Returns 2a * position - offset, with its sign.
+pub fn Polynomial.root_at(self, position: u16) -> Sketch {
+  @a.times(2 * u32(position)).minus(@offset)
+}
+
+fn Sketch.of(number: Natural) -> Sketch { Sketch { low: number.limb(0), size: number.to_float() } }
+
+fn Sketch.plus(self, other: Sketch) -> Sketch {
+  Sketch { low: @low +% other.low, size: @size + other.size }
+}
+
+fn Sketch.minus(self, other: Sketch) -> Sketch {
+  Sketch { low: @low -% other.low, size: @size - other.size }
+}
+
+pub fn Sketch.times(self, factor: u32) -> Sketch {
+  Sketch { low: @low *% u64(factor), size: @size * F64(factor) }
 }
 
 fn gray_code(index: Size) -> u64 { u64(index ^ (index >> 1)) }

@@ -8,7 +8,9 @@ test "each polynomial is new, and 8a divides its values" {
   base = FactorBase(number(each("4295229443", "340282366920938463463374607431768211457")), 32)
   family = sample_family(base)
   var offsets = Set<Text>()
-  family.each_polynomial((index, _) => {
+  family.each_polynomial((polynomial, _) => {
+    index = polynomial.index
+
     // Offsets that differ by a multiple of a, or only in sign, would give the same values.
     remainder = family.offset(index).modulo(family.a)
     offsets.extend(["{remainder}", "{family.a.minus(remainder)}"])
@@ -25,9 +27,15 @@ test "each polynomial is new, and 8a divides its values" {
 test "each step leads from one offset to the next" {
   family = sample_family(FactorBase(number("4295229443"), 32))
   var offset = family.offset(0)
-  family.each_polynomial((index, step) => {
+  family.each_polynomial((polynomial, step) => {
     change = family.doubled_terms[step.term]
     offset = if step.is_up { offset.plus(change) } else { offset.minus(change) }
-    expect offset == family.offset(index)
+    expect offset == family.offset(polynomial.index)
+
+    for position in [u16(0), 200, 511] {
+      (sketch, root) = (polynomial.root_at(position), family.root_at(polynomial.index, position))
+      expect (if sketch.size < 0.0 { 0 -% sketch.low } else { sketch.low }) == root.limb(0)
+      expect (sketch.size.abs() / root.to_float()).is_near(1.0, 1e-12)
+    }
   })
 }

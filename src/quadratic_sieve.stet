@@ -6,7 +6,8 @@ import ./factor_base { FactorBase, LuckyDivisor }
 import ./four_russians { TableWidth, default_table_width }
 import ./natural { Natural }
 import ./parameters
-import ./relations { Pool, Relation }
+import ./pool { Pool }
+import ./relations { Relation }
 import ./sieve { Sieve }
 import ./squares
 import ./stages { BaseSummary, Progress, Stage }
@@ -19,9 +20,10 @@ pub data Settings {
   surplus: Size = 32,
 } where surplus > 0
 
-// How many families are sieved at once, on all cores. It doesn't depend on how many cores there
-// are, so that a run is the same on every machine.
-const batch_size = 16
+// Families are sieved in batches, on all cores. A batch's size doesn't depend on how many cores
+// there are, so that a run is the same on every machine.
+const batch_step = 4
+const max_batch_size = 32
 
 const progress_reports = 10
 
@@ -39,7 +41,7 @@ pub fn find_divisor(number: Natural, settings: Settings, tell: fn(Stage)) -> Nat
   var wanted = squares.column_count(base.primes) + settings.surplus
   var gatherer = Gatherer {
     chooser: Chooser(base, chosen.width, settings.seed),
-    pool: Pool(number, base.largest_prime()),
+    pool: Pool(base.largest_prime()),
     sieve: Sieve(base, chosen),
     polynomial_count: 0,
   }
@@ -47,7 +49,8 @@ pub fn find_divisor(number: Natural, settings: Settings, tell: fn(Stage)) -> Nat
   tell(:factor_base(summary(gatherer.sieve)))
   loop {
     gatherer.gather(wanted, tell)
-    (relations, primes) = (gatherer.pool.relations[..], gatherer.sieve.base.primes[..])
+    relations = gatherer.pool.relations(gatherer.sieve.base, number)
+    primes = gatherer.sieve.base.primes[..]
     if try_dependencies(number, relations, primes, settings, tell) is some(divisor) {
       return divisor
     }
@@ -67,30 +70,35 @@ fn summary(sieve: Sieve) -> BaseSummary {
 }
 
 fn Gatherer.gather(edit self, wanted: Int, tell: fn(Stage)) {
-  require @pool.relations.size < wanted
+  require @pool.relation_count() < wanted
 
-  var reported = 0
+  var reported = 0, batch_size = batch_step
   loop {
+    before = @pool.relation_count()
     batch = List.filled_by(batch_size, _ => @chooser.next_members())
     for harvest in take parallel.map(batch, members => @sieve.harvest(members)) {
-      @polynomial_count += harvest.polynomial_count
-      for relation in take harvest.relations {
-        @pool.add(relation)
-
-        // For a small number, the rest of the batch would swamp the matrix with rows.
-        if @pool.relations.size == wanted { return tell(:sieving(@progress(wanted))) }
-      }
+      @polynomial_count += harvest.family.size()
+      @pool.add(harvest, wanted)
+      if @pool.relation_count() == wanted { return tell(:sieving(@progress(wanted))) }
     }
 
-    reached = progress_reports * @pool.relations.size / wanted
+    found = @pool.relation_count()
+    reached = progress_reports * found / wanted
     if reached > reported { tell(:sieving(@progress(wanted))) }
     reported = reached
+    batch_size = next_batch_size(batch_size, found - before, wanted - found)
   }
+}
+
+// Relations come faster as more partial ones wait, so this aims at half of what's lacking. The last
+// batches are then small, and little of their work is wasted.
+fn next_batch_size(last_size: Size, gained: Size, lacking: Size) -> Size {
+  (last_size * lacking / (2 * gained + 1)).round_up(batch_step).clamp(batch_step, max_batch_size)
 }
 
 fn Gatherer.progress(self, wanted: Int) -> Progress {
   Progress {
-    found: @pool.relations.size,
+    found: @pool.relation_count(),
     wanted,
     paired: @pool.paired_count,
     waiting: @pool.waiting_count(),

@@ -5,12 +5,12 @@
 // the few that are then near enough are factored.
 import masks
 import ./bit_matrix { each_bit }
-import ./factor_base { FactorBase }
+import ./factor_base { FactorBase, Place }
+import ./finds { Harvest }
 import ./hits { Hits, Layout, Totals, Width, max_width }
 import ./natural { Natural }
 import ./parameters { Parameters }
 import ./polynomials { Family }
-import ./relations { Relation }
 import ./residues { block_size }
 
 // Totals are set and searched in stretches of this many, so a width has to be a multiple of it.
@@ -30,8 +30,6 @@ pub type Sieve {
   layout: Layout,
 }
 
-pub data Harvest { relations: List<Relation>, polynomial_count: Int }
-
 // What a family's totals are measured against. A stretch's totals start from the number of bits by
 // which its values are shorter than the longest. They're worth a look once they reach `sieved`, and
 // worth factoring if the skipped primes take them to `whole`.
@@ -40,8 +38,10 @@ type Thresholds { head_starts: List<u8>, sieved: u8, whole: u8 }
 pub fn Sieve.new(take base: FactorBase, parameters: Parameters) -> Sieve {
   require base.primes.size % block_size == 0, parameters.width % stretch == 0
 
-  // What's left of a value after the base's primes is itself a prime, if it's below the square.
-  require parameters.large_factor <= base.largest_prime()
+  // What's left of a value is a prime if it's below the square of any that it could still have.
+  // Those are the primes beyond the base, and the large ones, whose hits can be missed.
+  require parameters.large_factor * base.largest_prime()
+    <= Int(base.primes[hits.count_small(base, parameters.width) - 1]).pow(2)
 
   Sieve {
     width: parameters.width,
@@ -56,22 +56,21 @@ pub fn Sieve.new(take base: FactorBase, parameters: Parameters) -> Sieve {
 pub fn Sieve.harvest(self, places: [Int]) -> Harvest {
   family = Family(@base, places, @width)
   thresholds = @thresholds(family.a)
-  var hits = Hits(@base, @layout, family), totals: Totals = [0; 1 << 16]
-  var positions = List<u16>(), hit_places = List<Int>(), found = List<Relation>()
-  family.each_polynomial((index, step) => {
-    hits.move(@layout, step)
+  var current = Hits(@base, @layout, family), totals: Totals = [0; 1 << 16]
+  var positions = List<u16>(), hit_places = List<Place>(), harvest = Harvest(family)
+  family.each_polynomial((polynomial, step) => {
+    current.move(@layout, step)
     start_totals(edit totals, thresholds.head_starts)
-    hits.add_logs(@layout, edit totals)
-    @find_promising(totals, hits, thresholds, edit positions)
+    current.add_logs(@layout, edit totals)
+    @find_promising(totals, current, thresholds, edit positions)
     for position in positions {
-      hits.list_primes_at(@layout, position, edit hit_places)
-      if @relation_at(family, family.root_at(index, position), hit_places) is some(relation) {
-        found.push(relation)
-      }
+      current.list_primes_at(@layout, position, edit hit_places)
+      harvest.try_position(@base, polynomial, position, edit hit_places, @large_limit)
     }
   })
 
-  Harvest { relations: found, polynomial_count: family.size() }
+  harvest.shrink_to_fit()
+  harvest
 }
 
 // A value is largest at the ends of the interval or in its middle, and 8a is known to divide it.
@@ -111,7 +110,7 @@ simd fn start_totals(edit totals: Totals, head_starts: [u8]) {
 simd fn Sieve.find_promising(
   self,
   totals: Totals,
-  hits: Hits,
+  current: Hits,
   thresholds: Thresholds,
   edit positions: List<u16>,
 ) {
@@ -131,28 +130,8 @@ simd fn Sieve.find_promising(
   for at in 0..positions.size {
     position = positions[at]
     positions[kept] = position
-    kept += Int(hits.skipped_logs(@layout, position) +% totals[position] >= thresholds.whole)
+    kept += Int(current.skipped_logs(@layout, position) +% totals[position] >= thresholds.whole)
   }
 
   positions.truncate(kept)
-}
-
-// Factors the value at a root, unless it has more than one large prime, or one that's too large.
-fn Sieve.relation_at(self, family: Family, root: Natural, hit_places: [Int]) -> Relation? {
-  square = root.times(root)
-  value = square.distance(@base.scaled)
-  twos = value.trailing_zeros()
-  var rest = value.shifted_right(twos), factors = List.filled(twos, 2)
-  for member in family.members { remove(edit rest, member.prime, edit factors) }
-  for place in hit_places { remove(edit rest, @base.primes[place], edit factors) }
-
-  if not rest.is_below(Natural(u64(@large_limit))) { return none }
-  if not rest.is_one() { factors.push(Int(rest.limb(0))) }
-  if square.is_below(@base.scaled) { factors.push(-1) }
-  factors.sort()
-  Relation { root, factors }
-}
-
-fn remove(edit rest: Natural, prime: u32, edit factors: List<Int>) {
-  factors.grow_by(rest.divide_out(prime), Int(prime))
 }

@@ -2,6 +2,7 @@ import big
 import ./coefficients { Chooser }
 import ./numbers { number, reference }
 import ./primality
+import ./relations { Relation }
 
 // These are products of two primes, with 10, 20, 30 and 39 digits.
 const samples: List<Text> = [
@@ -11,6 +12,11 @@ const samples: List<Text> = [
   "340282366920938463463374607431768211457",
 ]
 
+fn relations_of(sieve: Sieve, places: [Int]) -> List<Relation> {
+  harvest = sieve.harvest(places)
+  List.filled_by(harvest.finds.size, at => harvest.relation(sieve.base, at))
+}
+
 fn sieve_for(value: Natural) -> Sieve {
   chosen = parameters.for_bits(value.bit_width())
   Sieve(FactorBase(value, chosen.base_size), chosen)
@@ -19,7 +25,7 @@ fn sieve_for(value: Natural) -> Sieve {
 test "every relation is true, and its factors are prime" {
   sieve = sieve_for(number(each(samples)))
   var chooser = Chooser(sieve.base, sieve.width, 1)
-  found = sieve.harvest(chooser.next_members()).relations
+  found = relations_of(sieve, chooser.next_members())
   expect found.size > 10
   for relation in found {
     var product = big.Integer.from_int(1)
@@ -50,6 +56,6 @@ test "it finds most of the values that dividing at every position shows to be sm
     }
   }
 
-  roots = sieve.harvest(members).relations.map(relation => relation.root)
+  roots = relations_of(sieve, members).map(relation => relation.root)
   expect smooth.size > 20 and smooth.count(root => roots.has(root)) * 10 >= smooth.size * 9
 }

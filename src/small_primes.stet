@@ -49,6 +49,14 @@ pub fn inverse(value: Int, prime: Modulus) -> Int {
   coefficient.floor_mod(prime)
 }
 
+// Returns an odd number's reciprocal modulo 2^64. It's its own to 3 bits, and each of Newton's
+// steps doubles that.
+pub fn wrapping_inverse(odd: u64) -> u64 {
+  var found = odd
+  for _ in 0..5 { found = found *% (2 -% odd *% found) }
+  found
+}
+
 // Returns a square root modulo an odd prime, if there is one, by the method of Tonelli and Shanks.
 pub fn square_root(value: Int, prime: Modulus) -> Int? {
   require 0 <= value < prime

@@ -31,3 +31,8 @@ test "inverses and square roots can be undone" {
     }
   }
 }
+
+test "an odd number times its wrapping inverse is 1" (word: u64) {
+  odd = (word *% 0x9e37_79b9_7f4a_7c15) | 1
+  expect odd *% wrapping_inverse(odd) == 1
+}

@@ -18,7 +18,7 @@ pub fn parity_matrix(relations: [Relation], odd_primes: [u32]) -> BitMatrix {
   for row, relation in relations {
     for run in relation.factors.chunks_by(factor => factor) {
       if run.size % 2 == 0 { continue }
-      matrix.flip(row, columns.get(run[0]) else panic("a large prime wasn't paired"))
+      matrix.flip(row, columns.get(Int(run[0])) else panic("a large prime wasn't paired"))
     }
   }
 
@@ -26,7 +26,7 @@ pub fn parity_matrix(relations: [Relation], odd_primes: [u32]) -> BitMatrix {
 }
 
 // The sum of one factor's exponents, in the relations that the rows pick out.
-pub spec fn exponent_sum(relations: [Relation], rows: [Int], factor: Int) -> Int {
+pub spec fn exponent_sum(relations: [Relation], rows: [Int], factor: i32) -> Int {
   rows.sum(row => if 0 <= row < relations.size {
     relations[row].factors.count_of(factor)
   } else {
@@ -36,16 +36,16 @@ pub spec fn exponent_sum(relations: [Relation], rows: [Int], factor: Int) -> Int
 
 // Returns the factors of the square root of these relations' product, or none unless every
 // factor's exponents sum to an even number.
-fn halved_factors(relations: [Relation], rows: [Int]) -> List<Int>? {
-  claim if result is some(half) {
-    every factor: Int {
+fn halved_factors(relations: [Relation], rows: [Int]) -> List<i32>? {
+  tested claim if result is some(half) {
+    every factor: i32 {
       exponent_sum(relations, rows, factor) == 2 * half.count_of(factor)
     }
   }
 
-  var factors = List<Int>()
+  var factors = List<i32>()
   for at, row in rows {
-    invariant every factor: Int {
+    invariant every factor: i32 {
       factors.count_of(factor) == exponent_sum(relations, rows[..at], factor)
     }
 
@@ -55,9 +55,9 @@ fn halved_factors(relations: [Relation], rows: [Int]) -> List<Int>? {
   factors.sort()
   if factors.size % 2 == 1 { return none }
 
-  var half = List<Int>()
+  var half = List<i32>()
   for pair in 0..factors.size / 2 {
-    invariant every factor: Int {
+    invariant every factor: i32 {
       factors[..2 * pair].count_of(factor) == 2 * half.count_of(factor)
     }
 
@@ -70,7 +70,7 @@ fn halved_factors(relations: [Relation], rows: [Int]) -> List<Int>? {
 
 // The rows have to be a dependency of the relations' parity matrix.
 pub fn congruence(number: Natural, relations: [Relation], rows: [Int]) -> Congruence {
-  claim every factor: Int { exponent_sum(relations, rows, factor) % 2 == 0 }
+  tested claim every factor: i32 { exponent_sum(relations, rows, factor) % 2 == 0 }
 
   half = halved_factors(relations, rows) else panic("a dependency has an odd exponent")
 

@@ -1,5 +1,6 @@
 // Matrices over the field of two elements, with each row packed into words.
 import random
+import ./tiles { Chunk, chunk_bytes, zero_chunk }
 
 pub const word_bits = 64
 
@@ -90,6 +91,14 @@ pub fn BitMatrix.restricted(self, rows: [Int], columns: [Int]) -> BitMatrix {
   }
 
   smaller
+}
+
+// Sets each row's chunk of a strip. The last is padded with zeros.
+pub fn BitMatrix.fill_strip(self, strip: Size, edit chunks: [Chunk]) {
+  for row, edit chunk in chunks {
+    chunk = zero_chunk
+    for at, word in @row(row).chunk_up_to(strip, chunk_bytes / 8) { chunk.store_le64(8 * at, word) }
+  }
 }
 
 pub fn BitMatrix.count_ones(self) -> Int { @words.sum(word => word.count_ones()) }

@@ -1,7 +1,8 @@
 // Finds sets of rows that sum to zero, by pruning and then eliminating.
 import ./bit_matrix { BitMatrix, add_row, has_column }
-import ./four_russians { TableWidth }
+import ./four_russians
 import ./pruning
+import ./tiles { TableWidth }
 
 // The size of what pruning left, and how much it removed.
 pub data Core { row_count: Int, column_count: Int, pruned_rows: Int, round_count: Int }
@@ -39,7 +40,13 @@ pub fn solve(
   }
 
   on_pruned(core)
-  found = four_russians.eliminate(pruned.matrix, table_width, wanted)
+  found = four_russians.eliminate(
+    core.row_count,
+    core.column_count,
+    table_width,
+    wanted,
+    (strip, edit rows) => pruned.matrix.fill_strip(strip, edit rows),
+  )
   dependencies = found.dependencies.map(rows => rows.map(row => pruned.origins[row]))
   if not dependencies.all(rows => is_dependency(matrix, rows)) {
     panic("elimination gave rows that don't sum to zero")

@@ -1,10 +1,10 @@
 // qsieve factor: takes a number apart, and prints each stage as it finishes.
 import cli
 import ./factoring { SieveDigits, default_sieve_digits }
-import ./four_russians { TableWidth, default_table_width }
 import ./natural { Natural }
 import ./quadratic_sieve
 import ./report
+import ./tiles { TableWidth, default_table_width }
 
 pub data Options {
   sieve_digits: SieveDigits = default_sieve_digits,  // leave a longer composite unsplit

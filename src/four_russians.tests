@@ -1,20 +1,27 @@
+import ./bit_matrix { BitMatrix }
 import ./matrices { are_dependencies, drawn, scattered }
 import ./plain_elimination
 
+fn eliminated(matrix: BitMatrix, table_width: TableWidth, wanted: Size) -> Elimination {
+  eliminate(matrix.row_count, matrix.column_count, table_width, wanted, (strip, edit rows) => {
+    matrix.fill_strip(strip, edit rows)
+  })
+}
+
 fn expect_agreement(matrix: BitMatrix, table_width: TableWidth) {
-  found = eliminate(matrix, table_width, matrix.row_count)
+  found = eliminated(matrix, table_width, matrix.row_count)
   expect found.rank == plain_elimination.rank(matrix)
   expect found.dependencies.size == matrix.row_count - found.rank
   expect are_dependencies(matrix, found.dependencies)
 }
 
 test "a zero row, a repeated row and a sum of rows are each a dependency" {
-  found = eliminate(drawn("000 110 011 110 101"), 2, 9)
+  found = eliminated(drawn("000 110 011 110 101"), 2, 9)
   expect found == Elimination { rank: 2, dependencies: [[0], [1, 3], [1, 2, 4]] }
 }
 
 test "when fewer are wanted, those of the last rows are returned" {
-  expect eliminate(drawn("000 110 011 110 101"), 2, 1).dependencies == [[1, 2, 4]]
+  expect eliminated(drawn("000 110 011 110 101"), 2, 1).dependencies == [[1, 2, 4]]
 }
 
 test "it agrees with plain elimination" (
@@ -33,6 +40,13 @@ test "it agrees at every table width, on a dense matrix" {
 
 test "it agrees on matrices that span several strips" {
   (row_count, column_count) = each((530, 512), (530, 513), (300, 1100), (1100, 1030))
-  expect_agreement(BitMatrix.random_dense(row_count, column_count, 2), 8)
+  expect_agreement(BitMatrix.random_dense(row_count, column_count, 2), each(6, 8))
   expect_agreement(scattered(row_count, column_count, 2, 3), 7)
+}
+
+// The strips outnumber the workers, and the sparse rows leave pivots far down and columns with
+// none.
+test "it agrees when a worker has several strips" {
+  set_time_limit(120s)
+  expect_agreement(scattered(700, 3200, 3, 4), 6)
 }

@@ -2,9 +2,9 @@
 import cli
 import ./bit_matrix { BitMatrix }
 import ./dependencies
-import ./four_russians { TableWidth, default_table_width }
 import ./plain_elimination
 import ./report
+import ./tiles { TableWidth, default_table_width }
 
 // The largest of these takes 125 GB, so memory sets the real limit.
 pub type Side = Int where 1 <= it <= 1_000_000

@@ -3,7 +3,6 @@ import parallel
 import ./coefficients { Chooser }
 import ./dependencies
 import ./factor_base { FactorBase, LuckyDivisor }
-import ./four_russians { TableWidth, default_table_width }
 import ./natural { Natural }
 import ./parameters
 import ./pool { Pool }
@@ -11,6 +10,7 @@ import ./relations { Relation }
 import ./sieve { Sieve }
 import ./squares
 import ./stages { BaseSummary, Progress, Stage }
+import ./tiles { TableWidth, default_table_width }
 
 // The sieve gathers `surplus` more relations than there are columns, and tries that many
 // dependencies. Each has at least an even chance, and if they all fail it gathers as many again.

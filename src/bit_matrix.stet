@@ -1,111 +1,149 @@
 // Matrices over the field of two elements, with each row packed into words.
+import parallel
 import random
 import ./tiles { Chunk, chunk_bytes, zero_chunk }
 
 pub const word_bits = 64
+pub const chunk_words = chunk_bytes / 8
+
+// A matrix is built on all cores, in parts of this many rows.
+const part_rows = 1024
 
 // Column c of a row is bit c % 64 of its word c / 64. The bits past the last column are zero.
+//
+// A sieve's rows are nearly all zeros, so only the other words are kept. Row r has the `words` from
+// `starts[r]` to `starts[r + 1]`, and `places` says which word of the row each is, in rising order.
 pub type BitMatrix {
-  pub readonly row_count: Size,
   pub readonly column_count: Size,
-  pub readonly row_words: Size,
+  starts: List<Size>,
+  places: List<u32>,
   words: List<u64>,
 }
-  claim @row_words == @column_count.ceil_div(word_bits) and @words.size == @row_count * @row_words
+
+// A row that's being built. `touched` has a bit for each word that may not be zero.
+pub type Draft { column_count: Size, words: List<u64>, touched: List<u64> }
+
+pub data Summary { row_count: Size, column_count: Size, one_count: Int }
 
 // Says whether a packed row has a bit in this column, for claims to use.
 pub spec fn has_column(row: [u64], column: Int) -> Bool {
   0 <= column < row.size * 64 and (row[column / 64] >> (column % 64)) & 1 == 1
 }
 
-pub spec fn BitMatrix.entry(self, row: Int, column: Int) -> Bool {
-  0 <= row < @row_count and has_column(@words[row * @row_words..(row + 1) * @row_words], column)
-}
-
-pub data Summary { row_count: Size, column_count: Size, one_count: Int }
-
-// Returns a matrix of zeros.
-pub fn BitMatrix.new(row_count: Size, column_count: Size) -> BitMatrix {
-  row_words = column_count.ceil_div(word_bits)
-  BitMatrix { row_count, column_count, row_words, words: List.filled(row_count * row_words, 0) }
-}
-
-// Returns a matrix in which every bit is a coin toss.
-pub fn BitMatrix.random_dense(row_count: Size, column_count: Size, seed: Int) -> BitMatrix {
-  var matrix = BitMatrix(row_count, column_count), rng = random.new(seed)
-  spare_bits = matrix.row_words * word_bits - column_count
-  for row in 0..row_count {
-    for at in 0..matrix.row_words {
-      unused = if at == matrix.row_words - 1 { spare_bits } else { 0 }
-      matrix.words[row * matrix.row_words + at] = rng.next() >> unused
+// Returns a matrix whose rows start as zeros, and are then each set by `draw`.
+pub fn BitMatrix.new(
+  row_count: Size,
+  column_count: Size,
+  draw: pure fn(Int, edit Draft),
+) -> BitMatrix {
+  parts = parallel.filled_by(row_count.ceil_div(part_rows), number => {
+    var part = BitMatrix.empty(column_count), draft = Draft(column_count)
+    for row in number * part_rows..min((number + 1) * part_rows, row_count) {
+      draw(row, edit draft)
+      part.push(edit draft)
     }
+
+    part
+  })
+
+  var matrix = BitMatrix.empty(column_count)
+  word_count = parts.sum(part => part.words.size)
+  matrix.places.reserve_exact(word_count)
+  matrix.words.reserve_exact(word_count)
+  for part in take parts {
+    for end in part.starts[1..] { matrix.starts.push(matrix.words.size + end) }
+    matrix.places.extend(part.places)
+    matrix.words.extend(part.words)
   }
 
   matrix
+}
+
+fn BitMatrix.empty(column_count: Size) -> BitMatrix {
+  BitMatrix { column_count, starts: [0], places: [], words: [] }
+}
+
+// Leaves the draft as zeros again.
+fn BitMatrix.push(edit self, edit draft: Draft) {
+  for at in 0..draft.touched.size {
+    each_bit(replace(edit draft.touched[at], 0), bit => {
+      place = at * word_bits + bit
+      word = replace(edit draft.words[place], 0)
+      if word != 0 {
+        @places.push(u32(place))
+        @words.push(word)
+      }
+    })
+  }
+
+  @starts.push(@words.size)
+}
+
+fn Draft.new(column_count: Size) -> Draft {
+  word_count = column_count.ceil_div(word_bits)
+  touched = List.filled(word_count.ceil_div(word_bits), u64(0))
+  Draft { column_count, words: List.filled(word_count, 0), touched }
+}
+
+pub fn Draft.flip(edit self, column: Int) {
+  require 0 <= column < @column_count
+
+  place = column / word_bits
+  @words[place] ^= u64(1) << (column % word_bits)
+  @touched[place / word_bits] |= u64(1) << (place % word_bits)
 }
 
 // Returns a matrix like a sieve's, with `weight` bits scattered in each row. Two that land together
 // cancel. As with small primes, column c is hit about in proportion to 1 / (c + 1).
 pub fn BitMatrix.random_sparse(size: Size, weight: Size, seed: Int) -> BitMatrix {
-  var matrix = BitMatrix(size, size), rng = random.new(seed)
-  for row in 0..size {
+  // One generator runs through all the rows, so first find where it is at the start of each.
+  var generator = random.new(seed)
+  starts = List.filled_by(size, _ => {
+    start = copy generator
+    for _ in 0..weight { _ = generator.float() }
+    start
+  })
+
+  BitMatrix(size, size, (row, edit draft) => {
+    var rng = copy starts[row]
     for _ in 0..weight {
       // Rounding could carry the power up to size + 1.
-      matrix.flip(row, F64(size + 1).pow(rng.float()).to_int_clamped(1, size) - 1)
+      draft.flip(F64(size + 1).pow(rng.float()).to_int_clamped(1, size) - 1)
     }
-  }
-
-  matrix
+  })
 }
 
-pub fn BitMatrix.row(self, row: Int) -> [u64] { @words[row * @row_words..(row + 1) * @row_words] }
+pub fn BitMatrix.row_count(self) -> Size { @starts.size - 1 }
 
-pub fn BitMatrix.has(self, row: Int, column: Int) -> Bool {
-  require 0 <= column < @column_count
-
-  (@row(row)[column / word_bits] >> (column % word_bits)) & 1 == 1
-}
-
-pub fn BitMatrix.flip(edit self, row: Int, column: Int) {
-  require 0 <= row < @row_count, 0 <= column < @column_count
-
-  @words[row * @row_words + column / word_bits] ^= u64(1) << (column % word_bits)
+// Calls `visit` with the place and the bits of each of the row's words that isn't zero, in order.
+pub inline fn BitMatrix.each_word(self, row: Int, visit: fn(Int, u64)) {
+  (start, end) = (@starts[row], @starts[row + 1])
+  (places, words) = (@places[start..end], @words[start..end])
+  for at, word in words { visit(places[at], word) }
 }
 
 // Calls `visit` with each column in which the row has a bit, from the lowest.
 pub inline fn BitMatrix.each_column(self, row: Int, visit: fn(Int)) {
-  for at, word in @row(row) { each_bit(word, bit => visit(at * word_bits + bit)) }
+  @each_word(row, (place, word) => each_bit(word, bit => visit(place * word_bits + bit)))
 }
 
-// Returns the matrix that has just these rows and columns, in this order. The rows can't have a bit
-// in any other column.
-pub fn BitMatrix.restricted(self, rows: [Int], columns: [Int]) -> BitMatrix {
-  var places = List<Int?>.filled(@column_count, none)
-  for place, column in columns { places[column] = place }
-
-  var smaller = BitMatrix(rows.size, columns.size)
-  for place, row in rows {
-    @each_column(row, column => {
-      smaller.flip(place, places[column] else panic("a column that's in use was dropped"))
-    })
+// Returns the row's part of a strip. The last strip is padded with zeros.
+pub fn BitMatrix.chunk(self, row: Int, strip: Size) -> Chunk {
+  var chunk = zero_chunk, at = @starts[row]
+  (first, end) = (strip * chunk_words, @starts[row + 1])
+  if strip > 0 {
+    at += @places[at..end].partition_point(place => place < first)
   }
 
-  smaller
-}
-
-// Sets each row's chunk of a strip. The last is padded with zeros.
-pub fn BitMatrix.fill_strip(self, strip: Size, edit chunks: [Chunk]) {
-  for row, edit chunk in chunks {
-    chunk = zero_chunk
-    for at, word in @row(row).chunk_up_to(strip, chunk_bytes / 8) { chunk.store_le64(8 * at, word) }
+  while at < end and @places[at] < first + chunk_words {
+    chunk.store_le64(8 * (@places[at] - first), @words[at])
+    at += 1
   }
+
+  chunk
 }
 
 pub fn BitMatrix.count_ones(self) -> Int { @words.sum(word => word.count_ones()) }
-
-pub fn BitMatrix.summary(self) -> Summary {
-  Summary { row_count: @row_count, column_count: @column_count, one_count: @count_ones() }
-}
 
 // Adds one row to another, bit by bit and with no carries.
 pub simd fn add_row(edit sum: [u64], row: [u64]) {

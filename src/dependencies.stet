@@ -1,6 +1,9 @@
 // Finds sets of rows that sum to zero, by pruning and then eliminating.
-import ./bit_matrix { BitMatrix, add_row, has_column }
-import ./four_russians
+import parallel
+import ./bit_matrix { BitMatrix }
+import ./coin_matrix { CoinMatrix }
+import ./four_russians { Elimination }
+import ./matrix { Matrix }
 import ./pruning
 import ./tiles { TableWidth }
 
@@ -13,60 +16,100 @@ pub data Solution { rank: Int, available: Int, dependencies: List<List<Int>> }
 
 // These are one or more of the matrix's rows, with none twice, and they have an even number of bits
 // in every column.
-pub spec fn cancel_out(matrix: BitMatrix, rows: [Int]) -> Bool {
+pub spec fn cancel_out(matrix: Matrix, rows: [Int]) -> Bool {
   rows.size > 0
-    and every row in rows { 0 <= row < matrix.row_count }
+    and every row in rows { 0 <= row < matrix.row_count() }
     and every at in 1..rows.size { rows[at - 1] < rows[at] }
-    and every column in 0..matrix.column_count {
+    and every column in 0..matrix.column_count() {
       rows.count(row => matrix.entry(row, column)) % 2 == 0
     }
 }
 
 // Returns at most `wanted` dependencies, and prefers those that use the last rows.
 pub fn solve(
-  matrix: BitMatrix,
+  matrix: Matrix,
   table_width: TableWidth,
   wanted: Size,
   on_pruned: fn(Core),
 ) -> Solution {
-  claim every rows in result.dependencies { cancel_out(matrix, rows) }
+  tested claim every rows in result.dependencies { cancel_out(matrix, rows) }
 
-  pruned = pruning.prune(matrix)
-  core = Core {
-    row_count: pruned.matrix.row_count,
-    column_count: pruned.matrix.column_count,
-    pruned_rows: matrix.row_count - pruned.matrix.row_count,
-    round_count: pruned.round_count,
+  found = match matrix {
+    :packed(packed) => solve_packed(packed, table_width, wanted, on_pruned)
+    :tossed(tossed) if tossed.has_every_column_twice() => {
+      solve_unpruned(tossed, table_width, wanted, on_pruned)
+    }
+    :tossed(tossed) => solve_packed(tossed.packed(), table_width, wanted, on_pruned)
   }
 
-  on_pruned(core)
-  found = four_russians.eliminate(
-    core.row_count,
-    core.column_count,
-    table_width,
-    wanted,
-    (strip, edit rows) => pruned.matrix.fill_strip(strip, edit rows),
-  )
-  dependencies = found.dependencies.map(rows => rows.map(row => pruned.origins[row]))
-  if not dependencies.all(rows => is_dependency(matrix, rows)) {
+  if not parallel
+      .map(found.dependencies, rows => is_dependency(matrix, rows))
+      .all(is_right => is_right) {
     panic("elimination gave rows that don't sum to zero")
   }
 
-  rank = core.pruned_rows + found.rank
-  Solution { rank, available: matrix.row_count - rank, dependencies }
+  Solution {
+    rank: found.rank,
+    available: matrix.row_count() - found.rank,
+    dependencies: found.dependencies,
+  }
 }
 
-fn is_dependency(matrix: BitMatrix, rows: [Int]) -> Bool {
-  claim if result { cancel_out(matrix, rows) }
+fn solve_packed(
+  matrix: BitMatrix,
+  table_width: TableWidth,
+  wanted: Size,
+  on_pruned: fn(Core),
+) -> Elimination {
+  pruned = pruning.prune(matrix)
+  pruned_rows = matrix.row_count() - pruned.rows.size
+  on_pruned(Core {
+    row_count: pruned.rows.size,
+    column_count: pruned.columns.size,
+    pruned_rows,
+    round_count: pruned.round_count,
+  })
 
-  var sum = List.filled(matrix.row_words, u64(0))
+  found = four_russians.eliminate(
+    pruned.rows.size,
+    matrix.column_count,
+    table_width,
+    wanted,
+    (strip, edit chunks) => {
+      for at, row in pruned.rows { chunks[at] = matrix.chunk(row, strip) }
+    },
+  )
+
+  dependencies = found.dependencies.map(rows => rows.map(row => pruned.rows[row]))
+  Elimination { rank: pruned_rows + found.rank, dependencies }
+}
+
+// This is for a matrix that pruning would leave as it is.
+fn solve_unpruned(
+  matrix: CoinMatrix,
+  table_width: TableWidth,
+  wanted: Size,
+  on_pruned: fn(Core),
+) -> Elimination {
+  (row_count, column_count) = (matrix.row_count(), matrix.column_count)
+  on_pruned(Core { row_count, column_count, pruned_rows: 0, round_count: 0 })
+  var reader = matrix.reader()
+  four_russians.eliminate(
+    row_count,
+    column_count,
+    table_width,
+    wanted,
+    (_, edit chunks) => reader.read(edit chunks),
+  )
+}
+
+fn is_dependency(matrix: Matrix, rows: [Int]) -> Bool {
+  tested claim if result { cancel_out(matrix, rows) }
+
+  var sum = matrix.zero_row()
   for at, row in rows {
-    invariant every column in 0..matrix.column_count {
-      has_column(sum, column) == (rows[..at].count(each => matrix.entry(each, column)) % 2 == 1)
-    }
-
-    if not 0 <= row < matrix.row_count or (at > 0 and rows[at - 1] >= row) { return false }
-    add_row(edit sum, matrix.row(row))
+    if not 0 <= row < matrix.row_count() or (at > 0 and rows[at - 1] >= row) { return false }
+    matrix.add_row_to(edit sum, row)
   }
 
   not rows.is_empty() and sum.all(word => word == 0)

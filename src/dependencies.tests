@@ -2,27 +2,43 @@ import ./matrices { are_dependencies, drawn, scattered }
 import ./plain_elimination
 
 test "a dependency has the rows' original numbers" {
-  solution = solve(drawn("1100000 0000110 0110000 0000011 0010100 0000101"), 8, 64, _ => {})
+  solution =
+    solve(:packed(drawn("1100000 0000110 0110000 0000011 0010100 0000101")), 8, 64, _ => {})
   expect solution.dependencies == [[1, 3, 5]] and solution.rank == 5
 }
 
 test "a matrix that's pruned to nothing has full rank" {
   var cores = List<Core>()
-  solution = solve(drawn("110 011 001"), 8, 64, core => cores.push(core))
+  solution = solve(:packed(drawn("110 011 001")), 8, 64, core => cores.push(core))
   expect cores == [Core { row_count: 0, column_count: 0, pruned_rows: 3, round_count: 3 }]
   expect solution.rank == 3 and solution.dependencies.is_empty()
 }
 
-test "pruning loses no rank and no dependency" (row_count: u8, column_count: u8, seed: Int) {
-  matrix = scattered(row_count, column_count, 3, seed)
-  solution = solve(matrix, 8, matrix.row_count, _ => {})
+fn expect_agreement(matrix: Matrix) {
+  solution = solve(matrix, 8, matrix.row_count(), _ => {})
   expect solution.rank == plain_elimination.rank(matrix)
-  expect solution.dependencies.size == matrix.row_count - solution.rank
+  expect solution.dependencies.size == matrix.row_count() - solution.rank
   expect are_dependencies(matrix, solution.dependencies)
 }
 
+test "pruning loses no rank and no dependency" (row_count: u8, column_count: u8, seed: Int) {
+  expect_agreement(:packed(scattered(row_count, column_count, 3, seed)))
+}
+
+// The small ones have columns to prune.
+test "coin tosses are pruned and solved as their packed form is" {
+  tossed = CoinMatrix(each(1, 2, 3, 5, 8, 12, 40), each(1, 4, 12, 600), each(1, 2))
+  var cores = List<Core>()
+  for matrix in [Matrix.tossed(tossed), :packed(tossed.packed())] {
+    _ = solve(matrix, 8, 1, core => cores.push(core))
+  }
+
+  expect cores[0] == cores[1]
+  expect_agreement(:tossed(tossed))
+}
+
 test "the check refuses an odd sum, no rows, a repeated row and a row that isn't there" {
-  matrix = drawn("110 011 101")
+  matrix = Matrix.packed(drawn("110 011 101"))
   expect is_dependency(matrix, [0, 1, 2])
   wrong: List<List<Int>> = [[0, 1], [], [1, 1], [0, 1, 0, 1], [0, 1, 2, 3], [-1]]
   expect not wrong.any(rows => is_dependency(matrix, rows))

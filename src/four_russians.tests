@@ -1,18 +1,18 @@
 import ./bit_matrix { BitMatrix }
-import ./matrices { are_dependencies, drawn, scattered }
+import ./matrices { are_dependencies, dense, drawn, scattered }
 import ./plain_elimination
 
 fn eliminated(matrix: BitMatrix, table_width: TableWidth, wanted: Size) -> Elimination {
-  eliminate(matrix.row_count, matrix.column_count, table_width, wanted, (strip, edit rows) => {
-    matrix.fill_strip(strip, edit rows)
+  eliminate(matrix.row_count(), matrix.column_count, table_width, wanted, (strip, edit rows) => {
+    for row, edit chunk in rows { chunk = matrix.chunk(row, strip) }
   })
 }
 
 fn expect_agreement(matrix: BitMatrix, table_width: TableWidth) {
-  found = eliminated(matrix, table_width, matrix.row_count)
-  expect found.rank == plain_elimination.rank(matrix)
-  expect found.dependencies.size == matrix.row_count - found.rank
-  expect are_dependencies(matrix, found.dependencies)
+  found = eliminated(matrix, table_width, matrix.row_count())
+  expect found.rank == plain_elimination.rank(:packed(matrix))
+  expect found.dependencies.size == matrix.row_count() - found.rank
+  expect are_dependencies(:packed(matrix), found.dependencies)
 }
 
 test "a zero row, a repeated row and a sum of rows are each a dependency" {
@@ -35,12 +35,12 @@ test "it agrees with plain elimination" (
 }
 
 test "it agrees at every table width, on a dense matrix" {
-  expect_agreement(BitMatrix.random_dense(150, 130, 1), each(1..=12))
+  expect_agreement(dense(150, 130, 1), each(1..=12))
 }
 
 test "it agrees on matrices that span several strips" {
   (row_count, column_count) = each((530, 512), (530, 513), (300, 1100), (1100, 1030))
-  expect_agreement(BitMatrix.random_dense(row_count, column_count, 2), each(6, 8))
+  expect_agreement(dense(row_count, column_count, 2), each(6, 8))
   expect_agreement(scattered(row_count, column_count, 2, 3), 7)
 }
 

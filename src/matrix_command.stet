@@ -1,12 +1,14 @@
 // qsieve matrix: a trial of the linear algebra alone, on a generated matrix.
 import cli
-import ./bit_matrix { BitMatrix }
+import ./bit_matrix { BitMatrix, each_bit, word_bits }
+import ./coin_matrix { CoinMatrix }
 import ./dependencies
+import ./matrix { Matrix }
 import ./plain_elimination
 import ./report
 import ./tiles { TableWidth, default_table_width }
 
-// The largest of these takes 125 GB, so memory sets the real limit.
+// The largest of these takes over 30 GB, so memory sets the real limit.
 pub type Side = Int where 1 <= it <= 1_000_000
 
 const wanted_dependencies = 64
@@ -24,9 +26,9 @@ pub Options is cli.Cli { verbose as "-v --verbose" }
 pub fn run(size: Side, options: Options) -> u8 {
   Console.print("Matrix trial with seed {options.seed}")
   matrix = if options.weight is some(weight) {
-    BitMatrix.random_sparse(size, weight, options.seed)
+    Matrix.packed(BitMatrix.random_sparse(size, weight, options.seed))
   } else {
-    BitMatrix.random_dense(size, size, options.seed)
+    Matrix.tossed(CoinMatrix(size, size, options.seed))
   }
 
   Console.print(report.matrix_line(matrix.summary()))
@@ -56,10 +58,13 @@ fn print_rank(method: Str, rank: Int, start: MonotonicTime) {
   Console.print(report.line(method, "rank {rank.with_commas()}, in {time}"))
 }
 
-fn print_rows(matrix: BitMatrix) {
-  for row in 0..matrix.row_count {
+fn print_rows(matrix: Matrix) {
+  for row in 0..matrix.row_count() {
     var columns = List<Int>()
-    matrix.each_column(row, column => columns.push(column))
+    for place, word in matrix.row(row) {
+      each_bit(word, bit => columns.push(place * word_bits + bit))
+    }
+
     Console.print("    row {row + 1}: {report.numbered(columns)}".trim_end())
   }
 }

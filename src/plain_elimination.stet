@@ -1,9 +1,10 @@
 // Gaussian elimination, one column at a time. It's what the fast elimination is compared with.
-import ./bit_matrix { BitMatrix, add_row, word_bits }
+import ./bit_matrix { add_row, word_bits }
+import ./matrix { Matrix }
 
-pub fn rank(matrix: BitMatrix) -> Int {
-  var rows = List.filled_by(matrix.row_count, row => matrix.row(row).list()), pivot_count = 0
-  for column in 0..matrix.column_count {
+pub fn rank(matrix: Matrix) -> Int {
+  var rows = List.filled_by(matrix.row_count(), row => matrix.row(row)), pivot_count = 0
+  for column in 0..matrix.column_count() {
     word = column / word_bits
     bit = u64(1) << (column % word_bits)
     found = rows[pivot_count..].find_where(row => row[word] & bit != 0) else continue

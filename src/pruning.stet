@@ -4,24 +4,24 @@
 // that row can leave other columns with a single entry, so this goes on in rounds.
 import ./bit_matrix { BitMatrix }
 
-// `origins` has the original number of each row that's left. Each row that was removed is
-// independent of those that are left, so it counts for one in the original's rank.
-pub data Pruned { matrix: BitMatrix, origins: List<Int>, round_count: Int }
+// The rows and columns that are left. Each row that was removed is independent of those that are
+// left, so it counts for one in the original's rank.
+pub data Pruned { rows: List<Int>, columns: List<Int>, round_count: Int }
 
 // `row_sum` adds up the numbers of the column's rows, so when one is left, it's that row's number.
 type Column { entry_count: Int = 0, row_sum: Int = 0 }
 
-// Every column of the result has at least two entries.
+// Every column that's left has at least two entries.
 pub fn prune(matrix: BitMatrix) -> Pruned {
   var columns = List.filled(matrix.column_count, Column {})
-  for row in 0..matrix.row_count {
+  for row in 0..matrix.row_count() {
     matrix.each_column(row, column => {
       columns[column].entry_count += 1
       columns[column].row_sum += row
     })
   }
 
-  var is_kept = List.filled(matrix.row_count, true), round_count = 0
+  var is_kept = List.filled(matrix.row_count(), true), round_count = 0
   var lone_rows = columns.filter(column => column.entry_count == 1).map(column => column.row_sum)
   while not lone_rows.is_empty() {
     var thinned = List<Int>()
@@ -40,11 +40,11 @@ pub fn prune(matrix: BitMatrix) -> Pruned {
     round_count += 1
   }
 
-  origins = positions_where(is_kept, kept => kept)
-  used_columns = positions_where(columns, column => column.entry_count > 0)
-  is_whole = origins.size == matrix.row_count and used_columns.size == matrix.column_count
-  smaller = if is_whole { matrix } else { matrix.restricted(origins, used_columns) }
-  Pruned { matrix: smaller, origins, round_count }
+  Pruned {
+    rows: positions_where(is_kept, kept => kept),
+    columns: positions_where(columns, column => column.entry_count > 0),
+    round_count,
+  }
 }
 
 fn positions_where<T>(items: [T], is_wanted: fn(T) -> Bool) -> List<Int> {

@@ -1,32 +1,28 @@
-import ./matrices { drawn, scattered }
+import ./matrices { columns_of, drawn, scattered }
 
 test "a chain unravels a row at a time, and a cycle stays" {
   pruned = prune(drawn("1100000 0000110 0110000 0000011 0010100 0000101"))
-  expect pruned.matrix == drawn("110 011 101")
-  expect pruned.origins == [1, 3, 5] and pruned.round_count == 3
+  expect pruned == Pruned { rows: [1, 3, 5], columns: [4, 5, 6], round_count: 3 }
 }
 
 test "a row that's alone in two columns is removed once" {
   pruned = prune(drawn("111 001 001"))
-  expect pruned.matrix == drawn("1 1") and pruned.origins == [1, 2] and pruned.round_count == 1
+  expect pruned == Pruned { rows: [1, 2], columns: [2], round_count: 1 }
 }
 
 fn rows_with(matrix: BitMatrix, rows: [Int], column: Int) -> List<Int> {
-  rows.filter(row => matrix.has(row, column))
+  rows.filter(row => columns_of(matrix, row).has(column))
 }
 
 test "it agrees with removing one row at a time" (row_count: u8, column_count: u8, seed: Int) {
   matrix = scattered(row_count % 80, column_count % 80, 3, seed)
   all_columns = List.filled_by(matrix.column_count, column => column)
-  var rows = List.filled_by(matrix.row_count, row => row)
+  var rows = List.filled_by(matrix.row_count(), row => row)
   while all_columns.find_where(column => rows_with(matrix, rows, column).size == 1) is some(lone) {
-    rows.retain(row => not matrix.has(row, lone))
+    rows.retain(row => not columns_of(matrix, row).has(lone))
   }
 
   columns = all_columns.filter(column => rows_with(matrix, rows, column).size > 0)
   pruned = prune(matrix)
-  expect pruned.origins == rows and pruned.matrix.column_count == columns.size
-  for i, row in rows {
-    for j, column in columns { expect pruned.matrix.has(i, j) == matrix.has(row, column) }
-  }
+  expect pruned.rows == rows and pruned.columns == columns
 }

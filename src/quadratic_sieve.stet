@@ -3,6 +3,7 @@ import parallel
 import ./coefficients { Chooser }
 import ./dependencies
 import ./factor_base { FactorBase, LuckyDivisor }
+import ./matrix { Matrix }
 import ./natural { Natural }
 import ./parameters
 import ./pool { Pool }
@@ -114,7 +115,7 @@ fn try_dependencies(
   tell: fn(Stage),
 ) -> Natural? {
   tell(:relations(relations.list()))
-  matrix = squares.parity_matrix(relations, primes)
+  matrix = Matrix.packed(squares.parity_matrix(relations, primes))
   tell(:matrix(matrix.summary()))
   solution = dependencies.solve(matrix, settings.table_width, settings.surplus, core => {
     tell(:pruned(core))

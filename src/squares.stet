@@ -11,18 +11,21 @@ pub fn column_count(odd_primes: [u32]) -> Size { odd_primes.size + 2 }
 
 // Has a row for each relation, with a bit for each factor whose exponent is odd.
 pub fn parity_matrix(relations: [Relation], odd_primes: [u32]) -> BitMatrix {
-  var columns = Map.of_pairs([(-1, 0), (2, 1)])
-  for at, prime in odd_primes { columns[Int(prime)] = at + 2 }
+  var columns = Map.of_pairs([(i32(-1), u32(0)), (2, 1)])
+  for at, prime in odd_primes { columns[i32(prime)] = u32(at + 2) }
 
-  var matrix = BitMatrix(relations.size, column_count(odd_primes))
-  for row, relation in relations {
-    for run in relation.factors.chunks_by(factor => factor) {
-      if run.size % 2 == 0 { continue }
-      matrix.flip(row, columns.get(Int(run[0])) else panic("a large prime wasn't paired"))
+  BitMatrix(relations.size, column_count(odd_primes), (row, edit draft) => {
+    factors = relations[row].factors[..]
+    var at: Size = 0
+    while at < factors.size {
+      if at + 1 < factors.size and factors[at + 1] == factors[at] {
+        at += 2
+      } else {
+        draft.flip(columns.get(factors[at]) else panic("a large prime wasn't paired"))
+        at += 1
+      }
     }
-  }
-
-  matrix
+  })
 }
 
 // The sum of one factor's exponents, in the relations that the rows pick out.

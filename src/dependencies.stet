@@ -1,9 +1,10 @@
-// Finds sets of rows that sum to zero, by pruning and then eliminating.
+// Finds sets of rows that sum to zero, by pruning, merging and then eliminating.
 import parallel
 import ./bit_matrix { BitMatrix }
 import ./coin_matrix { CoinMatrix }
 import ./four_russians { Elimination }
 import ./matrix { Matrix }
+import ./merging
 import ./pruning
 import ./tiles { TableWidth }
 
@@ -12,13 +13,13 @@ pub data Core { row_count: Int, column_count: Int, pruned_rows: Int, round_count
 
 // The rank and the rows' numbers are those of the original matrix. `available` is how many
 // independent dependencies it has.
-pub data Solution { rank: Int, available: Int, dependencies: List<List<Int>> }
+pub data Solution { rank: Int, available: Int, dependencies: List<List<u32>> }
 
 // These are one or more of the matrix's rows, with none twice, and they have an even number of bits
 // in every column.
-pub spec fn cancel_out(matrix: Matrix, rows: [Int]) -> Bool {
+pub spec fn cancel_out(matrix: Matrix, rows: [u32]) -> Bool {
   rows.size > 0
-    and every row in rows { 0 <= row < matrix.row_count() }
+    and every row in rows { row < matrix.row_count() }
     and every at in 1..rows.size { rows[at - 1] < rows[at] }
     and every column in 0..matrix.column_count() {
       rows.count(row => matrix.entry(row, column)) % 2 == 0
@@ -70,18 +71,21 @@ fn solve_packed(
     round_count: pruned.round_count,
   })
 
+  merged = merging.merge(matrix, pruned.rows)
+  var strips = merged.core_strips(matrix)
+  (row_count, column_count) = (merged.core_row_count(), merged.core_column_count(matrix))
   found = four_russians.eliminate(
-    pruned.rows.size,
-    matrix.column_count,
+    row_count,
+    column_count,
     table_width,
     wanted,
-    (strip, edit chunks) => {
-      for at, row in pruned.rows { chunks[at] = matrix.chunk(row, strip) }
-    },
+    (strip, edit chunks) => { chunks.copy_from(strips[strip].take()) },
   )
 
-  dependencies = found.dependencies.map(rows => rows.map(row => pruned.rows[row]))
-  Elimination { rank: pruned_rows + found.rank, dependencies }
+  Elimination {
+    rank: pruned_rows + merged.pivot_count + found.rank,
+    dependencies: merged.expanded(matrix, found.dependencies),
+  }
 }
 
 // This is for a matrix that pruning would leave as it is.
@@ -103,12 +107,12 @@ fn solve_unpruned(
   )
 }
 
-fn is_dependency(matrix: Matrix, rows: [Int]) -> Bool {
+fn is_dependency(matrix: Matrix, rows: [u32]) -> Bool {
   tested claim if result { cancel_out(matrix, rows) }
 
   var sum = matrix.zero_row()
   for at, row in rows {
-    if not 0 <= row < matrix.row_count() or (at > 0 and rows[at - 1] >= row) { return false }
+    if row >= matrix.row_count() or (at > 0 and rows[at - 1] >= row) { return false }
     matrix.add_row_to(edit sum, row)
   }
 

@@ -40,6 +40,6 @@ test "coin tosses are pruned and solved as their packed form is" {
 test "the check refuses an odd sum, no rows, a repeated row and a row that isn't there" {
   matrix = Matrix.packed(drawn("110 011 101"))
   expect is_dependency(matrix, [0, 1, 2])
-  wrong: List<List<Int>> = [[0, 1], [], [1, 1], [0, 1, 0, 1], [0, 1, 2, 3], [-1]]
+  wrong: List<List<u32>> = [[0, 1], [], [1, 1], [0, 1, 0, 1], [0, 1, 2, 3], [u32.max_value()]]
   expect not wrong.any(rows => is_dependency(matrix, rows))
 }

@@ -17,14 +17,14 @@ import ./tiles { Band, Chunk, Multiplier, TableWidth, band_rows, strip_columns, 
 const worker_count = 4
 
 // A dependency is a set of rows that sum to zero, as row numbers in rising order.
-pub data Elimination { rank: Int, dependencies: List<List<Int>> }
+pub data Elimination { rank: Int, dependencies: List<List<u32>> }
 
 // One strip of the records. `pivots` has the original number of each column's pivot row.
-type Record { bands: List<Band>, pivots: List<Int?> }
+type Record { bands: List<Band>, pivots: List<u32?> }
 
 // `origins` has the original number of each row in the bands. The first `spent` of those are
 // pivots, which are dropped when they fill a band.
-type Eliminator { records: List<Record>, origins: List<Int>, spent: Size, width: TableWidth }
+type Eliminator { records: List<Record>, origins: List<u32>, spent: Size, width: TableWidth }
 
 // Returns the rank, and as many independent dependencies as there are, up to `wanted`. Those that
 // are returned are the ones for the last rows that didn't become pivots.
@@ -39,7 +39,7 @@ pub fn eliminate(
 ) -> Elimination {
   var eliminator = Eliminator {
     records: [],
-    origins: List.filled_by(row_count, row => row),
+    origins: List.filled_by(row_count, row => u32(row)),
     spent: 0,
     width: table_width,
   }
@@ -62,7 +62,7 @@ fn Eliminator.clear(edit self, strip: [Chunk], column_count: Size) {
   (panel, places) = find_pivots(rest, @spent, @origins.size, column_count)
   if places.is_empty() { return }
 
-  var pivots = List<Int?>.filled(strip_columns, none)
+  var pivots = List<u32?>.filled(strip_columns, none)
   for at, place in places {
     pivots[panel.columns[at]] = @origins[place]
     @origins.swap(@spent + at, place)
@@ -157,8 +157,8 @@ fn take_pivots(edit bands: List<Band>, spent: Size, places: [Int], columns: [Int
   square
 }
 
-fn Eliminator.dependency(self, row: Size) -> List<Int> {
-  var members: List<Int> = [@origins[row]]
+fn Eliminator.dependency(self, row: Size) -> List<u32> {
+  var members: List<u32> = [@origins[row]]
   for record in @records {
     for at, byte in tiles.row_of(record.bands, row) {
       each_bit(byte, bit => {

@@ -36,7 +36,7 @@ pub fn scattered(row_count: Size, column_count: Size, weight: Size, seed: Int) -
 }
 
 // Says whether these are independent sets of the matrix's rows, each of which sums to zero.
-pub fn are_dependencies(matrix: Matrix, sets: [List<Int>]) -> Bool {
+pub fn are_dependencies(matrix: Matrix, sets: [List<u32>]) -> Bool {
   words = List.filled_by(matrix.row_count(), row => matrix.row(row))
   for rows in sets {
     var sum = matrix.zero_row()

@@ -60,16 +60,16 @@ fn print_rank(method: Str, rank: Int, start: MonotonicTime) {
 
 fn print_rows(matrix: Matrix) {
   for row in 0..matrix.row_count() {
-    var columns = List<Int>()
+    var columns = List<u32>()
     for place, word in matrix.row(row) {
-      each_bit(word, bit => columns.push(place * word_bits + bit))
+      each_bit(word, bit => columns.push(u32(place * word_bits + bit)))
     }
 
     Console.print("    row {row + 1}: {report.numbered(columns)}".trim_end())
   }
 }
 
-fn print_dependencies(found: [List<Int>]) {
+fn print_dependencies(found: [List<u32>]) {
   for at, rows in found {
     Console.print("    dependency {at + 1}: rows {report.numbered(rows)}")
   }

@@ -33,7 +33,7 @@ pub fn dependencies_line(solution: Solution) -> Text {
 }
 
 // Rows and columns are numbered from 1 for the reader.
-pub fn numbered(positions: [Int]) -> Text { positions.map(at => "{at + 1}").join(" ") }
+pub fn numbered(positions: [u32]) -> Text { positions.map(at => "{at + 1}").join(" ") }
 
 fn shape(row_count: Int, column_count: Int) -> Text {
   "{row_count.with_noun("row")} by {column_count.with_noun("column")}"

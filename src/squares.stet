@@ -29,17 +29,13 @@ pub fn parity_matrix(relations: [Relation], odd_primes: [u32]) -> BitMatrix {
 }
 
 // The sum of one factor's exponents, in the relations that the rows pick out.
-pub spec fn exponent_sum(relations: [Relation], rows: [Int], factor: i32) -> Int {
-  rows.sum(row => if 0 <= row < relations.size {
-    relations[row].factors.count_of(factor)
-  } else {
-    0
-  })
+pub spec fn exponent_sum(relations: [Relation], rows: [u32], factor: i32) -> Int {
+  rows.sum(row => if row < relations.size { relations[row].factors.count_of(factor) } else { 0 })
 }
 
 // Returns the factors of the square root of these relations' product, or none unless every
 // factor's exponents sum to an even number.
-fn halved_factors(relations: [Relation], rows: [Int]) -> List<i32>? {
+fn halved_factors(relations: [Relation], rows: [u32]) -> List<i32>? {
   tested claim if result is some(half) {
     every factor: i32 {
       exponent_sum(relations, rows, factor) == 2 * half.count_of(factor)
@@ -72,7 +68,7 @@ fn halved_factors(relations: [Relation], rows: [Int]) -> List<i32>? {
 }
 
 // The rows have to be a dependency of the relations' parity matrix.
-pub fn congruence(number: Natural, relations: [Relation], rows: [Int]) -> Congruence {
+pub fn congruence(number: Natural, relations: [Relation], rows: [u32]) -> Congruence {
   tested claim every factor: i32 { exponent_sum(relations, rows, factor) % 2 == 0 }
 
   half = halved_factors(relations, rows) else panic("a dependency has an odd exponent")

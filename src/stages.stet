@@ -36,4 +36,4 @@ pub data BaseSummary {
 pub data Progress { found: Int, wanted: Int, paired: Int, waiting: Int, polynomial_count: Int }
 
 // The dependency at this position of the solution was tried.
-pub data Attempt { position: Int, rows: List<Int>, congruence: Congruence, splits: Bool }
+pub data Attempt { position: Int, rows: List<u32>, congruence: Congruence, splits: Bool }

@@ -1,5 +1,4 @@
-import ./matrices { are_dependencies, drawn, scattered }
-import ./plain_elimination
+import ./matrices { are_dependencies, drawn, model_rank, scattered }
 
 test "a dependency has the rows' original numbers" {
   solution =
@@ -16,7 +15,7 @@ test "a matrix that's pruned to nothing has full rank" {
 
 fn expect_agreement(matrix: Matrix) {
   solution = solve(matrix, 8, matrix.row_count(), _ => {})
-  expect solution.rank == plain_elimination.rank(matrix)
+  expect solution.rank == model_rank(matrix)
   expect solution.dependencies.size == matrix.row_count() - solution.rank
   expect are_dependencies(matrix, solution.dependencies)
 }

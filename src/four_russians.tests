@@ -1,6 +1,5 @@
 import ./bit_matrix { BitMatrix }
-import ./matrices { are_dependencies, dense, drawn, scattered }
-import ./plain_elimination
+import ./matrices { are_dependencies, dense, drawn, model_rank, scattered }
 
 fn eliminated(matrix: BitMatrix, table_width: TableWidth, wanted: Size) -> Elimination {
   eliminate(matrix.row_count(), matrix.column_count, table_width, wanted, (strip, edit rows) => {
@@ -10,7 +9,7 @@ fn eliminated(matrix: BitMatrix, table_width: TableWidth, wanted: Size) -> Elimi
 
 fn expect_agreement(matrix: BitMatrix, table_width: TableWidth) {
   found = eliminated(matrix, table_width, matrix.row_count())
-  expect found.rank == plain_elimination.rank(:packed(matrix))
+  expect found.rank == model_rank(:packed(matrix))
   expect found.dependencies.size == matrix.row_count() - found.rank
   expect are_dependencies(:packed(matrix), found.dependencies)
 }

@@ -1,9 +1,8 @@
 // Matrices for the other tests to use.
 import random
-import ./bit_matrix { BitMatrix }
+import ./bit_matrix { BitMatrix, add_row, word_bits }
 import ./coin_matrix { CoinMatrix }
 import ./matrix { Matrix }
-import ./plain_elimination
 
 // Reads rows of zeros and ones that are separated by spaces, as in "110 011".
 pub fn drawn(drawing: Str) -> BitMatrix {
@@ -51,5 +50,25 @@ pub fn are_dependencies(matrix: Matrix, sets: [List<u32>]) -> Bool {
     for row in sets[number] { draft.flip(row) }
   })
 
-  plain_elimination.rank(:packed(members)) == sets.size
+  model_rank(:packed(members)) == sets.size
+}
+
+// Gaussian elimination, one column at a time. It's the model for both of the program's methods.
+pub fn model_rank(matrix: Matrix) -> Int {
+  var rows = List.filled_by(matrix.row_count(), row => matrix.row(row)), pivot_count = 0
+  for column in 0..matrix.column_count() {
+    word = column / word_bits
+    bit = u64(1) << (column % word_bits)
+    found = rows[pivot_count..].find_where(row => row[word] & bit != 0) else continue
+    rows.swap(pivot_count, pivot_count + found)
+
+    // These rows are already zero in the words before this one.
+    pivot = rows[pivot_count][word..].list()
+    pivot_count += 1
+    for edit row in rows[pivot_count..] {
+      if row[word] & bit != 0 { add_row(edit row[word..], pivot) }
+    }
+  }
+
+  pivot_count
 }

@@ -1,6 +1,5 @@
 import ./four_russians
-import ./matrices { are_dependencies, dense, drawn, scattered }
-import ./plain_elimination
+import ./matrices { are_dependencies, dense, drawn, model_rank, scattered }
 
 fn merge_all(matrix: BitMatrix) -> Merged {
   merge(matrix, List.filled_by(matrix.row_count(), row => row))
@@ -17,7 +16,7 @@ fn expect_agreement(matrix: BitMatrix) {
     (strip, edit chunks) => { chunks.copy_from(strips[strip]) },
   )
 
-  rank = plain_elimination.rank(:packed(matrix))
+  rank = model_rank(:packed(matrix))
   dependencies = merged.expanded(matrix, found.dependencies)
   expect merged.pivot_count + found.rank == rank and dependencies.size == matrix.row_count() - rank
   expect are_dependencies(:packed(matrix), dependencies)

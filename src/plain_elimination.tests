@@ -1,5 +1,5 @@
 import ./bit_matrix { BitMatrix }
-import ./matrices { drawn }
+import ./matrices { dense, drawn, model_rank, scattered }
 
 expect rank(:packed(drawn("000 000"))) == 0
 expect rank(:packed(drawn("100 010 001"))) == 3
@@ -18,4 +18,24 @@ test "the rows have 2^rank different sums" (rows: List<u8>) {
   var sums = Set.of([u8(0)])
   for bits in rows { sums.extend(sums.keys().map(sum => sum ^ bits)) }
   expect sums.size == 1 << rank(:packed(matrix))
+}
+
+test "it agrees with eliminating one column at a time" (
+  row_count: u8,
+  column_count: u8,
+  weight: u8,
+  seed: Int,
+) {
+  matrix = Matrix.packed(scattered(row_count, column_count, weight % 8, seed))
+  expect rank(matrix) == model_rank(matrix)
+}
+
+test "it agrees on rows of several pieces" {
+  matrix = Matrix.packed(match each(0, 1, 2) {
+    0 => dense(150, 2100, 1)
+    1 => scattered(300, 4200, 1, 1)
+    else => BitMatrix.random_sparse(2200, 5, 1)
+  })
+
+  expect rank(matrix) == model_rank(matrix)
 }

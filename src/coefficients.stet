@@ -2,9 +2,6 @@
 import random
 import ./factor_base { FactorBase }
 
-// Larger primes leave fewer polynomials in a family, and smaller ones are missed more by the sieve.
-const preferred_prime_bits = 11.5
-
 // How many places either side of the ideal prime the choice starts with.
 const initial_reach = 12
 
@@ -19,14 +16,16 @@ pub type Chooser {
   rng: random.Rng,
 }
 
-pub fn Chooser.new(base: FactorBase, width: Size, seed: Int) -> Chooser {
+// a's primes have about `preferred_bits` each, or a little less. Larger ones leave fewer
+// polynomials in a family, and smaller ones are missed more by the sieve.
+pub fn Chooser.new(base: FactorBase, width: Size, preferred_bits: F64, seed: Int) -> Chooser {
   usable = List.filled_by(base.primes.size, at => at).filter(at => base.square_roots[at] != 0)
   bits = usable.map(at => F64(base.primes[at]).log2())
 
   // With a near sqrt(2 * scaled) / width, the values are as large at the interval's ends as they
   // are negative in its middle.
   target_bits = (base.scaled.log2() + 1.0) / 2.0 - F64(width).log2()
-  prime_bits = min(preferred_prime_bits, bits[bits.size / 2])
+  prime_bits = min(preferred_bits, bits[bits.size / 2])
   needed = (target_bits / prime_bits).ceil().to_int() else panic("the target isn't finite")
   Chooser {
     usable,

@@ -41,7 +41,7 @@ pub fn find_divisor(number: Natural, settings: Settings, tell: fn(Stage)) -> Nat
 
   var wanted = squares.column_count(base.primes) + settings.surplus
   var gatherer = Gatherer {
-    chooser: Chooser(base, chosen.width, settings.seed),
+    chooser: Chooser(base, chosen.width, chosen.member_bits, settings.seed),
     pool: Pool(base.largest_prime()),
     sieve: Sieve(base, chosen),
     polynomial_count: 0,

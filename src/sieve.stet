@@ -16,9 +16,6 @@ import ./residues { block_size }
 // Totals are set and searched in stretches of this many, so a width has to be a multiple of it.
 const stretch = 64
 
-// The totals leave out repeated factors and a's primes, and their logarithms are rounded.
-const unseen_bits = 4
-
 // A value near where its polynomial crosses zero gets no more of a head start than this.
 const max_head_start = 8
 
@@ -27,6 +24,7 @@ pub type Sieve {
   pub readonly width: Width,
   pub readonly large_limit: Int,
   slack_bits: Int,
+  unseen_bits: Int,
   layout: Layout,
 }
 
@@ -47,6 +45,7 @@ pub fn Sieve.new(take base: FactorBase, parameters: Parameters) -> Sieve {
     width: parameters.width,
     large_limit: base.largest_prime() * parameters.large_factor,
     slack_bits: parameters.slack_bits,
+    unseen_bits: parameters.unseen_bits,
     layout: Layout(base, parameters.width, parameters.skipped_count),
     base,
   }
@@ -89,7 +88,7 @@ fn Sieve.thresholds(self, a: Natural) -> Thresholds {
       u8((shortfall * shortfall).to_int_clamped(1, 1 << (2 * max_head_start)).bit_width() / 2)
     }),
     sieved: u8(max(needed - @slack_bits, 0)),
-    whole: u8(max(needed - unseen_bits, 0)),
+    whole: u8(max(needed - @unseen_bits, 0)),
   }
 }
 

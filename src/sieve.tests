@@ -24,7 +24,7 @@ fn sieve_for(value: Natural) -> Sieve {
 
 test "every relation is true, and its factors are prime" {
   sieve = sieve_for(number(each(samples)))
-  var chooser = Chooser(sieve.base, sieve.width, 1)
+  var chooser = Chooser(sieve.base, sieve.width, 11.5, 1)
   found = relations_of(sieve, chooser.next_members())
   expect found.size > 10
   for relation in found {
@@ -43,7 +43,7 @@ test "every relation is true, and its factors are prime" {
 // A sieve trades some relations for speed, but one that lost most of them would only seem slow.
 test "it finds most of the values that dividing at every position shows to be smooth" {
   sieve = sieve_for(number(samples[1]))
-  var chooser = Chooser(sieve.base, sieve.width, 1)
+  var chooser = Chooser(sieve.base, sieve.width, 11.5, 1)
   members = chooser.next_members()
   family = Family(sieve.base, members, sieve.width)
   var smooth = List<Natural>()

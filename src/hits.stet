@@ -14,6 +14,9 @@ import ./small_primes as words { wrapping_inverse }
 // A position plus a small prime has to fit in 16 bits.
 pub const max_width = 1 << 15
 
+// There are 3,511 odd primes below that.
+const max_small_blocks = 112
+
 pub type Width = Int where 0 < it <= max_width
 type Lanes = [u16; block_size]
 
@@ -314,20 +317,6 @@ fn all_packing_orders() -> [[u16; group_size]; 1 << group_size] {
   orders
 }
 
-// Has a bit for each small prime of the block at `start`, which says whether it hits the position.
-inline fn Hits.small_mask(self, layout: Layout, start: Size, position: u16) -> u32 {
-  end = start + block_size
-  (primes, inverses, limits) = (
-    layout.small_primes[start..end],
-    layout.inverses[start..end],
-    layout.quotient_limits[start..end],
-  )
-  (firsts, seconds) = (@firsts[start..end], @seconds[start..end])
-  masks.bitmask_x32(
-    k => is_hit(position +% primes[k], firsts[k], seconds[k], inverses[k], limits[k])
-  )
-}
-
 // `ahead` is the position plus the prime, so that it's past both hits.
 inline fn is_hit(ahead: u16, first: u16, second: u16, inverse: u16, limit: u16) -> Bool {
   min((ahead -% first) *% inverse, (ahead -% second) *% inverse) <= limit
@@ -353,22 +342,72 @@ pub inline fn Hits.skipped_logs(self, layout: Layout, position: u16) -> u16 {
   sum
 }
 
-// Replaces `found` with the places in the base of the primes that hit the position, in order.
-pub simd fn Hits.list_primes_at(self, layout: Layout, position: u16, edit found: List<Place>) {
-  found.clear()
-  small_count = layout.small_primes.size
-  for start in 0..small_count by block_size {
-    each_bit(@small_mask(layout, start, position), k => found.push(Place(start + k)))
-  }
+// Sets `found[i]` to the places in the base of the primes that hit `positions[i]`, in order.
+pub fn Hits.list_primes(self, layout: Layout, positions: [u16], edit found: List<List<Place>>) {
+  found.grow_to(positions.size, [])
+  for at, position in positions { @list_small(layout, position, edit found[at]) }
+  if @large.is_empty() { return }
 
-  for at, pair in @large {
-    alike = masks.bitmask_x32(k => pair[0].low[k] == position)
-      | masks.bitmask_x32(k => pair[1].low[k] == position)
-    each_bit(alike, k => {
-      reach = layout.large_blocks[at].reach[k]
-      if pair.any(spots => spots.low[k] == position and spots.fraction[k] < reach) {
-        found.push(Place(small_count + at * block_size + k))
-      }
+  // One pass looks for every position that has a slot of its own, by its low bits.
+  var start: Size = 0
+  while start < positions.size {
+    var slots = lanes(k => u16(k ^ 1)), end = start
+    while end < positions.size and (slots[positions[end] & 31] & 31) != (positions[end] & 31) {
+      slots[positions[end] & 31] = positions[end]
+      end += 1
+    }
+
+    @list_large(layout, slots, positions[start..end], edit found[start..end])
+    start = end
+  }
+}
+
+simd fn Hits.list_small(self, layout: Layout, position: u16, edit found: List<Place>) {
+  size = layout.small_primes.size
+  (primes, inverses, limits) =
+    (layout.small_primes[..size], layout.inverses[..size], layout.quotient_limits[..size])
+  (firsts, seconds) = (@firsts[..size], @seconds[..size])
+
+  // Testing a block at a time would take a branch that can't be predicted for each.
+  var block_masks = [u32(0); max_small_blocks]
+  for start in 0..size - block_size + 1 by block_size {
+    block_masks[start / block_size] = masks.bitmask_x32(k => {
+      at = start + k
+      is_hit(position +% primes[at], firsts[at], seconds[at], inverses[at], limits[at])
     })
   }
+
+  found.clear()
+  for first in 0..size / block_size by 16 {
+    each_bit(masks.bitmask_x16(k => block_masks[first + k] != 0), at => {
+      each_bit(block_masks[first + at], k => found.push(Place((first + at) * block_size + k)))
+    })
+  }
+}
+
+// A slot that's empty holds a number whose low bits aren't its own, so it matches nothing.
+simd fn Hits.list_large(
+  self,
+  layout: Layout,
+  slots: Lanes,
+  positions: [u16],
+  edit found: [List<Place>],
+) {
+  table = lanes(k => slots[k])
+  for at, pair in @large {
+    (first, second) = (in_slots(pair[0].low, table), in_slots(pair[1].low, table))
+    if first | second == 0 { continue }
+    each_bit(u64(first) | (u64(second) << block_size), bit => {
+      (spots, k) = (pair[bit / block_size], bit % block_size)
+      if spots.fraction[k] >= layout.large_blocks[at].reach[k] { return }
+      number = positions.find(spots.low[k]) else panic("a slot has no position")
+      found[number].push(Place(layout.small_primes.size + at * block_size + k))
+    })
+  }
+}
+
+inline fn in_slots(values: Lanes, slots: Lanes) -> u32 {
+  row = lanes(k => values[k])
+  held = lanes(k => slots[Int(row[k] & 31)])
+  masks.bitmask_x32(k => held[k] == row[k])
 }

@@ -15,9 +15,9 @@ fn others(base: FactorBase, family: Family, places: [Int]) -> List<Int> {
 }
 
 fn listed(hits: Hits, layout: Layout, position: Size) -> List<Int> {
-  var places = List<Place>()
-  hits.list_primes_at(layout, u16(position), edit places)
-  places.map(place => Int(place))
+  var places = List<List<Place>>()
+  hits.list_primes(layout, [u16(position)], edit places)
+  places[0].map(place => Int(place))
 }
 
 test "each small prime hits just where it divides" {
@@ -88,6 +88,21 @@ test "a total is the sum of the logarithms of the primes that hit there" {
       }
 
       expect totals[position] == sieved and hits.skipped_logs(layout, u16(position)) == skipped
+    }
+  })
+}
+
+test "several positions have the primes that each has alone, even if their low bits are alike" {
+  base = FactorBase(number(samples[1]), 512)
+  layout = Layout(base, 1024, 0)
+  family = Family(base, [28, 31, 40], 1024)
+  positions = [u16(0), 1, 32, 33, 64] + List.filled_by(100, at => u16(70 + 9 * at))
+  var hits = Hits(base, layout, family), places = List<List<Place>>()
+  family.each_polynomial((_, step) => {
+    hits.move(layout, step)
+    hits.list_primes(layout, positions, edit places)
+    for at, position in positions {
+      expect places[at].map(place => Int(place)) == listed(hits, layout, position)
     }
   })
 }

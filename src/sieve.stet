@@ -56,15 +56,15 @@ pub fn Sieve.harvest(self, places: [Int]) -> Harvest {
   family = Family(@base, places, @width)
   thresholds = @thresholds(family.a)
   var current = Hits(@base, @layout, family), totals: Totals = [0; 1 << 16]
-  var positions = List<u16>(), hit_places = List<Place>(), harvest = Harvest(family)
+  var positions = List<u16>(), hit_places = List<List<Place>>(), harvest = Harvest(family)
   family.each_polynomial((polynomial, step) => {
     current.move(@layout, step)
     start_totals(edit totals, thresholds.head_starts)
     current.add_logs(@layout, edit totals)
     @find_promising(totals, current, thresholds, edit positions)
-    for position in positions {
-      current.list_primes_at(@layout, position, edit hit_places)
-      harvest.try_position(@base, polynomial, position, edit hit_places, @large_limit)
+    current.list_primes(@layout, positions, edit hit_places)
+    for at, position in positions {
+      harvest.try_position(@base, polynomial, position, edit hit_places[at], @large_limit)
     }
   })
 
@@ -101,7 +101,9 @@ simd fn start_totals(edit totals: Totals, head_starts: [u8]) {
   require head_starts.size <= max_width / stretch
 
   for at, head_start in head_starts {
-    for k in 0..stretch { totals[at * stretch + k] = head_start }
+    var row = [u8(0); stretch]
+    for k in 0..stretch { row[k] = head_start }
+    for k in 0..stretch { totals[at * stretch + k] = row[k] }
   }
 }
 

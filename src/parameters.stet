@@ -3,14 +3,17 @@ import ./hits { Width }
 import ./residues { block_size }
 
 // `width` is the length of the interval that each polynomial is sieved over. A large prime can be
-// `large_factor` times the largest in the base. The first `skipped_count` primes would cost the
-// most to sieve and add the least, so they're skipped, and `slack_bits` lowers the threshold to
-// make up for them. Once they're counted, `unseen_bits` allows for repeated factors, a's primes and
-// rounding. `member_bits` is about how long a's primes should be.
+// `large_factor` times the largest in the base, and a value can have two if their product is below
+// 2^pair_bits. `member_bits` is about how long a's primes should be.
+//
+// The first `skipped_count` primes would cost the most to sieve and add the least, so they're
+// skipped, and `slack_bits` lowers the threshold to make up for them. Once they've been counted
+// too, `unseen_bits` allows for repeated factors, a's primes and rounding.
 pub data Parameters {
   base_size: Size,
   width: Width,
   large_factor: Int,
+  pair_bits: Size,
   skipped_count: Size,
   slack_bits: Int,
   unseen_bits: Int,
@@ -19,19 +22,19 @@ pub data Parameters {
 
 // The rows from 40 to 80 digits were tuned by timing, and the others follow their trend. The base's
 // size is interpolated between rows.
-table Tier | bits: Int | base_size: Size | width: Width | large_factor: Int | skipped_count: Size
-    | slack_bits: Int | unseen_bits: Int | member_bits: F64 {
-  digits_0   | 0   | 32     | 512    | 10  | 0   | 2  | 4 | 11.5
-  digits_15  | 50  | 64     | 2048   | 20  | 0   | 2  | 4 | 11.5
-  digits_25  | 83  | 128    | 8192   | 30  | 32  | 14 | 4 | 11.5
-  digits_30  | 100 | 200    | 8192   | 40  | 32  | 18 | 4 | 10.0
-  digits_40  | 133 | 500    | 12_288 | 50  | 96  | 29 | 4 | 10.0
-  digits_50  | 166 | 1600   | 16_384 | 50  | 128 | 34 | 4 | 11.0
-  digits_60  | 199 | 6000   | 32_768 | 60  | 192 | 43 | 5 | 11.5
-  digits_70  | 233 | 16_500 | 32_768 | 100 | 192 | 44 | 4 | 12.0
-  digits_80  | 266 | 32_000 | 32_768 | 120 | 224 | 48 | 4 | 12.0
-  digits_90  | 299 | 55_000 | 32_768 | 150 | 224 | 50 | 4 | 12.0
-  digits_100 | 333 | 65_536 | 32_768 | 150 | 224 | 52 | 4 | 12.0
+table Tier | bits: Int | base_size: Size | width: Width | large_factor: Int | pair_bits: Size
+    | skipped_count: Size | slack_bits: Int | unseen_bits: Int | member_bits: F64 {
+  digits_0   | 0   | 32     | 512    | 10  | 0  | 0   | 2  | 4 | 11.5
+  digits_15  | 50  | 64     | 2048   | 20  | 0  | 0   | 2  | 4 | 11.5
+  digits_25  | 83  | 128    | 8192   | 30  | 0  | 32  | 14 | 4 | 11.5
+  digits_30  | 100 | 200    | 8192   | 40  | 0  | 32  | 18 | 4 | 10.0
+  digits_40  | 133 | 500    | 12_288 | 50  | 0  | 96  | 29 | 4 | 10.0
+  digits_50  | 166 | 1600   | 16_384 | 50  | 0  | 128 | 34 | 4 | 11.0
+  digits_60  | 199 | 6000   | 32_768 | 60  | 0  | 192 | 43 | 5 | 11.5
+  digits_70  | 233 | 16_500 | 32_768 | 100 | 44 | 192 | 33 | 1 | 12.0
+  digits_80  | 266 | 32_000 | 32_768 | 120 | 47 | 224 | 33 | 1 | 12.0
+  digits_90  | 299 | 55_000 | 32_768 | 150 | 49 | 224 | 33 | 1 | 12.0
+  digits_100 | 333 | 65_536 | 32_768 | 150 | 49 | 224 | 33 | 1 | 12.0
 }
 
 // The last row covers every number of this many digits.
@@ -48,6 +51,7 @@ pub fn for_bits(bits: Size) -> Parameters {
     base_size: (low.base_size + growth).round_up(block_size),
     width: nearest.width,
     large_factor: nearest.large_factor,
+    pair_bits: nearest.pair_bits,
     skipped_count: nearest.skipped_count,
     slack_bits: nearest.slack_bits,
     unseen_bits: nearest.unseen_bits,

@@ -1,4 +1,9 @@
-// Gathers finds, and pairs up those that have the same large prime.
+// Gathers finds, and combines those whose large primes pair up.
+//
+// A large prime is one that's beyond the factor base. Think of each find as an edge between its
+// two, with 1 in place of any that it lacks. The finds of a cycle have each prime twice, so their
+// product is a relation. A find that closes no cycle waits as an edge of a forest.
+import arrays
 import parallel
 import ./factor_base { FactorBase }
 import ./finds { Find, Harvest }
@@ -7,63 +12,106 @@ import ./relations { Relation }
 
 data FindId { harvest: u32, find: u32 }
 
-// What a relation will be made from.
-data Source { find: FindId, partner: FindId? }
+// The edge from a prime towards the root of its tree. 1 is always a root.
+data Link { parent: u32, id: FindId }
 
-// A find is partial if it has a large prime, one that's beyond the factor base. It waits for
-// another with the same prime, and their product has that prime squared.
+// `closers` has the find that closed each cycle, and `paired_count` is how many had a large prime.
 pub type Pool {
   pub readonly paired_count: Size = 0,
   largest_base_prime: Int,
   harvests: List<Harvest> = [],
-  sources: List<Source> = [],
-  waiting: Map<u32, FindId> = Map(),
-  used_tags: Set<u32> = Set(),
+  closers: List<FindId> = [],
+  links: Map<u32, Link> = Map(),
+  closer_tags: Set<u32> = Set(),
 }
 
 pub fn Pool.new(largest_base_prime: Int) -> Pool { Pool { largest_base_prime } }
 
-pub fn Pool.relation_count(self) -> Size { @sources.size }
+pub fn Pool.relation_count(self) -> Size { @closers.size }
 
-pub fn Pool.waiting_count(self) -> Size { @waiting.size }
+pub fn Pool.waiting_count(self) -> Size { @links.size }
 
 // Stops once there are `wanted` relations. For a small number, the rest would swamp the matrix.
 pub fn Pool.add(edit self, take harvest: Harvest, wanted: Size) {
   number = u32(@harvests.size)
   @harvests.push(harvest)
   for at in 0..@harvests[number].finds.size {
-    if @sources.size >= wanted { return }
+    if @closers.size >= wanted { return }
     @add_find(FindId { harvest: number, find: u32(at) })
   }
 }
 
-// Two families can find the same root, and a relation times itself splits nothing. The tags of
-// different roots are seldom equal, and then that only loses a relation.
 fn Pool.add_find(edit self, id: FindId) {
-  find = @find(id)
-  var partner: FindId? = none
-  if find.rest > @largest_base_prime {
-    first = @waiting.get_or_insert(find.rest, id)
-    if first == id or @find(first).tag == find.tag { return }
-    partner = first
+  (a, b) = @ends(id)
+  ((a_root, a_depth), (b_root, b_depth)) = (@root(a), @root(b))
+  if a_root != b_root {
+    hangs_a = b_root == 1 or (a_root != 1 and a_depth < b_depth)
+    return if hangs_a { @hang(a, Link { parent: b, id }) } else { @hang(b, Link { parent: a, id }) }
   }
 
-  if @used_tags.has(find.tag) { return }
-  @used_tags.add(find.tag)
-  @sources.push(Source { find: id, partner })
-  @paired_count += Int(partner is not none)
+  // Two families can find the same root, and a relation times itself splits nothing. The tags of
+  // different roots are seldom equal, and then that only loses a relation.
+  tag = @find(id).tag
+  is_waiting = [a, b].any(end => @links.get(end) is some(link) and @find(link.id).tag == tag)
+  if is_waiting or @closer_tags.has(tag) { return }
+  @closer_tags.add(tag)
+  @closers.push(id)
+  @paired_count += Int(a != 1 or b != 1)
 }
 
 fn Pool.find(self, id: FindId) -> Find { @harvests[id.harvest].finds[id.find] }
 
-pub fn Pool.relations(self, base: FactorBase, number: Natural) -> List<Relation> {
-  parallel.map(@sources, source => {
-    relation = @relation(base, source.find)
-    partner = source.partner else return relation
-    relation.times(@relation(base, partner), number)
-  })
+fn Pool.ends(self, id: FindId) -> (u32, u32) {
+  [a, b] = arrays.map(@find(id).rest, prime => if prime > @largest_base_prime { prime } else { 1 })
+  (a, b)
 }
 
-fn Pool.relation(self, base: FactorBase, id: FindId) -> Relation {
-  @harvests[id.harvest].relation(base, id.find)
+// Returns the root of a prime's tree, and how many edges away it is.
+fn Pool.root(self, prime: u32) -> (u32, Int) {
+  var at = prime, depth = 0
+  while at != 1 and @links.get(at) is some(link) { (at, depth) = (link.parent, depth + 1) }
+  (at, depth)
+}
+
+// Hangs a prime's tree from another by that prime, which turns round the edges above it.
+fn Pool.hang(edit self, prime: u32, first_link: Link) {
+  var at = prime, link = first_link
+  loop {
+    above = replace(edit @links.get_or_insert(at, link), link)
+    if above == link { return }
+    (at, link) = (above.parent, Link { parent: at, id: above.id })
+  }
+}
+
+// Returns the finds of the cycle that this one closed.
+fn Pool.cycle(self, closer: FindId) -> List<FindId> {
+  (a, b) = @ends(closer)
+  var left = @path_to_root(a), right = @path_to_root(b)
+  while not left.is_empty() and left.last() == right.last() {
+    left.pop()
+    right.pop()
+  }
+
+  left.append(right)
+  left.push(closer)
+  left
+}
+
+fn Pool.path_to_root(self, prime: u32) -> List<FindId> {
+  var path = List<FindId>(), at = prime
+  while @links.get(at) is some(link) {
+    path.push(link.id)
+    at = link.parent
+  }
+
+  path
+}
+
+pub fn Pool.relations(self, base: FactorBase, number: Natural) -> List<Relation> {
+  parallel.map(@closers, closer => {
+    relations.product(
+      @cycle(closer).map(id => @harvests[id.harvest].relation(base, id.find)),
+      number,
+    )
+  })
 }

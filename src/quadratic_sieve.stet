@@ -65,7 +65,8 @@ fn summary(sieve: Sieve) -> BaseSummary {
     multiplier: sieve.base.multiplier,
     prime_count: sieve.base.primes.size + 1,  // The base doesn't list 2.
     largest_prime: sieve.base.largest_prime(),
-    large_limit: sieve.large_limit,
+    large_limit: sieve.limits.large,
+    takes_pairs: sieve.limits.least_pair < sieve.limits.pair,
     width: sieve.width,
   }
 }

@@ -71,7 +71,8 @@ pub fn stage_text(stage: Stage, elapsed: Duration, is_verbose: Bool) -> Text? {
 
 fn base_line(base: BaseSummary) -> Text {
   primes = "{base.prime_count.with_noun("prime")} up to {base.largest_prime.with_commas()}"
-  line("Factor base", "{primes}, and one large prime below {base.large_limit.with_commas()}")
+  large = if base.takes_pairs { "one or two large primes" } else { "one large prime" }
+  line("Factor base", "{primes}, and {large} below {base.large_limit.with_commas()}")
 }
 
 fn polynomials_line(base: BaseSummary) -> Text {

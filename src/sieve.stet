@@ -6,7 +6,7 @@
 import masks
 import ./bit_matrix { each_bit }
 import ./factor_base { FactorBase, Place }
-import ./finds { Harvest }
+import ./finds { Harvest, Harvester, Limits }
 import ./hits { Hits, Layout, Totals, Width, max_width }
 import ./natural { Natural }
 import ./parameters { Parameters }
@@ -16,13 +16,17 @@ import ./residues { block_size }
 // Totals are set and searched in stretches of this many, so a width has to be a multiple of it.
 const stretch = 64
 
+// What's left of a value is nearly always a prime, until it's this many times the square of the
+// base's largest.
+const least_pair_factor = 2
+
 // A value near where its polynomial crosses zero gets no more of a head start than this.
 const max_head_start = 8
 
 pub type Sieve {
   pub readonly base: FactorBase,
   pub readonly width: Width,
-  pub readonly large_limit: Int,
+  pub readonly limits: Limits,
   slack_bits: Int,
   unseen_bits: Int,
   layout: Layout,
@@ -41,9 +45,14 @@ pub fn Sieve.new(take base: FactorBase, parameters: Parameters) -> Sieve {
   require parameters.large_factor * base.largest_prime()
     <= Int(base.primes[hits.count_small(base, parameters.width) - 1]).pow(2)
 
+  large = base.largest_prime() * parameters.large_factor
   Sieve {
     width: parameters.width,
-    large_limit: base.largest_prime() * parameters.large_factor,
+    limits: Limits {
+      large,
+      least_pair: least_pair_factor * base.largest_prime().pow(2),
+      pair: 1 << parameters.pair_bits,
+    },
     slack_bits: parameters.slack_bits,
     unseen_bits: parameters.unseen_bits,
     layout: Layout(base, parameters.width, parameters.skipped_count),
@@ -56,7 +65,9 @@ pub fn Sieve.harvest(self, places: [Int]) -> Harvest {
   family = Family(@base, places, @width)
   thresholds = @thresholds(family.a)
   var current = Hits(@base, @layout, family), totals: Totals = [0; 1 << 16]
-  var positions = List<u16>(), hit_places = List<List<Place>>(), harvest = Harvest(family)
+  var positions = List<u16>()
+  var hit_places = List<List<Place>>()
+  var harvester = Harvester(family, @limits)
   family.each_polynomial((polynomial, step) => {
     current.move(@layout, step)
     start_totals(edit totals, thresholds.head_starts)
@@ -64,12 +75,11 @@ pub fn Sieve.harvest(self, places: [Int]) -> Harvest {
     @find_promising(totals, current, thresholds, edit positions)
     current.list_primes(@layout, positions, edit hit_places)
     for at, position in positions {
-      harvest.try_position(@base, polynomial, position, edit hit_places[at], @large_limit)
+      harvester.try_position(@base, polynomial, position, edit hit_places[at])
     }
   })
 
-  harvest.shrink_to_fit()
-  harvest
+  harvester.finish()
 }
 
 // A value is largest at the ends of the interval or in its middle, and 8a is known to divide it.
@@ -79,7 +89,8 @@ fn Sieve.thresholds(self, a: Natural) -> Thresholds {
   // This is a value's size as a share of the one in the middle.
   slope = (a_bits + 1.0 - scaled_bits / 2.0).exp2()
   peak = max(share(slope, @width / 2), 1.0)
-  needed = rounded(scaled_bits + peak.log2() - a_bits - 3.0 - F64(@large_limit).log2())
+  needed =
+    rounded(scaled_bits + peak.log2() - a_bits - 3.0 - F64(max(@limits.large, @limits.pair)).log2())
 
   // A small number's values can be so small that every position is worth trying.
   Thresholds {

@@ -17,13 +17,16 @@ fn relations_of(sieve: Sieve, places: [Int]) -> List<Relation> {
   List.filled_by(harvest.finds.size, at => harvest.relation(sieve.base, at))
 }
 
-fn sieve_for(value: Natural) -> Sieve {
-  chosen = parameters.for_bits(value.bit_width())
-  Sieve(FactorBase(value, chosen.base_size), chosen)
+fn sieve_for(value: Natural, takes_pairs: Bool = false) -> Sieve {
+  usual = parameters.for_bits(value.bit_width())
+  base = FactorBase(value, usual.base_size)
+  pair_bits = if takes_pairs { 2 * base.largest_prime().bit_width() + 5 } else { 0 }
+  Sieve(base, Parameters { ..usual, pair_bits })
 }
 
 test "every relation is true, and its factors are prime" {
-  sieve = sieve_for(number(each(samples)))
+  takes_pairs = each(false, true)
+  sieve = sieve_for(number(each(samples)), takes_pairs)
   var chooser = Chooser(sieve.base, sieve.width, 11.5, 1)
   found = relations_of(sieve, chooser.next_members())
   expect found.size > 10
@@ -33,9 +36,10 @@ test "every relation is true, and its factors are prime" {
     square = reference(relation.root).pow(2).to_integer()
     expect square.sub(reference(sieve.base.scaled).to_integer()) == product
     expect relation.factors.is_sorted()
-    expect relation.factors.count(factor => factor > sieve.base.largest_prime()) <= 1
+    expect relation.factors.count(factor => factor > sieve.base.largest_prime())
+      <= 1 + Int(takes_pairs)
     for factor in relation.factors.filter(factor => factor != -1) {
-      expect primality.classify(Natural(u64(factor))) is :prime and factor < sieve.large_limit
+      expect primality.classify(Natural(u64(factor))) is :prime and factor < sieve.limits.large
     }
   }
 }

@@ -29,10 +29,11 @@ pub data BaseSummary {
   prime_count: Int,
   largest_prime: Int,
   large_limit: Int,
+  takes_pairs: Bool,
   width: Int,
 }
 
-// Of the relations that have been found, `paired` are products of two partial ones.
+// Of the relations that have been found, `paired` are products of partial ones.
 pub data Progress { found: Int, wanted: Int, paired: Int, waiting: Int, polynomial_count: Int }
 
 // The dependency at this position of the solution was tried.

@@ -82,7 +82,9 @@ pub fn Natural.is_below(self, other: Natural) -> Bool {
 }
 
 pub fn Natural.plus(self, other: Natural) -> Natural {
-  var sum = copy @limbs
+  var sum = List<u64>()
+  sum.reserve_exact(max(@limbs.size, other.limbs.size) + 1)
+  sum.extend(@limbs)
   sum.grow_to(other.limbs.size, 0)
   carry = add_limbs(edit sum, other.limbs)
   sum.push(carry)
@@ -119,7 +121,23 @@ pub fn Natural.times(self, other: Natural) -> Natural {
   Natural.from_limbs(product)
 }
 
-pub fn Natural.times_word(self, factor: u64) -> Natural { @times(Natural(factor)) }
+pub fn Natural.times_word(self, factor: u64) -> Natural {
+  Natural.from_limbs(scaled_limbs(@limbs, factor))
+}
+
+// The product has one more limb, which may be zero.
+fn scaled_limbs(limbs: [u64], factor: u64) -> List<u64> {
+  var product = List<u64>(), carry: u64 = 0
+  product.reserve_exact(limbs.size + 1)
+  for limb in limbs {
+    (high, low) = multiply_add(limb, factor, carry, 0)
+    product.push(low)
+    carry = high
+  }
+
+  product.push(carry)
+  product
+}
 
 pub fn Natural.to_power(self, exponent: Size) -> Natural {
   claim result.value() == @value().power(exponent)
@@ -149,37 +167,52 @@ pub fn Natural.shifted_right(self, bits: Size) -> Natural {
 pub fn Natural.divide(self, divisor: Natural) -> (Natural, Natural) {
   require divisor.limbs.size > 0
 
-  if @is_below(divisor) { return (Natural(0), copy self) }
+  var quotient = List.filled(max(@limbs.size - divisor.limbs.size + 1, 0), u64(0))
+  remainder = @long_division(divisor, (at, limb) => { quotient[at] = limb })
+  (Natural.from_limbs(quotient), remainder)
+}
+
+// Returns the remainder, and passes each limb of the quotient to `keep`, with its place.
+inline fn Natural.long_division(self, divisor: Natural, keep: fn(Int, u64)) -> Natural {
+  if @is_below(divisor) { return copy self }
 
   // With the divisor's top bit set, its top limb gives a guess that's at most 2 too large.
   size = divisor.limbs.size
   shift = divisor.limbs[size - 1].leading_zeros()
-  scaled = divisor.shifted_left(shift)
-  top = scaled.limbs[size - 1]
-  var rest = copy @shifted_left(shift).limbs
-  rest.grow_to(@limbs.size + 1, 0)
-
-  var quotient = List.filled(rest.size - size, u64(0))
-  for at in reverse 0..quotient.size {
+  scaled = scaled_limbs(divisor.limbs, u64(1) << shift)
+  top = scaled[size - 1]
+  var rest = scaled_limbs(@limbs, u64(1) << shift)
+  for at in reverse 0..rest.size - size {
     edit window = rest[at..at + size + 1]
     var guess = u64.max_value()
     if window[size] < top { guess = window[size].div_wide(window[size - 1], top).0 }
 
-    var borrow = subtract_multiple(edit window, scaled.limbs, guess)
+    var borrow = subtract_multiple(edit window, scaled, guess)
     while borrow > 0 {
       guess -= 1
-      borrow -= add_limbs(edit window, scaled.limbs)
+      borrow -= add_limbs(edit window, scaled)
     }
 
-    quotient[at] = guess
+    keep(at, guess)
   }
 
-  (Natural.from_limbs(quotient), Natural.from_limbs(rest).shifted_right(shift))
+  // The remainder is shifted back in place. The limb above it is zero.
+  if shift > 0 {
+    for at in 0..size {
+      rest[at] = (rest[at] >> shift) | (rest[at + 1] <<% (limb_bits - shift))
+    }
+  }
+
+  Natural.from_limbs(rest)
 }
 
 pub fn Natural.quotient(self, divisor: Natural) -> Natural { @divide(divisor).0 }
 
-pub fn Natural.modulo(self, divisor: Natural) -> Natural { @divide(divisor).1 }
+pub fn Natural.modulo(self, divisor: Natural) -> Natural {
+  require divisor.limbs.size > 0
+
+  @long_division(divisor, (_, _) => {})
+}
 
 pub fn Natural.times_modulo(self, other: Natural, modulus: Natural) -> Natural {
   @times(other).modulo(modulus)

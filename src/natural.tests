@@ -54,6 +54,7 @@ fn expect_division(a: Natural, b: Natural) {
   expected = reference(a).div_rem(reference(b)) else return
   (quotient, remainder) = a.divide(b)
   expect reference(quotient) == expected.quotient and reference(remainder) == expected.remainder
+  expect a.modulo(b) == remainder
 }
 
 test "long division agrees with the reference" (x: List<Limb>, y: List<Limb>) {

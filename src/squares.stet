@@ -33,50 +33,52 @@ pub spec fn exponent_sum(relations: [Relation], rows: [u32], factor: i32) -> Int
   rows.sum(row => if row < relations.size { relations[row].factors.count_of(factor) } else { 0 })
 }
 
-// Returns the factors of the square root of these relations' product, or none unless every
-// factor's exponents sum to an even number.
-fn halved_factors(relations: [Relation], rows: [u32]) -> List<i32>? {
-  tested claim if result is some(half) {
+// Returns each factor's exponent in the product of these relations, or none unless all are even.
+fn even_exponents(relations: [Relation], rows: [u32]) -> Map<i32, Int>? {
+  tested claim if result is some(exponents) {
     every factor: i32 {
-      exponent_sum(relations, rows, factor) == 2 * half.count_of(factor)
+      exponent_sum(relations, rows, factor) == (exponents.get(factor) else 0)
+        and (exponents.get(factor) else 0) % 2 == 0
     }
   }
 
-  var factors = List<i32>()
-  for at, row in rows {
-    invariant every factor: i32 {
-      factors.count_of(factor) == exponent_sum(relations, rows[..at], factor)
-    }
-
-    factors.extend(relations[row].factors)
+  var exponents = Map<i32, Int>()
+  for row in rows {
+    for factor in relations[row].factors { exponents.get_or_insert(factor, 0) += 1 }
   }
 
-  factors.sort()
-  if factors.size % 2 == 1 { return none }
+  if exponents.all((_, exponent) => exponent % 2 == 0) { exponents } else { none }
+}
 
-  var half = List<i32>()
-  for pair in 0..factors.size / 2 {
-    invariant every factor: i32 {
-      factors[..2 * pair].count_of(factor) == 2 * half.count_of(factor)
+// Returns the square root of a product whose exponents are even, apart from its sign. It takes one
+// bit of every exponent at a time, and gathers the factors that have it into words.
+fn square_root(exponents: Map<i32, Int>, number: Natural) -> Natural {
+  var root = Natural(1), bits = 0
+  for _, exponent in exponents { bits = max(bits, exponent.bit_width()) }
+  for bit in reverse 1..bits {
+    root = root.times_modulo(root, number)
+    var word: u64 = 1
+    for factor, exponent in exponents {
+      if (exponent >> bit) & 1 == 0 { continue }
+      size = u64(factor.abs())
+      if word.mul_high(size) != 0 { (root, word) = (root.times_word(word).modulo(number), 1) }
+      word *= size
     }
 
-    if factors[2 * pair] != factors[2 * pair + 1] { return none }
-    half.push(factors[2 * pair])
+    root = root.times_word(word).modulo(number)
   }
 
-  half
+  root
 }
 
 // The rows have to be a dependency of the relations' parity matrix.
 pub fn congruence(number: Natural, relations: [Relation], rows: [u32]) -> Congruence {
   tested claim every factor: i32 { exponent_sum(relations, rows, factor) % 2 == 0 }
 
-  half = halved_factors(relations, rows) else panic("a dependency has an odd exponent")
-
-  // The sign of y doesn't change its square.
-  var x = Natural(1), y = Natural(1)
+  exponents = even_exponents(relations, rows) else panic("a dependency has an odd exponent")
+  y = square_root(exponents, number)
+  var x = Natural(1)
   for row in rows { x = x.times_modulo(relations[row].root, number) }
-  for factor in half { y = y.times_modulo(Natural(u64(factor.abs())), number) }
   if x.times_modulo(x, number) != y.times_modulo(y, number) { panic("a relation is false") }
 
   Congruence { x, y, divisor: number.gcd(x.distance(y)) }

@@ -27,8 +27,23 @@ test "squares whose roots are equal or opposite don't split it" {
 }
 
 test "only even exponents can be halved, and the sign counts" {
-  expect halved_factors(samples(), [0, 2, 3]) == [-1, 2, 2, 2, 2, 5, 7, 23]
-  expect halved_factors(samples(), [0]) is none
-  expect halved_factors(samples(), [0, 2]) is none
-  expect halved_factors(samples(), [0, 3]) is none
+  expect even_exponents(samples(), [0, 2, 3])
+    == Map.of_pairs([(i32(-1), 2), (2, 8), (5, 2), (7, 2), (23, 2)])
+  expect even_exponents(samples(), [0]) is none
+  expect even_exponents(samples(), [0, 2]) is none
+  expect even_exponents(samples(), [0, 3]) is none
+}
+
+test "a square root agrees with multiplying one factor at a time" (halves: List<(u32, u8)>) {
+  number = Natural(10).to_power(40).plus(Natural(121))
+  var exponents = Map<i32, Int>(), expected = Natural(1)
+  for (word, half) in halves {
+    factor = i32((word *% 0x9e37_79b9) >> 1)
+    exponents.get_or_insert(factor, 0) += 2 * Int(half % 40)
+    for _ in 0..half % 40 {
+      expected = expected.times_modulo(Natural(u64(factor)), number)
+    }
+  }
+
+  expect square_root(exponents, number) == expected
 }

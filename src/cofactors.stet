@@ -73,7 +73,7 @@ pub fn divisors(numbers: [u64]) -> List<u64?> {
 // the last number.
 simd fn fermat_powers(numbers: [u64]) -> Residues {
   var exponents = [u64(0); block_size]
-  for k in 0..block_size { exponents[k] = numbers[min(k, numbers.size - 1)] - 1 }
+  for k in 0..block_size { exponents[k] = numbers[min(k, numbers.size - 1)] & ~u64(1) }
 
   moduli = Moduli(k => F64(exponents[k]) + 1.0)
   var power = [1.0; block_size]

@@ -162,9 +162,7 @@ fn with_room<T>(size: Size) -> List<T> {
   items
 }
 
-inline fn low_bits(values: Residues) -> Lanes {
-  lanes(k => u16.wrap(values[k].to_int_clamped(0, residues.prime_limit)))
-}
+inline fn low_bits(values: Residues) -> Lanes { lanes(k => u16.wrap(residues.whole(values[k]))) }
 
 inline fn Spots.new(values: Residues, moduli: Moduli) -> Spots {
   fractions = residues.by_lane(k => values[k] * 65_536.0 * moduli.reciprocals[k])
@@ -256,6 +254,20 @@ simd fn move_large(
   is_up: Bool,
   edit landings: [u16],
 ) -> Size {
+  if is_up {
+    move_each(edit large, moves, blocks, edit landings, Spots.plus)
+  } else {
+    move_each(edit large, moves, blocks, edit landings, Spots.minus)
+  }
+}
+
+inline fn move_each(
+  edit large: [[Spots; 2]],
+  moves: [Spots],
+  blocks: [LargeBlock],
+  edit landings: [u16],
+  moved: fn(Spots, Spots, Lanes) -> Spots,
+) -> Size {
   require large.size == blocks.size, moves.size == blocks.size
 
   var count: Size = 0
@@ -263,12 +275,7 @@ simd fn move_large(
     edit window = landings[count..count + 2 * block_size]
     var added: Size = 0
     for side in 0..2 {
-      spots = if is_up {
-        large[at][side].plus(moves[at], blocks[at].low)
-      } else {
-        large[at][side].minus(moves[at], blocks[at].low)
-      }
-
+      spots = moved(large[at][side], moves[at], blocks[at].low)
       large[at][side] = spots
       inside = masks.bitmask_x32(k => spots.fraction[k] < blocks[at].reach[k])
       for group in 0..block_size / group_size {

@@ -2,6 +2,7 @@
 //
 // A residue is a whole number in a float, since vectors multiply those fastest. It may be negative,
 // but is smaller than its prime, so the product of two is exact.
+import ./natural { Natural }
 
 pub const block_size = 32
 
@@ -11,19 +12,13 @@ pub const prime_limit = 1 << 26
 pub type Lane = Int where 0 <= it < block_size
 pub type Residues = [F64; block_size]
 
-pub type Moduli {
-  pub readonly primes: Residues,
-  pub readonly reciprocals: Residues,
-  exponents: [u64; block_size],
-}
+pub type Moduli { pub readonly primes: Residues, pub readonly reciprocals: Residues }
 
 // The primes have to be odd and rising.
 pub inline fn Moduli.new(primes: [u32]) -> Moduli {
   require primes.size == block_size, primes[block_size - 1] < prime_limit
 
-  var exponents = [u64(0); block_size]
-  for k in 0..block_size { exponents[k] = u64(primes[k]) -% 2 }
-  Moduli { primes: of(primes), reciprocals: by_lane(k => 1.0 / F64(primes[k])), exponents }
+  Moduli { primes: of(primes), reciprocals: by_lane(k => 1.0 / F64(primes[k])) }
 }
 
 pub inline fn of(values: [u32]) -> Residues {
@@ -56,15 +51,38 @@ pub inline fn Moduli.positive(self, a: Residues) -> Residues {
   by_lane(k => if a[k] < 0.0 { a[k] + @primes[k] } else { a[k] })
 }
 
-// Raises each residue to its prime minus 2, which by Fermat's theorem inverts it. 0 stays 0.
-pub inline fn Moduli.inverse(self, a: Residues) -> Residues {
+// No exponent can be longer than its prime.
+pub inline fn Moduli.power(self, a: Residues, exponents: [u64; block_size]) -> Residues {
   var product = [1.0; block_size], square = a
-  for place in 0..@exponents[block_size - 1].bit_width() {
+  for place in 0..whole(@primes[block_size - 1]).bit_width() {
     bit = u64(1) << place
     more = @times(product, square)
-    product = by_lane(k => if @exponents[k] & bit != 0 { more[k] } else { product[k] })
+    product = by_lane(k => if exponents[k] & bit != 0 { more[k] } else { product[k] })
     square = @times(square, square)
   }
 
   product
 }
+
+// By Fermat's theorem, the power of the prime minus 2 is the inverse. 0 stays 0.
+pub inline fn Moduli.inverse(self, a: Residues) -> Residues {
+  var exponents = [u64(0); block_size]
+  for k in 0..block_size { exponents[k] = u64(whole(@primes[k])) -% 2 }
+  @power(a, exponents)
+}
+
+// Reduces a long number, a few bits at a time.
+pub inline fn Moduli.of_natural(self, number: Natural) -> Residues {
+  var total = [0.0; block_size]
+  for limb in reverse number.limbs {
+    for part in reverse 0..4 {
+      digit = F64(u16.wrap(limb >> (16 * part)))
+      total = @reduced(by_lane(k => total[k] * 65_536.0 + digit))
+    }
+  }
+
+  total
+}
+
+// This is for a residue from 0 up. It's in range already, and the clamp is what converts by vector.
+pub inline fn whole(residue: F64) -> u32 { u32(residue.to_int_clamped(0, prime_limit)) }

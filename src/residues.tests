@@ -22,3 +22,11 @@ test "products and inverses agree with whole numbers" (x: u32, y: u32) {
       == if a % prime == 0 { 0.0 } else { F64(small_primes.inverse(a % prime, prime)) }
   }
 }
+
+test "a long number's residues agree with dividing it" (limbs: List<u64>) {
+  primes = sample_blocks()[each(0, 1)]
+  (moduli, number) =
+    (Moduli(primes), Natural.from_limbs(limbs.map(limb => limb *% 0x9e37_79b9_7f4a_7c15)))
+  found = moduli.positive(moduli.of_natural(number))
+  for k, prime in primes { expect whole(found[k]) == number.modulo_word(prime) }
+}

@@ -26,15 +26,16 @@ table Tier | bits: Int | base_size: Size | width: Width | large_factor: Int | pa
     | skipped_count: Size | slack_bits: Int | unseen_bits: Int | member_bits: F64 {
   digits_0   | 0   | 32     | 512    | 10  | 0  | 0   | 2  | 4 | 11.5
   digits_15  | 50  | 64     | 2048   | 20  | 0  | 0   | 2  | 4 | 11.5
-  digits_25  | 83  | 128    | 8192   | 30  | 0  | 32  | 14 | 4 | 11.5
-  digits_30  | 100 | 200    | 8192   | 40  | 0  | 32  | 18 | 4 | 10.0
-  digits_40  | 133 | 500    | 12_288 | 50  | 0  | 96  | 29 | 4 | 10.0
-  digits_50  | 166 | 1600   | 16_384 | 50  | 0  | 128 | 34 | 4 | 11.0
-  digits_60  | 199 | 6000   | 32_768 | 60  | 0  | 192 | 43 | 5 | 11.5
-  digits_70  | 233 | 16_500 | 32_768 | 100 | 44 | 192 | 33 | 1 | 12.0
-  digits_80  | 266 | 32_000 | 32_768 | 120 | 47 | 224 | 33 | 1 | 12.0
-  digits_90  | 299 | 55_000 | 32_768 | 150 | 49 | 224 | 33 | 1 | 12.0
-  digits_100 | 333 | 65_536 | 32_768 | 150 | 49 | 224 | 33 | 1 | 12.0
+  digits_25  | 83  | 128    | 8192   | 30  | 0  | 32  | 14 | 4 | 9.0
+  digits_30  | 100 | 200    | 8192   | 40  | 0  | 32  | 15 | 4 | 9.0
+  digits_40  | 133 | 480    | 12_288 | 50  | 0  | 64  | 25 | 3 | 10.0
+  digits_50  | 166 | 2000   | 16_384 | 50  | 0  | 128 | 34 | 4 | 11.0
+  digits_60  | 199 | 6500   | 32_768 | 60  | 0  | 192 | 41 | 4 | 11.5
+  digits_70  | 233 | 10_500 | 32_768 | 100 | 43 | 192 | 33 | 2 | 11.2
+  digits_75  | 249 | 16_500 | 32_768 | 120 | 46 | 224 | 35 | 2 | 12.0
+  digits_80  | 266 | 24_000 | 32_768 | 150 | 49 | 224 | 37 | 2 | 12.0
+  digits_90  | 299 | 45_000 | 32_768 | 150 | 49 | 224 | 41 | 3 | 12.0
+  digits_100 | 333 | 65_536 | 32_768 | 150 | 49 | 224 | 43 | 4 | 12.0
 }
 
 // The last row covers every number of this many digits.

@@ -3,7 +3,12 @@
 import parallel
 import random
 import ./bit_matrix { BitMatrix, chunk_words, each_bit, word_bits }
+import ./leaps { Leap }
 import ./tiles { Chunk, zero_chunk }
+
+// The first tosses are made on all cores, in parts of 2^part_bits rows.
+const part_bits = 11
+const part_rows = 1 << part_bits
 
 pub type CoinMatrix {
   pub readonly column_count: Size,
@@ -15,14 +20,26 @@ pub type CoinMatrix {
 pub type StripReader { column_count: Size, generators: List<random.Rng> }
 
 pub fn CoinMatrix.new(row_count: Size, column_count: Size, seed: Int) -> CoinMatrix {
-  var rng = random.new(seed), one_count = 0
-  starts = List.filled_by(row_count, _ => {
-    start = copy rng
-    one_count += count_tosses(edit rng, column_count)
-    start
+  var starts = List.filled(row_count, random.new(seed))
+  if row_count > part_rows {
+    leap = Leap(column_count.ceil_div(word_bits), part_bits)
+    for row in part_rows..row_count by part_rows {
+      starts[row] = leap.after(starts[row - part_rows])
+    }
+  }
+
+  bounds = List.filled_by(row_count.ceil_div(part_rows) + 1, at => min(at * part_rows, row_count))
+  counts = parallel.map_parts(edit starts, bounds, (_, edit part) => {
+    var rng = copy part[0], count = 0
+    for edit start in part {
+      start = rng
+      count += count_tosses(edit rng, column_count)
+    }
+
+    count
   })
 
-  CoinMatrix { column_count, one_count, starts }
+  CoinMatrix { column_count, one_count: counts.sum(), starts }
 }
 
 fn count_tosses(edit generator: random.Rng, column_count: Size) -> Int {

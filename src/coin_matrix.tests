@@ -28,3 +28,15 @@ test "its rows and its strips have the words that one generator gives, row after
     }
   }
 }
+
+test "the stream runs on from one part to the next" {
+  tossed = CoinMatrix(2 * part_rows + 5, 128, 3)
+  var rng = random.new(3), one_count = 0
+  for row in 0..tossed.row_count() {
+    words = [rng.next(), rng.next()]
+    expect tossed.row(row) == words
+    one_count += words.sum(word => word.count_ones())
+  }
+
+  expect tossed.one_count == one_count
+}

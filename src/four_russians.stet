@@ -94,7 +94,7 @@ fn Eliminator.clear(edit self, strip: [Chunk], column_count: Size) {
 // Returns the spare rows' parts of a strip, with the pivot rows in their records added to them.
 fn Eliminator.updated(self, strip: [Chunk]) -> List<Band> {
   (band_count, bounds) = (@origins.size.ceil_div(band_rows), shares(@records.size))
-  products = parallel.filled_by(bounds.size - 1, at => {
+  var products = parallel.filled_by(bounds.size - 1, at => {
     var multiplier = Multiplier(@width), sums = tiles.zero_bands(band_count)
     for record in @records[bounds[at]..bounds[at + 1]] {
       multiplier.load(record.pivots.map(pivot => strip[pivot else return zero_chunk]))
@@ -104,12 +104,12 @@ fn Eliminator.updated(self, strip: [Chunk]) -> List<Band> {
     sums
   })
 
-  var bands = tiles.zero_bands(band_count)
+  var bands = products.pop() else tiles.zero_bands(band_count)
   bands.parallel_chunks(8, (first, edit part) => {
     for at, edit band in part {
       var rows = [zero_chunk; band_rows]
       for row, origin in @origins.chunk_up_to(first + at, band_rows) { rows[row] = strip[origin] }
-      tiles.write_band(edit band, rows)
+      tiles.add_rows(edit band, rows)
       for sums in products { tiles.add_band(edit band, sums[first + at]) }
     }
   })

@@ -48,6 +48,16 @@ pub fn write_band(edit band: Band, rows: [Chunk]) {
   for at in 0..band_tiles { transpose(rows.chunk(at, tile_rows), edit band[at]) }
 }
 
+pub simd fn add_rows(edit band: Band, rows: [Chunk]) {
+  require rows.size == band_rows
+
+  var tile = [zero_chunk; chunk_bytes]
+  for at in 0..band_tiles {
+    transpose(rows.chunk(at, tile_rows), edit tile)
+    for byte in 0..chunk_bytes { add_chunk(edit band[at][byte], tile[byte]) }
+  }
+}
+
 pub fn row_of(bands: [Band], row: Size) -> Chunk {
   tile = bands[row / band_rows][row % band_rows / tile_rows]
   by_byte(at => tile[at][row % tile_rows])

@@ -27,7 +27,7 @@ pub type Pool {
 
 pub fn Pool.new(largest_base_prime: Int) -> Pool { Pool { largest_base_prime } }
 
-pub fn Pool.relation_count(self) -> Size { @closers.size }
+pub fn Pool.relation_count(self) -> Size { @closer_tags.size }
 
 pub fn Pool.waiting_count(self) -> Size { @links.size }
 
@@ -36,7 +36,7 @@ pub fn Pool.add(edit self, take harvest: Harvest, wanted: Size) {
   number = u32(@harvests.size)
   @harvests.push(harvest)
   for at in 0..@harvests[number].finds.size {
-    if @closers.size >= wanted { return }
+    if @relation_count() >= wanted { return }
     @add_find(FindId { harvest: number, find: u32(at) })
   }
 }
@@ -107,11 +107,16 @@ fn Pool.path_to_root(self, prime: u32) -> List<FindId> {
   path
 }
 
-pub fn Pool.relations(self, base: FactorBase, number: Natural) -> List<Relation> {
-  parallel.map(@closers, closer => {
+// Returns the relations that are new since the last call. More are hardly ever needed, so it drops
+// the finds that are still waiting, which leaves their memory for the matrix.
+pub fn Pool.take_relations(edit self, base: FactorBase, number: Natural) -> List<Relation> {
+  found = parallel.map(@closers, closer => {
     relations.product(
       @cycle(closer).map(id => @harvests[id.harvest].relation(base, id.find)),
       number,
     )
   })
+
+  (@harvests, @closers, @links) = ([], [], Map())
+  found
 }

@@ -15,8 +15,8 @@ fn large_primes(find: Find, largest: Int) -> List<u32> {
 }
 
 // Each relation is true, has its own root, and has each large prime twice.
-fn expect_good_relations(pool: Pool, base: FactorBase) -> List<Relation> {
-  found = pool.relations(base, number(digits))
+fn expect_good_relations(take pool: Pool, base: FactorBase) -> List<Relation> {
+  found = pool.take_relations(base, number(digits))
   expect Set.of(found.map(relation => relation.root.limbs)).size == found.size
   for relation in found {
     large = relation.factors.filter(factor => factor > base.largest_prime())
@@ -81,4 +81,15 @@ test "it stops at the number that's wanted" {
   var pool = Pool(sieve.base.largest_prime())
   pool.add(sieve.harvest([20, 25, 30, 35]), 7)
   expect pool.relation_count() == 7
+}
+
+test "a relation that's been taken still counts, and isn't made again" {
+  sieve = sample_sieve(0)
+  harvest = sieve.harvest([20, 25, 30, 35])
+  var pool = Pool(sieve.base.largest_prime())
+  pool.add(harvest, 7)
+  first = pool.take_relations(sieve.base, number(digits))
+  pool.add(harvest, 12)
+  second = pool.take_relations(sieve.base, number(digits))
+  expect first.size == 7 and second.size == 5 and not second.any(relation => first.has(relation))
 }

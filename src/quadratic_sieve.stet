@@ -48,9 +48,14 @@ pub fn find_divisor(number: Natural, settings: Settings, tell: fn(Stage)) -> Nat
   }
 
   tell(:factor_base(summary(gatherer.sieve)))
+
+  // These are shared with the report, so that telling of them doesn't copy them.
+  var relations = Frozen.of(List<Relation>())
   loop {
     gatherer.gather(wanted, tell)
-    relations = gatherer.pool.relations(gatherer.sieve.base, number)
+    more = gatherer.pool.take_relations(gatherer.sieve.base, number)
+    relations = Frozen.of(relations.into_owned() + more)
+    tell(:relations(relations))
     primes = gatherer.sieve.base.primes[..]
     if try_dependencies(number, relations, primes, settings, tell) is some(divisor) {
       return divisor
@@ -115,7 +120,6 @@ fn try_dependencies(
   settings: Settings,
   tell: fn(Stage),
 ) -> Natural? {
-  tell(:relations(relations.list()))
   matrix = Matrix.packed(squares.parity_matrix(relations, primes))
   tell(:matrix(matrix.summary()))
   solution = dependencies.solve(matrix, settings.table_width, settings.surplus, core => {

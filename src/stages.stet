@@ -17,7 +17,7 @@ pub type Stage =
   | lucky_divisor(Int)
   | factor_base(BaseSummary)
   | sieving(Progress)
-  | relations(List<Relation>)
+  | relations(Frozen<List<Relation>>)
   | matrix(bit_matrix.Summary)
   | pruned(Core)
   | solved(Solution)

@@ -34,8 +34,8 @@ table Tier | bits: Int | base_size: Size | width: Width | large_factor: Int | pa
   digits_70  | 233 | 10_500 | 32_768 | 100 | 43 | 192 | 33 | 2 | 11.2
   digits_75  | 249 | 16_500 | 32_768 | 120 | 46 | 224 | 35 | 2 | 12.0
   digits_80  | 266 | 24_000 | 32_768 | 150 | 49 | 224 | 37 | 2 | 12.0
-  digits_90  | 299 | 45_000 | 32_768 | 150 | 49 | 224 | 41 | 3 | 12.0
-  digits_100 | 333 | 65_536 | 32_768 | 150 | 49 | 224 | 43 | 4 | 12.0
+  digits_90  | 299 | 45_000 | 32_768 | 150 | 49 | 320 | 49 | 4 | 12.0
+  digits_100 | 333 | 65_536 | 32_768 | 150 | 49 | 320 | 51 | 5 | 12.0
 }
 
 // The last row covers every number of this many digits.

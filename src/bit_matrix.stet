@@ -30,6 +30,17 @@ pub spec fn has_column(row: [u64], column: Int) -> Bool {
   0 <= column < row.size * 64 and (row[column / 64] >> (column % 64)) & 1 == 1
 }
 
+pub spec fn BitMatrix.entry(self, row: Int, column: Int) -> Bool {
+  0 <= row < @starts.size - 1 and @words_have(@starts[row], @starts[row + 1], column)
+}
+
+// Says whether the kept words from `start` to `end` add up to a bit in this column.
+spec fn BitMatrix.words_have(self, start: Int, end: Int, column: Int) -> Bool {
+  if not (0 <= start < end <= min(@words.size, @places.size)) { return false }
+  is_in_last = @places[end - 1] == column / 64 and has_column([@words[end - 1]], column % 64)
+  @words_have(start, end - 1, column) != is_in_last
+}
+
 // Returns a matrix whose rows start as zeros, and are then each set by `draw`.
 pub fn BitMatrix.new(
   row_count: Size,
@@ -125,6 +136,24 @@ pub inline fn BitMatrix.each_word(self, row: Int, visit: fn(Int, u64)) {
 // Calls `visit` with each column in which the row has a bit, from the lowest.
 pub inline fn BitMatrix.each_column(self, row: Int, visit: fn(Int)) {
   @each_word(row, (place, word) => each_bit(word, bit => visit(place * word_bits + bit)))
+}
+
+// Adds a row to one that has all its words.
+pub fn BitMatrix.add_row_to(self, edit sum: [u64], row: Int) {
+  require 0 <= row < @row_count()
+
+  claim every column in 0..sum.size * word_bits {
+    has_column(sum, column) == (has_column(old sum, column) != @entry(row, column))
+  }
+
+  (start, end) = (@starts[row], @starts[row + 1])
+  for at in start..end {
+    invariant every column in 0..sum.size * word_bits {
+      has_column(sum, column) == (has_column(old sum, column) != @words_have(start, at, column))
+    }
+
+    sum[@places[at]] ^= @words[at]
+  }
 }
 
 // Returns the row's part of a strip. The last strip is padded with zeros.

@@ -1,6 +1,6 @@
 // Finds sets of rows that sum to zero, by pruning, merging and then eliminating.
 import parallel
-import ./bit_matrix { BitMatrix }
+import ./bit_matrix { BitMatrix, has_column }
 import ./coin_matrix { CoinMatrix }
 import ./four_russians { Elimination }
 import ./matrix { Matrix }
@@ -33,7 +33,7 @@ pub fn solve(
   wanted: Size,
   on_pruned: fn(Core),
 ) -> Solution {
-  tested claim every rows in result.dependencies { cancel_out(matrix, rows) }
+  claim every rows in result.dependencies { cancel_out(matrix, rows) }
 
   found = match matrix {
     :packed(packed) => solve_packed(packed, table_width, wanted, on_pruned)
@@ -108,10 +108,14 @@ fn solve_unpruned(
 }
 
 fn is_dependency(matrix: Matrix, rows: [u32]) -> Bool {
-  tested claim if result { cancel_out(matrix, rows) }
+  claim if result { cancel_out(matrix, rows) }
 
   var sum = matrix.zero_row()
   for at, row in rows {
+    invariant every column in 0..matrix.column_count() {
+      has_column(sum, column) == (rows[..at].count(each => matrix.entry(each, column)) % 2 == 1)
+    }
+
     if row >= matrix.row_count() or (at > 0 and rows[at - 1] >= row) { return false }
     matrix.add_row_to(edit sum, row)
   }

@@ -1,5 +1,5 @@
 // A matrix of either kind, for the code that only reads its rows.
-import ./bit_matrix { BitMatrix, Summary, add_row, word_bits }
+import ./bit_matrix { BitMatrix, Summary, add_row, has_column, word_bits }
 import ./coin_matrix { CoinMatrix }
 
 pub type Matrix = packed(BitMatrix) | tossed(CoinMatrix)
@@ -37,15 +37,21 @@ pub fn Matrix.row(self, row: Int) -> List<u64> {
 }
 
 pub fn Matrix.add_row_to(self, edit sum: [u64], row: Int) {
+  require 0 <= row < @row_count()
+
+  claim every column in 0..sum.size * word_bits {
+    has_column(sum, column) == (has_column(old sum, column) != @entry(row, column))
+  }
+
   match self {
-    :packed(matrix) => matrix.each_word(row, (place, word) => { sum[place] ^= word })
+    :packed(matrix) => matrix.add_row_to(edit sum, row)
     :tossed(matrix) => add_row(edit sum, matrix.row(row))
   }
 }
 
-// This is slow, and is for claims and tests.
-pub fn Matrix.entry(self, row: Int, column: Int) -> Bool {
-  0 <= row < @row_count()
-    and 0 <= column < @column_count()
-    and (@row(row)[column / word_bits] >> (column % word_bits)) & 1 == 1
+pub spec fn Matrix.entry(self, row: Int, column: Int) -> Bool {
+  match self {
+    :packed(matrix) => matrix.entry(row, column)
+    :tossed(matrix) => 0 <= row < matrix.row_count() and has_column(matrix.row(row), column)
+  }
 }

@@ -35,7 +35,7 @@ pub spec fn exponent_sum(relations: [Relation], rows: [u32], factor: i32) -> Int
 
 // Returns each factor's exponent in the product of these relations, or none unless all are even.
 fn even_exponents(relations: [Relation], rows: [u32]) -> Map<i32, Int>? {
-  tested claim if result is some(exponents) {
+  claim if result is some(exponents) {
     every factor: i32 {
       exponent_sum(relations, rows, factor) == (exponents.get(factor) else 0)
         and (exponents.get(factor) else 0) % 2 == 0
@@ -73,7 +73,7 @@ fn square_root(exponents: Map<i32, Int>, number: Natural) -> Natural {
 
 // The rows have to be a dependency of the relations' parity matrix.
 pub fn congruence(number: Natural, relations: [Relation], rows: [u32]) -> Congruence {
-  tested claim every factor: i32 { exponent_sum(relations, rows, factor) % 2 == 0 }
+  claim every factor: i32 { exponent_sum(relations, rows, factor) % 2 == 0 }
 
   exponents = even_exponents(relations, rows) else panic("a dependency has an odd exponent")
   y = square_root(exponents, number)

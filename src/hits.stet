@@ -3,7 +3,6 @@
 // All of it is kept in 16 bits, so that one vector has a whole block of primes. A small prime is
 // shorter than the interval, and its two hits repeat along it. A large prime's hits land in it
 // once at most, and usually not at all.
-import hint
 import masks
 import ./bit_matrix { each_bit }
 import ./factor_base { FactorBase, Place }
@@ -202,11 +201,17 @@ pub fn Hits.add_logs(self, layout: Layout, edit totals: Totals) {
   }
 }
 
-// The last hit may be past the interval, which saves a branch.
-fn add_repeating(edit totals: Totals, primes: [u16], firsts: [u16], seconds: [u16], band: Band) {
+// The last hit may be past the interval, which saves a branch. This and `add_once` have no vectors.
+// They're `simd` so that they aren't inlined, which would leave them short of registers.
+simd fn add_repeating(
+  edit totals: Totals,
+  primes: [u16],
+  firsts: [u16],
+  seconds: [u16],
+  band: Band,
+) {
   require firsts.size == primes.size, seconds.size == primes.size
 
-  hint.no_inline()
   (log, hit_count) = (band.log, band.hit_count)
   for at, prime in primes {
     var first = firsts[at], second = seconds[at]
@@ -219,8 +224,7 @@ fn add_repeating(edit totals: Totals, primes: [u16], firsts: [u16], seconds: [u1
   }
 }
 
-fn add_once(edit totals: Totals, positions: [u16], log: u8) {
-  hint.no_inline()
+simd fn add_once(edit totals: Totals, positions: [u16], log: u8) {
   for position in positions { totals[position] = totals[position] +% log }
 }
 

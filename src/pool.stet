@@ -3,7 +3,6 @@
 // A large prime is one that's beyond the factor base. Think of each find as an edge between its
 // two, with 1 in place of any that it lacks. The finds of a cycle have each prime twice, so their
 // product is a relation. A find that closes no cycle waits as an edge of a forest.
-import arrays
 import parallel
 import ./factor_base { FactorBase }
 import ./finds { Find, Harvest }
@@ -62,8 +61,12 @@ fn Pool.add_find(edit self, id: FindId) {
 fn Pool.find(self, id: FindId) -> Find { @harvests[id.harvest].finds[id.find] }
 
 fn Pool.ends(self, id: FindId) -> (u32, u32) {
-  [a, b] = arrays.map(@find(id).rest, prime => if prime > @largest_base_prime { prime } else { 1 })
-  (a, b)
+  [a, b] = @find(id).rest
+  (@large_or_one(a), @large_or_one(b))
+}
+
+fn Pool.large_or_one(self, prime: u32) -> u32 {
+  if prime > @largest_base_prime { prime } else { 1 }
 }
 
 // Returns the root of a prime's tree, and how many edges away it is.

@@ -6,8 +6,9 @@
 import masks
 import ./bit_matrix { each_bit }
 import ./factor_base { FactorBase, Place }
+import ./packing { Lanes, block_of, lanes, pack }
 import ./polynomials { Family, Step }
-import ./residues { Lane, Moduli, Residues, block_size }
+import ./residues { Moduli, Residues, block_size }
 import ./small_primes as words { wrapping_inverse }
 
 // A position plus a small prime has to fit in 16 bits.
@@ -17,7 +18,6 @@ pub const max_width = 1 << 15
 const max_small_blocks = 112
 
 pub type Width = Int where 0 < it <= max_width
-type Lanes = [u16; block_size]
 
 // There's a total for every u16, so that a hit needn't be tested for being in the interval.
 pub type Totals = [u8; 1 << 16]
@@ -26,18 +26,22 @@ pub type Totals = [u8; 1 << 16]
 // of `skipped_logs` for each. Small prime i divides a u16 just when that number times `inverses[i]`
 // wraps around to at most `quotient_limits[i]`.
 pub type Layout {
+  width: Width,
   small_primes: List<u16>,
   inverses: List<u16>,
   quotient_limits: List<u16>,
   skipped_logs: List<u16>,
+  small_rounds: List<Rounds>,
   small_bands: List<Band>,
   large_blocks: List<LargeBlock>,
   large_bands: List<Band>,
 }
 
-// A run of small primes or of large blocks. They have about the same logarithm, and each hit comes
-// round `hit_count` times in the interval, or once less.
-data Band { start: Size, end: Size, log: u8, hit_count: Size }
+// A run of blocks whose primes have about the same logarithm.
+data Band { start: Size, end: Size, log: u8 }
+
+// Each hit in a block of small primes lands in the interval from `sure` to `most` times.
+data Rounds { sure: Size, most: Size }
 
 // Each prime's low 16 bits, and the interval's width in 65,536ths of that prime.
 type LargeBlock { low: Lanes, reach: Lanes }
@@ -52,6 +56,7 @@ type Spots { fraction: Lanes, low: Lanes }
 
 // Changing the sign of the family's term j moves both hits of each prime by `moves[j]`. `landings`
 // has the positions that the large primes hit, and `landing_ends` cuts it up by their bands.
+// `small_landings` has room for those of any one band of small primes.
 pub type Hits {
   firsts: List<u16>,
   seconds: List<u16>,
@@ -59,6 +64,7 @@ pub type Hits {
   moves: List<Moves>,
   landings: List<u16>,
   landing_ends: List<Size>,
+  small_landings: List<u16>,
 }
 
 type Moves { small: List<u16>, large: List<Spots> }
@@ -78,31 +84,30 @@ pub fn Layout.new(base: FactorBase, width: Width, skipped_count: Size) -> Layout
     inverses: small_primes.map(prime => u16.wrap(wrapping_inverse(prime))),
     quotient_limits: small_primes.map(prime => u16.max_value() / prime),
     skipped_logs: base.primes[..skipped_count].map(prime => u16(rounded_log(prime))),
-    small_bands: bands(skipped_count, small_count, at => {
-      (rounded_log(base.primes[at]), width.ceil_div(base.primes[at]))
+    small_rounds: small_primes.chunks(block_size).map(primes => Rounds {
+      sure: width / primes[block_size - 1],
+      most: width.ceil_div(primes[0]),
     }),
+    small_bands: bands(base.primes[..small_count], skipped_count / block_size),
     large_blocks: large_blocks.map(primes => LargeBlock {
       low: lanes(k => u16.wrap(primes[k])),
       reach: lanes(k => u16(min((width << 16).ceil_div(primes[k]), u16.max_value()))),
     }),
-    large_bands: bands(
-      0,
-      large_blocks.size,
-      at => (rounded_log(large_blocks[at][block_size / 2]), 1),
-    ),
+    large_bands: bands(base.primes[small_count..], 0),
+    width,
     small_primes,
   }
 }
 
-// Cuts a range into runs that have the same logarithm and count of hits.
-fn bands(start: Size, end: Size, describe: fn(Int) -> (u8, Size)) -> List<Band> {
+// Cuts the blocks from `start` on into bands. A block's logarithm is that of its middle prime.
+fn bands(primes: [u32], start: Size) -> List<Band> {
   var found = List<Band>()
-  for at in start..end {
-    (log, hit_count) = describe(at)
-    if edit found.last() is some(band) and band.log == log and band.hit_count == hit_count {
+  for at in start..primes.size / block_size {
+    log = rounded_log(primes[at * block_size + block_size / 2])
+    if edit found.last() is some(band) and band.log == log {
       band.end += 1
     } else {
-      found.push(Band { start: at, end: at + 1, log, hit_count })
+      found.push(Band { start: at, end: at + 1, log })
     }
   }
 
@@ -111,12 +116,6 @@ fn bands(start: Size, end: Size, describe: fn(Int) -> (u8, Size)) -> List<Band> 
 
 // Half the bits of the square, rounded down, are the nearest whole number to the logarithm.
 fn rounded_log(prime: u32) -> u8 { u8((Int(prime) * prime).bit_width() / 2) }
-
-inline fn lanes(value: fn(Lane) -> u16) -> Lanes {
-  var row = [u16(0); block_size]
-  for k in 0..block_size { row[k] = value(k) }
-  row
-}
 
 // Returns the hits for the family's first offset, which have to be moved before they're used. Those
 // of a's own primes mean nothing.
@@ -142,6 +141,10 @@ pub simd fn Hits.new(base: FactorBase, layout: Layout, family: Family) -> Hits {
 
 fn Hits.reserved(layout: Layout, move_count: Size) -> Hits {
   (small, large) = (layout.small_primes.size, layout.large_blocks.size)
+  round_counts = layout.small_bands.map(band => {
+    layout.small_rounds[band.start..band.end].sum(rounds => rounds.most)
+  })
+
   Hits {
     firsts: with_room<u16>(small),
     seconds: with_room<u16>(small),
@@ -152,6 +155,7 @@ fn Hits.reserved(layout: Layout, move_count: Size) -> Hits {
     }),
     landings: List.filled(2 * block_size * large, 0),
     landing_ends: List.filled(layout.large_bands.size + 1, 0),
+    small_landings: List.filled(2 * block_size * (round_counts.max() else 0), 0),
   }
 }
 
@@ -183,17 +187,11 @@ pub fn Hits.move(edit self, layout: Layout, step: Step) {
 }
 
 // Adds each prime's logarithm to the totals at its hits, apart from the primes that are skipped.
-// Most of the time goes here. A total stays below 256, as a value has fewer bits than that.
-pub fn Hits.add_logs(self, layout: Layout, edit totals: Totals) {
+// A total stays below 256, as a value has fewer bits than that.
+pub fn Hits.add_logs(edit self, layout: Layout, edit totals: Totals) {
   for band in layout.small_bands {
-    (start, end) = (band.start, band.end)
-    add_repeating(
-      edit totals,
-      layout.small_primes[start..end],
-      @firsts[start..end],
-      @seconds[start..end],
-      band,
-    )
+    count = @land_small(layout, band)
+    add_once(edit totals, @small_landings[..count], band.log)
   }
 
   for at, band in layout.large_bands {
@@ -201,29 +199,37 @@ pub fn Hits.add_logs(self, layout: Layout, edit totals: Totals) {
   }
 }
 
-// The last hit may be past the interval, which saves a branch. This and `add_once` have no vectors.
-// They're `simd` so that they aren't inlined, which would leave them short of registers.
-simd fn add_repeating(
-  edit totals: Totals,
-  primes: [u16],
-  firsts: [u16],
-  seconds: [u16],
-  band: Band,
-) {
-  require firsts.size == primes.size, seconds.size == primes.size
+// Lists the positions that a band hits in `small_landings`, and returns how many there are.
+simd fn Hits.land_small(edit self, layout: Layout, band: Band) -> Size {
+  width = u16(layout.width)
+  edit out = @small_landings[..]
+  var count: Size = 0
+  for at in band.start..band.end {
+    Rounds { sure, most } = layout.small_rounds[at]
+    prime = block_of(layout.small_primes, at)
+    var first = block_of(@firsts, at), second = block_of(@seconds, at)
+    for _ in 0..sure {
+      edit window = out[count..count + 2 * block_size]
+      for k in 0..block_size { window[k] = first[k] }
+      for k in 0..block_size { window[block_size + k] = second[k] }
+      count += 2 * block_size
+      (first, second) = (lanes(k => first[k] +% prime[k]), lanes(k => second[k] +% prime[k]))
+    }
 
-  (log, hit_count) = (band.log, band.hit_count)
-  for at, prime in primes {
-    var first = firsts[at], second = seconds[at]
-    for _ in 0..hit_count {
-      totals[first] = totals[first] +% log
-      totals[second] = totals[second] +% log
-      first = first +% prime
-      second = second +% prime
+    for _ in sure..most {
+      count += pack(first, k => first[k] < width, edit out[count..count + block_size])
+      count += pack(second, k => second[k] < width, edit out[count..count + block_size])
+
+      // A hit that has left the interval is held near its end, so that it can't wrap around.
+      first = lanes(k => min(first[k], width) +% prime[k])
+      second = lanes(k => min(second[k], width) +% prime[k])
     }
   }
+
+  count
 }
 
+// Most of the time goes here. It has no vectors, and is `simd` so that it isn't inlined.
 simd fn add_once(edit totals: Totals, positions: [u16], log: u8) {
   for position in positions { totals[position] = totals[position] +% log }
 }
@@ -276,23 +282,12 @@ inline fn move_each(
 
   var count: Size = 0
   for at in 0..blocks.size {
-    edit window = landings[count..count + 2 * block_size]
-    var added: Size = 0
     for side in 0..2 {
       spots = moved(large[at][side], moves[at], blocks[at].low)
       large[at][side] = spots
-      inside = masks.bitmask_x32(k => spots.fraction[k] < blocks[at].reach[k])
-      for group in 0..block_size / group_size {
-        mask = u8.wrap(inside >> (group * group_size))
-        var lows = [u16(0); group_size], packed = [u16(0); group_size]
-        for k in 0..group_size { lows[k] = spots.low[group * group_size + k] }
-        for k in 0..group_size { packed[k] = lows[Int(packing_orders[mask][k] & 7)] }
-        for k in 0..group_size { window[added + k] = packed[k] }
-        added += mask.count_ones()
-      }
+      edit out = landings[count..count + block_size]
+      count += pack(spots.low, k => spots.fraction[k] < blocks[at].reach[k], edit out)
     }
-
-    count += added
   }
 
   count
@@ -309,23 +304,6 @@ inline fn Spots.minus(self, move: Spots, prime: Lanes) -> Spots {
   rest = lanes(k => @low[k] -% move.low[k])
   low = lanes(k => if @fraction[k] < move.fraction[k] { rest[k] +% prime[k] } else { rest[k] })
   Spots { fraction: lanes(k => @fraction[k] -% move.fraction[k]), low }
-}
-
-// Hits are packed this many lanes at a time. For each mask, the table lists the lanes that it has.
-const group_size = 8
-const packing_orders: [[u16; group_size]; 1 << group_size] = all_packing_orders()
-
-fn all_packing_orders() -> [[u16; group_size]; 1 << group_size] {
-  var orders = [[u16(0); group_size]; 1 << group_size]
-  for mask in 0..1 << group_size {
-    var count = 0
-    each_bit(u64(mask), lane => {
-      orders[mask][count] = u16(lane)
-      count += 1
-    })
-  }
-
-  orders
 }
 
 // `ahead` is the position plus the prime, so that it's past both hits.

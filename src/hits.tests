@@ -74,8 +74,8 @@ test "a total is the sum of the logarithms of the primes that hit there" {
     for position in 0..1024 {
       var sieved = 0, skipped = 0
       for at in listed(hits, layout, position) {
-        // A block of large primes has one logarithm, that of its middle prime.
-        like = if at < small_count { at } else { at.round_down(block_size) + block_size / 2 }
+        // A block that's sieved has one logarithm, that of its middle prime.
+        like = if at < skipped_count { at } else { at.round_down(block_size) + block_size / 2 }
         log = F64(base.primes[like]).log2().round().to_int_clamped(0, 255)
         count = if at < small_count {
           [hits.firsts[at], hits.seconds[at]].count(hit => hit == position % base.primes[at])
@@ -90,6 +90,24 @@ test "a total is the sum of the logarithms of the primes that hit there" {
       expect totals[position] == sieved and hits.skipped_logs(layout, u16(position)) == skipped
     }
   })
+}
+
+// The first block's hits come round from dozens to thousands of times, and the last's near 2^16.
+test "the small primes land at each of their hits in the widest interval, and nowhere else" {
+  base = FactorBase(number(samples[1]), 2048)
+  layout = Layout(base, max_width, 0)
+  var hits = Hits(base, layout, Family(base, [125, 127, 128], max_width))
+  for band in layout.small_bands {
+    var expected = List<u16>()
+    for at in band.start * block_size..band.end * block_size {
+      for hit in [hits.firsts[at], hits.seconds[at]] {
+        for position in Int(hit)..max_width by Int(base.primes[at]) { expected.push(u16(position)) }
+      }
+    }
+
+    count = hits.land_small(layout, band)
+    expect hits.small_landings[..count].sorted() == expected.sorted()
+  }
 }
 
 test "several positions have the primes that each has alone, even if their low bits are alike" {

@@ -37,14 +37,18 @@ test "a sieved number shows every stage" with scenarios {
          0.000 s  Power test      not a perfect power
          0.000 s  Factor base     97 primes up to 937, and one large prime below 18,740
          0.000 s  Polynomials     multiplier 21, with 2,048 positions each
-         0.000 s  Sieve           130 of 130 relations (52 paired, 202 waiting) from 8 polynomials
-         0.000 s  Matrix          130 rows by 98 columns, with 1,256 bits set
-         0.000 s  Pruning         removed 4 rows in 2 rounds, leaving 126 rows by 93 columns
-         0.000 s  Four Russians   rank 94
-         0.000 s  Dependencies    36 independent, 32 extracted and checked
+         0.000 s  Sieve           130 of 130 relations (61 paired, 235 waiting) from 4 polynomials
+         0.000 s  Matrix          130 rows by 98 columns, with 1,222 bits set
+         0.000 s  Pruning         removed 10 rows in 3 rounds, leaving 120 rows by 86 columns
+         0.000 s  Four Russians   rank 93
+         0.000 s  Dependencies    37 independent, 32 extracted and checked
          0.000 s  Dependency 1    x^2 = y^2 modulo the piece, from 41 relations
-                                  x = 16296613470694240715
-                                  y = 10828498790692990073
+                                  x = 9799623874706682052
+                                  y = 9799623874706682052
+                                  gcd(x - y, piece) = 18446743979220271189, which doesn't split it
+         0.000 s  Dependency 2    x^2 = y^2 modulo the piece, from 41 relations
+                                  x = 17195529442664158195
+                                  y = 8121336499739992069
                                   gcd(x - y, piece) = 4294967291
          0.000 s  Split           4294967291 * 4294967279
 

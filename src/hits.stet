@@ -6,9 +6,10 @@
 import masks
 import ./bit_matrix { each_bit }
 import ./factor_base { FactorBase, Place }
-import ./packing { Lanes, block_of, lanes, pack }
+import ./large_hits { LargeBlock, Spots }
+import ./packing { block_of, lanes, low_bits, pack }
 import ./polynomials { Family, Step }
-import ./residues { Moduli, Residues, block_size }
+import ./residues { Moduli, block_size }
 import ./small_primes as words { wrapping_inverse }
 
 // A position plus a small prime has to fit in 16 bits.
@@ -42,17 +43,6 @@ data Band { start: Size, end: Size, log: u8 }
 
 // Each hit in a block of small primes lands in the interval from `sure` to `most` times.
 data Rounds { sure: Size, most: Size }
-
-// Each prime's low 16 bits, and the interval's width in 65,536ths of that prime.
-type LargeBlock { low: Lanes, reach: Lanes }
-
-// Residues modulo large primes, as their low bits and as 65,536ths of the prime. Adding fractions
-// carries when the sum passes the prime, and that says when to take the prime from the low bits.
-//
-// The fractions are rounded down, so a carry can come a little late. That loses about one hit in a
-// thousand, at the very start of the interval, but never makes a false one: the low bits are always
-// those of a true hit, which is short of 65,536 whenever its fraction is within the reach.
-type Spots { fraction: Lanes, low: Lanes }
 
 // Changing the sign of the family's term j moves both hits of each prime by `moves[j]`. `landings`
 // has the positions that the large primes hit, and `landing_ends` cuts it up by their bands.
@@ -89,10 +79,7 @@ pub fn Layout.new(base: FactorBase, width: Width, skipped_count: Size) -> Layout
       most: width.ceil_div(primes[0]),
     }),
     small_bands: bands(base.primes[..small_count], skipped_count / block_size),
-    large_blocks: large_blocks.map(primes => LargeBlock {
-      low: lanes(k => u16.wrap(primes[k])),
-      reach: lanes(k => u16(min((width << 16).ceil_div(primes[k]), u16.max_value()))),
-    }),
+    large_blocks: large_blocks.map(primes => LargeBlock(primes, width)),
     large_bands: bands(base.primes[small_count..], 0),
     width,
     small_primes,
@@ -165,13 +152,6 @@ fn with_room<T>(size: Size) -> List<T> {
   items
 }
 
-inline fn low_bits(values: Residues) -> Lanes { lanes(k => u16.wrap(residues.whole(values[k]))) }
-
-inline fn Spots.new(values: Residues, moduli: Moduli) -> Spots {
-  fractions = residues.by_lane(k => values[k] * 65_536.0 * moduli.reciprocals[k])
-  Spots { fraction: low_bits(fractions), low: low_bits(values) }
-}
-
 // Steps to the family's next polynomial.
 pub fn Hits.move(edit self, layout: Layout, step: Step) {
   moves = @moves[step.term]
@@ -181,7 +161,7 @@ pub fn Hits.move(edit self, layout: Layout, step: Step) {
   for at, band in layout.large_bands {
     edit large = @large[band.start..band.end]
     (moved, blocks) = (moves.large[band.start..band.end], layout.large_blocks[band.start..band.end])
-    count += move_large(edit large, moved, blocks, step.is_up, edit @landings[count..])
+    count += large_hits.move(edit large, moved, blocks, step.is_up, edit @landings[count..])
     @landing_ends[at + 1] = count
   }
 }
@@ -255,57 +235,6 @@ simd fn move_small(
   }
 }
 
-// Also writes the positions where the moved hits land, and returns how many there are. A few may be
-// just past the interval.
-simd fn move_large(
-  edit large: [[Spots; 2]],
-  moves: [Spots],
-  blocks: [LargeBlock],
-  is_up: Bool,
-  edit landings: [u16],
-) -> Size {
-  if is_up {
-    move_each(edit large, moves, blocks, edit landings, Spots.plus)
-  } else {
-    move_each(edit large, moves, blocks, edit landings, Spots.minus)
-  }
-}
-
-inline fn move_each(
-  edit large: [[Spots; 2]],
-  moves: [Spots],
-  blocks: [LargeBlock],
-  edit landings: [u16],
-  moved: fn(Spots, Spots, Lanes) -> Spots,
-) -> Size {
-  require large.size == blocks.size, moves.size == blocks.size
-
-  var count: Size = 0
-  for at in 0..blocks.size {
-    for side in 0..2 {
-      spots = moved(large[at][side], moves[at], blocks[at].low)
-      large[at][side] = spots
-      edit out = landings[count..count + block_size]
-      count += pack(spots.low, k => spots.fraction[k] < blocks[at].reach[k], edit out)
-    }
-  }
-
-  count
-}
-
-inline fn Spots.plus(self, move: Spots, prime: Lanes) -> Spots {
-  fraction = lanes(k => @fraction[k] +% move.fraction[k])
-  sum = lanes(k => @low[k] +% move.low[k])
-  low = lanes(k => if fraction[k] < move.fraction[k] { sum[k] -% prime[k] } else { sum[k] })
-  Spots { fraction, low }
-}
-
-inline fn Spots.minus(self, move: Spots, prime: Lanes) -> Spots {
-  rest = lanes(k => @low[k] -% move.low[k])
-  low = lanes(k => if @fraction[k] < move.fraction[k] { rest[k] +% prime[k] } else { rest[k] })
-  Spots { fraction: lanes(k => @fraction[k] -% move.fraction[k]), low }
-}
-
 // `ahead` is the position plus the prime, so that it's past both hits.
 inline fn is_hit(ahead: u16, first: u16, second: u16, inverse: u16, limit: u16) -> Bool {
   min((ahead -% first) *% inverse, (ahead -% second) *% inverse) <= limit
@@ -335,20 +264,13 @@ pub inline fn Hits.skipped_logs(self, layout: Layout, position: u16) -> u16 {
 pub fn Hits.list_primes(self, layout: Layout, positions: [u16], edit found: List<List<Place>>) {
   found.grow_to(positions.size, [])
   for at, position in positions { @list_small(layout, position, edit found[at]) }
-  if @large.is_empty() { return }
-
-  // One pass looks for every position that has a slot of its own, by its low bits.
-  var start: Size = 0
-  while start < positions.size {
-    var slots = lanes(k => u16(k ^ 1)), end = start
-    while end < positions.size and (slots[positions[end] & 31] & 31) != (positions[end] & 31) {
-      slots[positions[end] & 31] = positions[end]
-      end += 1
-    }
-
-    @list_large(layout, slots, positions[start..end], edit found[start..end])
-    start = end
-  }
+  large_hits.list_primes(
+    @large,
+    layout.large_blocks,
+    layout.small_primes.size,
+    positions,
+    edit found,
+  )
 }
 
 simd fn Hits.list_small(self, layout: Layout, position: u16, edit found: List<Place>) {
@@ -372,31 +294,4 @@ simd fn Hits.list_small(self, layout: Layout, position: u16, edit found: List<Pl
       each_bit(block_masks[first + at], k => found.push(Place((first + at) * block_size + k)))
     })
   }
-}
-
-// A slot that's empty holds a number whose low bits aren't its own, so it matches nothing.
-simd fn Hits.list_large(
-  self,
-  layout: Layout,
-  slots: Lanes,
-  positions: [u16],
-  edit found: [List<Place>],
-) {
-  table = lanes(k => slots[k])
-  for at, pair in @large {
-    (first, second) = (in_slots(pair[0].low, table), in_slots(pair[1].low, table))
-    if first | second == 0 { continue }
-    each_bit(u64(first) | (u64(second) << block_size), bit => {
-      (spots, k) = (pair[bit / block_size], bit % block_size)
-      if spots.fraction[k] >= layout.large_blocks[at].reach[k] { return }
-      number = positions.find(spots.low[k]) else panic("a slot has no position")
-      found[number].push(Place(layout.small_primes.size + at * block_size + k))
-    })
-  }
-}
-
-inline fn in_slots(values: Lanes, slots: Lanes) -> u32 {
-  row = lanes(k => values[k])
-  held = lanes(k => slots[Int(row[k] & 31)])
-  masks.bitmask_x32(k => held[k] == row[k])
 }

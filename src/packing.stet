@@ -1,7 +1,7 @@
 // Vectors of 16-bit numbers, with a lane for each prime of a block, and how to pack them.
 import masks
 import ./bit_matrix { each_bit }
-import ./residues { Lane, block_size }
+import ./residues { Lane, Residues, block_size }
 
 pub type Lanes = [u16; block_size]
 
@@ -14,6 +14,10 @@ pub inline fn lanes(value: fn(Lane) -> u16) -> Lanes {
 pub inline fn block_of(values: [u16], at: Size) -> Lanes {
   block = values.chunk(at, block_size)
   lanes(k => block[k])
+}
+
+pub inline fn low_bits(values: Residues) -> Lanes {
+  lanes(k => u16.wrap(residues.whole(values[k])))
 }
 
 // Writes the lanes that are picked, and returns how many that is. The rest of `out` is scratch.

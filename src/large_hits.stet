@@ -1,0 +1,133 @@
+// Where the large primes hit. They're longer than the interval, so most of their hits miss it.
+import masks
+import ./bit_matrix { each_bit }
+import ./factor_base { Place }
+import ./packing { Lanes, lanes, low_bits, pack }
+import ./residues { Moduli, Residues, block_size }
+
+// Each prime's low 16 bits, and the interval's width in 65,536ths of that prime.
+pub type LargeBlock { low: Lanes, reach: Lanes }
+
+// Residues modulo large primes, as their low bits and as 65,536ths of the prime. Adding fractions
+// carries when the sum passes the prime, and that says when to take the prime from the low bits.
+//
+// The fractions are rounded down, so a carry can come a little late. That loses about one hit in a
+// thousand, at the very start of the interval, but never makes a false one: the low bits are always
+// those of a true hit, which is short of 65,536 whenever its fraction is within the reach.
+pub type Spots { fraction: Lanes, pub readonly low: Lanes }
+
+pub fn LargeBlock.new(primes: [u32], width: Size) -> LargeBlock {
+  LargeBlock {
+    low: lanes(k => u16.wrap(primes[k])),
+    reach: lanes(k => u16(min((width << 16).ceil_div(primes[k]), u16.max_value()))),
+  }
+}
+
+pub inline fn Spots.new(values: Residues, moduli: Moduli) -> Spots {
+  fractions = residues.by_lane(k => values[k] * 65_536.0 * moduli.reciprocals[k])
+  Spots { fraction: low_bits(fractions), low: low_bits(values) }
+}
+
+// Also writes the positions where the moved hits land, and returns how many there are. A few may be
+// just past the interval.
+pub simd fn move(
+  edit large: [[Spots; 2]],
+  moves: [Spots],
+  blocks: [LargeBlock],
+  is_up: Bool,
+  edit landings: [u16],
+) -> Size {
+  if is_up {
+    move_each(edit large, moves, blocks, edit landings, Spots.plus)
+  } else {
+    move_each(edit large, moves, blocks, edit landings, Spots.minus)
+  }
+}
+
+inline fn move_each(
+  edit large: [[Spots; 2]],
+  moves: [Spots],
+  blocks: [LargeBlock],
+  edit landings: [u16],
+  moved: fn(Spots, Spots, Lanes) -> Spots,
+) -> Size {
+  require large.size == blocks.size, moves.size == blocks.size
+
+  var count: Size = 0
+  for at in 0..blocks.size {
+    for side in 0..2 {
+      spots = moved(large[at][side], moves[at], blocks[at].low)
+      large[at][side] = spots
+      edit out = landings[count..count + block_size]
+      count += pack(spots.low, k => spots.fraction[k] < blocks[at].reach[k], edit out)
+    }
+  }
+
+  count
+}
+
+inline fn Spots.plus(self, step: Spots, prime: Lanes) -> Spots {
+  fraction = lanes(k => @fraction[k] +% step.fraction[k])
+  sum = lanes(k => @low[k] +% step.low[k])
+  low = lanes(k => if fraction[k] < step.fraction[k] { sum[k] -% prime[k] } else { sum[k] })
+  Spots { fraction, low }
+}
+
+inline fn Spots.minus(self, step: Spots, prime: Lanes) -> Spots {
+  rest = lanes(k => @low[k] -% step.low[k])
+  low = lanes(k => if @fraction[k] < step.fraction[k] { rest[k] +% prime[k] } else { rest[k] })
+  Spots { fraction: lanes(k => @fraction[k] -% step.fraction[k]), low }
+}
+
+// Adds to `found[i]` the places in the base of the primes that hit `positions[i]`, in order. The
+// first block begins at `first_place`.
+pub fn list_primes(
+  large: [[Spots; 2]],
+  blocks: [LargeBlock],
+  first_place: Size,
+  positions: [u16],
+  edit found: [List<Place>],
+) {
+  if large.is_empty() { return }
+
+  // One pass looks for every position that has a slot of its own, by its low bits.
+  var start: Size = 0
+  while start < positions.size {
+    var slots = lanes(k => u16(k ^ 1)), end = start
+    while end < positions.size and (slots[positions[end] & 31] & 31) != (positions[end] & 31) {
+      slots[positions[end] & 31] = positions[end]
+      end += 1
+    }
+
+    list_slots(large, blocks, first_place, slots, positions[start..end], edit found[start..end])
+    start = end
+  }
+}
+
+// A slot that's empty holds a number whose low bits aren't its own, so it matches nothing.
+simd fn list_slots(
+  large: [[Spots; 2]],
+  blocks: [LargeBlock],
+  first_place: Size,
+  slots: Lanes,
+  positions: [u16],
+  edit found: [List<Place>],
+) {
+  table = lanes(k => slots[k])
+  for at, pair in large {
+    (first, second) = (in_slots(pair[0].low, table), in_slots(pair[1].low, table))
+    if first | second == 0 { continue }
+    each_bit(u64(first) | (u64(second) << block_size), bit => {
+      (spots, k) = (pair[bit / block_size], bit % block_size)
+      if spots.fraction[k] >= blocks[at].reach[k] { return }
+      number = positions.find(spots.low[k]) else panic("a slot has no position")
+      found[number].push(Place(first_place + at * block_size + k))
+    })
+  }
+}
+
+inline fn in_slots(values: Lanes, slots: Lanes) -> u32 {
+  row = lanes(k => values[k])
+  held = lanes(k => slots[Int(row[k] & 31)])
+  masks.bitmask_x32(k => held[k] == row[k])
+}

@@ -140,7 +140,7 @@ fn Hits.reserved(layout: Layout, move_count: Size) -> Hits {
       small: with_room<u16>(small),
       large: with_room<Spots>(large),
     }),
-    landings: List.filled(2 * block_size * large, 0),
+    landings: List.filled(large_hits.landing_room(large), 0),
     landing_ends: List.filled(layout.large_bands.size + 1, 0),
     small_landings: List.filled(2 * block_size * (round_counts.max() else 0), 0),
   }

@@ -110,6 +110,32 @@ test "the small primes land at each of their hits in the widest interval, and no
   }
 }
 
+// The narrower the interval, the fewer of a block's lanes hit it, and the longer they wait to be
+// packed.
+test "the large primes land only where they hit, and lose under a hundredth of those hits" {
+  width = each(1024, 4096, 16_384)
+  base = FactorBase(number(samples[1]), 4800)
+  layout = Layout(base, width, 0)
+  family = Family(base, [28, 31, 40, 45, 50], width)
+  positions = List.filled_by(width, at => u16(at))
+  var hits = Hits(base, layout, family), places = List<List<Place>>(), hit_count = 0, lost_count = 0
+  family.each_polynomial((_, step) => {
+    hits.move(layout, step)
+    hits.list_primes(layout, positions, edit places)
+    var waiting = places.map(found => found.count(place => place >= layout.small_primes.size))
+    hit_count += waiting.sum()
+    for position in hits.landings[..hits.landing_ends[layout.large_bands.size]] {
+      if position >= width { continue }
+      expect waiting[position] > 0
+      waiting[position] -= 1
+    }
+
+    lost_count += waiting.sum()
+  })
+
+  expect 100 * lost_count < hit_count
+}
+
 test "several positions have the primes that each has alone, even if their low bits are alike" {
   base = FactorBase(number(samples[1]), 512)
   layout = Layout(base, 1024, 0)

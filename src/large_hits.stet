@@ -3,7 +3,11 @@ import masks
 import ./bit_matrix { each_bit }
 import ./factor_base { Place }
 import ./packing { Lanes, lanes, low_bits, pack }
-import ./residues { Moduli, Residues, block_size }
+import ./residues { Lane, Moduli, Residues, block_size }
+
+// How many hits a lane's stack holds, and what's in its empty places. No position is that large.
+const stack_depth = 4
+const vacant = u16.max_value()
 
 // Each prime's low 16 bits, and the interval's width in 65,536ths of that prime.
 pub type LargeBlock { low: Lanes, reach: Lanes }
@@ -15,6 +19,9 @@ pub type LargeBlock { low: Lanes, reach: Lanes }
 // thousand, at the very start of the interval, but never makes a false one: the low bits are always
 // those of a true hit, which is short of 65,536 whenever its fraction is within the reach.
 pub type Spots { fraction: Lanes, pub readonly low: Lanes }
+
+// A stack of hits for each lane, whose top is the first row.
+type Stacks = [Lanes; stack_depth]
 
 pub fn LargeBlock.new(primes: [u32], width: Size) -> LargeBlock {
   LargeBlock {
@@ -28,6 +35,9 @@ pub inline fn Spots.new(values: Residues, moduli: Moduli) -> Spots {
   Spots { fraction: low_bits(fractions), low: low_bits(values) }
 }
 
+// Returns how long the list of landings has to be for this many blocks.
+pub fn landing_room(block_count: Size) -> Size { (2 * block_count + 1) * block_size }
+
 // Also writes the positions where the moved hits land, and returns how many there are. A few may be
 // just past the interval.
 pub simd fn move(
@@ -37,14 +47,17 @@ pub simd fn move(
   is_up: Bool,
   edit landings: [u16],
 ) -> Size {
-  if is_up {
-    move_each(edit large, moves, blocks, edit landings, Spots.plus)
-  } else {
-    move_each(edit large, moves, blocks, edit landings, Spots.minus)
+  // In this many blocks, a lane has at most two thirds of a hit on average.
+  run = (1 << 16) / (3 * Int(blocks[blocks.size / 2].reach[0]))
+  match (run, is_up) {
+    (0, true) => move_dense(edit large, moves, blocks, edit landings, Spots.plus)
+    (0, false) => move_dense(edit large, moves, blocks, edit landings, Spots.minus)
+    (_, true) => move_sparse(edit large, moves, blocks, run, edit landings, Spots.plus)
+    (_, false) => move_sparse(edit large, moves, blocks, run, edit landings, Spots.minus)
   }
 }
 
-inline fn move_each(
+inline fn move_dense(
   edit large: [[Spots; 2]],
   moves: [Spots],
   blocks: [LargeBlock],
@@ -64,6 +77,56 @@ inline fn move_each(
   }
 
   count
+}
+
+// Packing costs the same however few lanes hit. So here the hits wait in stacks, and one from each
+// is packed for every `run` of blocks. A stack seldom overflows, and that only loses a hit.
+inline fn move_sparse(
+  edit large: [[Spots; 2]],
+  moves: [Spots],
+  blocks: [LargeBlock],
+  run: Size,
+  edit landings: [u16],
+  moved: fn(Spots, Spots, Lanes) -> Spots,
+) -> Size {
+  require large.size == blocks.size, moves.size == blocks.size
+
+  var count: Size = 0, stacks: Stacks = [[vacant; block_size]; stack_depth], due = run
+  for at in 0..blocks.size {
+    for side in 0..2 {
+      spots = moved(large[at][side], moves[at], blocks[at].low)
+      large[at][side] = spots
+      reach = lanes(k => blocks[at].reach[k])
+      push(edit stacks, spots.low, k => spots.fraction[k] < reach[k])
+    }
+
+    if at == due {
+      count += pop(edit stacks, edit landings[count..count + block_size])
+      due += run
+    }
+  }
+
+  for _ in 0..stack_depth {
+    count += pop(edit stacks, edit landings[count..count + block_size])
+  }
+
+  count
+}
+
+inline fn push(edit stacks: Stacks, row: Lanes, is_picked: fn(Lane) -> Bool) {
+  for at in reverse 1..stack_depth {
+    stacks[at] = lanes(k => if is_picked(k) { stacks[at - 1][k] } else { stacks[at][k] })
+  }
+
+  stacks[0] = lanes(k => if is_picked(k) { row[k] } else { stacks[0][k] })
+}
+
+// Packs the top hit of each stack that has one, and returns how many there were.
+inline fn pop(edit stacks: Stacks, edit out: [u16]) -> Size {
+  top = lanes(k => stacks[0][k])
+  for at in 1..stack_depth { stacks[at - 1] = lanes(k => stacks[at][k]) }
+  stacks[stack_depth - 1] = lanes(_ => vacant)
+  pack(top, k => top[k] != vacant, edit out)
 }
 
 inline fn Spots.plus(self, step: Spots, prime: Lanes) -> Spots {

@@ -22,9 +22,10 @@ pub data Settings {
 } where surplus > 0
 
 // Families are sieved in batches, on all cores. A batch's size doesn't depend on how many cores
-// there are, so that a run is the same on every machine.
+// there are, so that a run is the same on every machine. Cores stand idle at the end of each
+// batch, so there should be few.
 const batch_step = 4
-const max_batch_size = 32
+const max_batch_size = 128
 
 const progress_reports = 10
 

@@ -28,8 +28,8 @@ table Tier | bits: Int | base_size: Size | width: Width | large_factor: Int | pa
   digits_15  | 50  | 64     | 2048   | 20  | 0  | 0   | 2  | 4 | 11.5
   digits_25  | 83  | 128    | 8192   | 30  | 0  | 32  | 14 | 4 | 9.0
   digits_30  | 100 | 200    | 8192   | 40  | 0  | 32  | 15 | 4 | 9.0
-  digits_40  | 133 | 480    | 12_288 | 50  | 0  | 64  | 25 | 3 | 10.0
-  digits_50  | 166 | 2000   | 16_384 | 50  | 0  | 128 | 34 | 4 | 11.0
+  digits_40  | 133 | 416    | 8192   | 50  | 0  | 96  | 29 | 3 | 10.0
+  digits_50  | 166 | 1500   | 16_384 | 50  | 0  | 160 | 38 | 4 | 11.0
   digits_60  | 199 | 6500   | 32_768 | 60  | 0  | 192 | 41 | 4 | 11.5
   digits_70  | 233 | 10_500 | 32_768 | 100 | 43 | 192 | 33 | 2 | 11.2
   digits_75  | 249 | 16_500 | 32_768 | 120 | 46 | 224 | 35 | 2 | 12.0

@@ -112,14 +112,74 @@ inline fn shuffle(eight: [Chunk; 8]) -> [Chunk; 8] {
   mixed
 }
 
-// A right factor, which is square and one strip wide, as its tables. Wide ones are kept one after
-// another. For narrow ones, each pass has the slices for its bytes together, two groups at a time.
-pub type Multiplier { width: TableWidth, group_count: Size, tables: List<Chunk> }
+// One byte of each entry of a narrow table. An entry is the sum of those for its index's low four
+// bits and its high two.
+type Slice { bytes: Chunk }
+  claim every at in 0..chunk_bytes { @bytes[at] == @bytes[at % 16] ^ @bytes[at / 16 * 16] }
+
+// A full table's bytes are left as they are.
+inline fn Slice.new(bytes: Chunk) -> Slice {
+  var sums = zero_chunk
+  for at in 0..chunk_bytes {
+    invariant every k in 0..at { sums[k] == bytes[k % 16] ^ bytes[k / 16 * 16] }
+
+    sums[at] = bytes[at % 16] ^ bytes[at / 16 * 16]
+  }
+
+  Slice { bytes: sums }
+}
+
+fn Slice.plain_look_up(self, indexes: Chunk) -> Chunk {
+  claim every k in 0..chunk_bytes { result[k] == @bytes[indexes[k] % 64] }
+
+  var found = zero_chunk
+  for k in 0..chunk_bytes { found[k] = @bytes[indexes[k] % 64] }
+  found
+}
+
+// An index is below 64 already, and the masks let the compiler see that. Only AVX-512 can shuffle
+// 64 bytes, so other processors look up the two parts of an index, in 16 bytes each.
+inline fn Slice.look_up(self, indexes: Chunk) -> Chunk {
+  claim same as Slice.plain_look_up
+
+  var found = zero_chunk
+  if has_avx512() {
+    var all = zero_chunk
+    for at in 0..chunk_bytes { all[at] = @bytes[at] }
+    for k in 0..chunk_bytes { found[k] = all[Int(indexes[k] & 63)] }
+  } else {
+    var low = [u8(0); 16], high = [u8(0); 16]
+    for at in 0..16 { low[at] = @bytes[at] }
+    for at in 0..16 { high[at] = @bytes[16 * (at & 3)] }
+    for k in 0..chunk_bytes {
+      found[k] = low[Int(indexes[k] & 15)] ^ high[Int(indexes[k] >> 4)]
+    }
+  }
+
+  found
+}
+
+// A right factor, which is square and one strip wide. It has either wide `tables`, one after
+// another, or the `slices` of narrow ones. Each pass has the slices for its bytes together, by
+// their groups.
+pub type Multiplier {
+  width: TableWidth,
+  group_count: Size,
+  tables: List<Chunk> = [],
+  slices: List<Slice> = [],
+}
 
 pub fn Multiplier.new(width: TableWidth) -> Multiplier {
   group_count = strip_columns.ceil_div(width).round_up(if width > widest_in_vector { 4 } else { 2 })
-  tables = List.filled(group_count << max(width, widest_in_vector), zero_chunk)
-  Multiplier { width, group_count, tables }
+  if width > widest_in_vector {
+    Multiplier { width, group_count, tables: List.filled(group_count << width, zero_chunk) }
+  } else {
+    Multiplier {
+      width,
+      group_count,
+      slices: List.filled(group_count * chunk_bytes, Slice { bytes: zero_chunk }),
+    }
+  }
 }
 
 pub simd fn Multiplier.load(edit self, rows: [Chunk]) {
@@ -136,8 +196,8 @@ pub simd fn Multiplier.load(edit self, rows: [Chunk]) {
     fill_table(edit table, members)
     transpose(table, edit slices)
     for pass in 0..chunk_bytes / pass_bytes {
-      edit place = @tables.chunk(pass * @group_count + group, pass_bytes)
-      for at in 0..pass_bytes { place[at] = slices[pass * pass_bytes + at] }
+      edit place = @slices.chunk(pass * @group_count + group, pass_bytes)
+      for at in 0..pass_bytes { place[at] = Slice(slices[pass * pass_bytes + at]) }
     }
   }
 }
@@ -206,16 +266,16 @@ simd fn Multiplier.add_by_shuffles(self, indexes: [Chunk], edit sum: Band, next:
       }
     }
 
-    tables = @tables.chunk(pass, @group_count * pass_bytes)
+    tables = @slices.chunk(pass, @group_count * pass_bytes)
     var totals = [[zero_chunk; pass_bytes]; band_tiles]
     for pair in 0..@group_count / 2 {
       (picks, slices) = (indexes.chunk(pair, 2 * band_tiles), tables.chunk(pair, 2 * pass_bytes))
       var loaded = [zero_chunk; 2 * band_tiles]
       for at in 0..2 * band_tiles { loaded[at] = by_byte(k => picks[at][k]) }
       for at in 0..pass_bytes {
-        (first, second) = (by_byte(k => slices[at][k]), by_byte(k => slices[pass_bytes + at][k]))
+        (first, second) = (slices[at], slices[pass_bytes + at])
         for tile in 0..band_tiles {
-          (a, b) = (look_up(first, loaded[tile]), look_up(second, loaded[band_tiles + tile]))
+          (a, b) = (first.look_up(loaded[tile]), second.look_up(loaded[band_tiles + tile]))
           for k in 0..chunk_bytes { totals[tile][at][k] ^= a[k] ^ b[k] }
         }
       }
@@ -227,11 +287,6 @@ simd fn Multiplier.add_by_shuffles(self, indexes: [Chunk], edit sum: Band, next:
       }
     }
   }
-}
-
-// An index is below 64 already, and the mask lets the compiler see that.
-inline fn look_up(slice: Chunk, indexes: Chunk) -> Chunk {
-  by_byte(k => slice[Int(indexes[k] & 63)])
 }
 
 // Wide tables don't fit in vectors, so this turns the tiles into rows and back.

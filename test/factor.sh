@@ -26,6 +26,13 @@ expect_factors 60 210804674485550529932371422045500878348437553502183329890923 0
   '424238421142545883491026664049 (probable prime)' \
   '496901421417272524235845558427 (probable prime)'
 
+# Apart from its times, a report is the same on any number of cores.
+for cores in 1 3; do
+  STET_CORES=$cores "$PROGRAM" factor -v 34368163797023704969542858971245681904709504898693 > out
+  sed 's/^ *[0-9.]* s //' out > "report$cores"
+done
+cmp report1 report3
+
 # RSA-100 is longer than the sieve takes on unless it's told to.
 rsa=15226050279225333605356183781326374297180681149613
 rsa=${rsa}80688657908494580122963258952897654000350692006139

@@ -10,3 +10,8 @@ timeout 30 "$PROGRAM" matrix 10000 --weight 20 > sparse
 grep 'Pruning  *removed [1-9]' sparse
 grep '64 extracted and checked' sparse
 grep 'The ranks agree' sparse
+
+# Merging leaves this one with a core of many strips.
+timeout 120 "$PROGRAM" matrix 40000 --weight 20 --no-plain > sparse
+grep 'removed 5,862 rows in 11 rounds' sparse
+grep 'Four Russians  *rank 37,981,' sparse

@@ -11,7 +11,8 @@
    certain, and a composite that wasn't split says so.
 3. Every dependency that's reported picks out original relations, at least one and none twice,
    whose exponents sum to even numbers.
-4. The fast elimination finds the same rank as the plain one, and pruning loses no dependency.
+4. The fast elimination finds the same rank as the plain one, and pruning and merging lose no
+   dependency.
 5. Every relation is true: its root squared equals the product of its factors, modulo the number.
 6. A forty-digit product of two primes takes seconds at most, and so does a trial on a matrix that's
    ten thousand rows square.
@@ -27,5 +28,7 @@
   for Four Russians includes the pruning and the checks.
 - A rank is that of the matrix before pruning. Relations, rows and columns are numbered from 1.
 - The sieve extracts at most 32 dependencies at a time, and sieves some more if none splits the
-  piece. A matrix trial extracts at most 64.
-- A trial's size and weight can be at most 1,000,000. Memory runs out well before that size.
+  piece, starting again with no relations waiting. A matrix trial extracts at most 64.
+- The sieve reports its progress at most once for each tenth of the relations, and when it has them
+  all. A short run has fewer reports.
+- A trial's size and weight can be at most 1,000,000. A dense one of that size needs over 30 GB.

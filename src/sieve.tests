@@ -24,24 +24,31 @@ fn sieve_for(value: Natural, takes_pairs: Bool = false) -> Sieve {
   Sieve(base, Parameters { ..usual, pair_bits })
 }
 
-test "every relation is true, and its factors are prime" {
-  takes_pairs = each(false, true)
-  sieve = sieve_for(number(each(samples)), takes_pairs)
-  var chooser = Chooser(sieve.base, sieve.width, 11.5, 1)
-  found = relations_of(sieve, chooser.next_members())
-  expect found.size > 10
+fn large_prime_count(sieve: Sieve, relation: Relation) -> Int {
+  relation.factors.count(factor => factor > sieve.base.largest_prime())
+}
+
+fn expect_true_relations(sieve: Sieve, found: [Relation], takes_pairs: Bool) {
   for relation in found {
     var product = big.Integer.from_int(1)
     for factor in relation.factors { product = product.mul_int(factor) }
     square = reference(relation.root).pow(2).to_integer()
     expect square.sub(reference(sieve.base.scaled).to_integer()) == product
     expect relation.factors.is_sorted()
-    expect relation.factors.count(factor => factor > sieve.base.largest_prime())
-      <= 1 + Int(takes_pairs)
+    expect large_prime_count(sieve, relation) <= 1 + Int(takes_pairs)
     for factor in relation.factors.filter(factor => factor != -1) {
       expect primality.classify(Natural(u64(factor))) is :prime and factor < sieve.limits.large
     }
   }
+}
+
+test "every relation is true, and its factors are prime" {
+  takes_pairs = each(false, true)
+  sieve = sieve_for(number(each(samples)), takes_pairs)
+  var chooser = Chooser(sieve.base, sieve.width, 11.5, 1)
+  found = relations_of(sieve, chooser.next_members())
+  expect found.size > 10
+  expect_true_relations(sieve, found, takes_pairs)
 }
 
 // A sieve trades some relations for speed, but one that lost most of them would only seem slow.
@@ -62,4 +69,30 @@ test "it finds most of the values that dividing at every position shows to be sm
 
   roots = relations_of(sieve, members).map(relation => relation.root)
   expect smooth.size > 20 and smooth.count(root => roots.has(root)) * 10 >= smooth.size * 9
+}
+
+// Returns a product of two primes that has just this many bits.
+fn semiprime(bits: Size) -> Natural {
+  prime_above(Natural(3).shifted_left(bits / 2 - 2))
+    .times(prime_above(Natural(7).shifted_left(bits - bits / 2 - 3)))
+}
+
+fn prime_above(even: Natural) -> Natural {
+  var candidate = even.plus(Natural(1))
+  while primality.classify(candidate) is :composite { candidate = candidate.plus(Natural(2)) }
+  candidate
+}
+
+// These are the sizes of the rows of parameters, from 40 digits to 100.
+test "a whole family gives true relations at each size, with two large primes from 70 digits" {
+  set_time_limit(240s)
+  bits = each(133, 166, 199, 233, 249, 266, 299, 333)
+  chosen = parameters.for_bits(bits)
+  sieve = Sieve(FactorBase(semiprime(bits), chosen.base_size), chosen)
+  var chooser = Chooser(sieve.base, sieve.width, chosen.member_bits, 1)
+  found = relations_of(sieve, chooser.next_members())
+  takes_pairs = bits >= 233
+  expect found.size > 10
+  expect found.any(relation => large_prime_count(sieve, relation) == 2) == takes_pairs
+  expect_true_relations(sieve, found, takes_pairs)
 }

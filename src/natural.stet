@@ -12,11 +12,15 @@ pub type Natural { pub readonly limbs: List<u64> }
 pub spec fn Natural.value(self) -> Int { limbs_value(@limbs) }
 
 pub spec fn limbs_value(limbs: [u64]) -> Int {
+  claim 0 <= result < place_value(limbs.size)
+
   last = limbs.last() else return 0
   limbs_value(limbs[..limbs.size - 1]) + last * place_value(limbs.size - 1)
 }
 
 pub spec fn place_value(at: Int) -> Int {
+  claim result >= 1
+
   if at <= 0 { 1 } else { (1 << 64) * place_value(at - 1) }
 }
 
@@ -35,9 +39,17 @@ pub fn Natural.from_limbs(take limbs: List<u64>) -> Natural {
   Natural { limbs: trimmed }
 }
 
-pub fn Natural.is_zero(self) -> Bool { @limbs.is_empty() }
+pub fn Natural.is_zero(self) -> Bool {
+  claim result == (@value() == 0)
 
-pub fn Natural.is_one(self) -> Bool { @limbs.size == 1 and @limbs[0] == 1 }
+  @limbs.is_empty()
+}
+
+pub fn Natural.is_one(self) -> Bool {
+  claim result == (@value() == 1)
+
+  @limbs.size == 1 and @limbs[0] == 1
+}
 
 // The limbs above the last are zero.
 pub fn Natural.limb(self, at: Size) -> u64 {
@@ -73,8 +85,16 @@ pub fn Natural.log2(self) -> F64 {
 }
 
 pub fn Natural.is_below(self, other: Natural) -> Bool {
+  claim result == (@value() < other.value())
+
+  proof shorter_is_smaller(self, other)
+  proof shorter_is_smaller(other, self)
   if @limbs.size != other.limbs.size { return @limbs.size < other.limbs.size }
   for at in reverse 0..@limbs.size {
+    invariant @value() - other.value() == limbs_value(@limbs[..at]) - limbs_value(other.limbs[..at])
+
+    proof top_limb_decides(@limbs[..at + 1], other.limbs[..at + 1])
+    proof top_limb_decides(other.limbs[..at + 1], @limbs[..at + 1])
     if @limbs[at] != other.limbs[at] { return @limbs[at] < other.limbs[at] }
   }
 
@@ -82,16 +102,23 @@ pub fn Natural.is_below(self, other: Natural) -> Bool {
 }
 
 pub fn Natural.plus(self, other: Natural) -> Natural {
+  claim result.value() == @value() + other.value()
+
   var sum = List<u64>()
   sum.reserve_exact(max(@limbs.size, other.limbs.size) + 1)
   sum.extend(@limbs)
   sum.grow_to(other.limbs.size, 0)
+  proof splitting(sum, @limbs.size)
+  proof zeros_have_no_value(sum[@limbs.size..])
+  prove sum[..@limbs.size] == @limbs
   carry = add_limbs(edit sum, other.limbs)
   sum.push(carry)
   Natural.from_limbs(sum)
 }
 
 pub fn Natural.minus(self, other: Natural) -> Natural {
+  claim result.value() == @value() - other.value()
+
   var difference = copy @limbs
   if other.limbs.size > @limbs.size or subtract_multiple(edit difference, other.limbs, 1) != 0 {
     panic("a larger number was taken from a smaller one")
@@ -102,6 +129,8 @@ pub fn Natural.minus(self, other: Natural) -> Natural {
 
 // Returns the larger number minus the smaller.
 pub fn Natural.distance(self, other: Natural) -> Natural {
+  claim result.value() == max(@value() - other.value(), other.value() - @value())
+
   if @is_below(other) { other.minus(self) } else { @minus(other) }
 }
 
@@ -122,14 +151,21 @@ pub fn Natural.times(self, other: Natural) -> Natural {
 }
 
 pub fn Natural.times_word(self, factor: u64) -> Natural {
+  claim result.value() == @value() * factor
+
   Natural.from_limbs(scaled_limbs(@limbs, factor))
 }
 
 // The product has one more limb, which may be zero.
 fn scaled_limbs(limbs: [u64], factor: u64) -> List<u64> {
+  claim result.size == limbs.size + 1 and limbs_value(result) == limbs_value(limbs) * factor
+
   var product = List<u64>(), carry: u64 = 0
   product.reserve_exact(limbs.size + 1)
-  for limb in limbs {
+  for at, limb in limbs {
+    invariant product.size == at
+    invariant limbs_value(product) + carry * place_value(at) == limbs_value(limbs[..at]) * factor
+
     (high, low) = multiply_add(limb, factor, carry, 0)
     product.push(low)
     carry = high
@@ -237,10 +273,18 @@ pub fn Natural.gcd(self, other: Natural) -> Natural {
 // Returns the quotient and the remainder.
 pub fn Natural.divide_by_word(self, divisor: u64) -> (Natural, u64) {
   require divisor > 0
+  claim result.0.value() * divisor + result.1 == @value() and result.1 < divisor
 
   var quotient = copy @limbs, remainder: u64 = 0
   for at in reverse 0..quotient.size {
+    invariant quotient[..at] == @limbs[..at] and remainder < divisor
+    invariant limbs_value(quotient[at..]) * divisor + remainder == limbs_value(@limbs[at..])
+
+    spec above = quotient[at + 1..]
     (quotient[at], remainder) = remainder.div_wide(quotient[at], divisor)
+    prove quotient[at + 1..] == above
+    proof one_limb_lower(quotient, at)
+    proof one_limb_lower(@limbs, at)
   }
 
   (Natural.from_limbs(quotient), remainder)
@@ -248,9 +292,20 @@ pub fn Natural.divide_by_word(self, divisor: u64) -> (Natural, u64) {
 
 pub fn Natural.modulo_word(self, divisor: u64) -> u64 {
   require divisor > 0
+  claim result == @value() % divisor
 
   var remainder: u64 = 0
-  for limb in reverse @limbs { remainder = remainder.div_wide(limb, divisor).1 }
+  spec var quotient = 0
+  for at, limb in reverse @limbs {
+    invariant quotient * divisor + remainder == limbs_value(@limbs[at..]) and remainder < divisor
+
+    proof one_limb_lower(@limbs, at)
+    step = remainder.div_wide(limb, divisor)
+    spec quotient = quotient * (1 << 64) + step.0
+    remainder = step.1
+  }
+
+  proof division_is_unique(@value(), divisor, quotient, remainder)
   remainder
 }
 
@@ -304,14 +359,29 @@ inline fn multiply_add(a: u64, b: u64, c: u64, d: u64) -> (u64, u64) {
   (a.mul_high(b) + u64(with_c < c) + u64(low < d), low)
 }
 
+// Returns what a - (b * c + d) has to borrow from the next word, and the word that's left.
+inline fn multiply_subtract(a: u64, b: u64, c: u64, d: u64) -> (u64, u64) {
+  claim result.1 - result.0 * (1 << 64) == a - (b * c + d)
+
+  (high, low) = multiply_add(b, c, d, 0)
+  (high + u64(a < low), a -% low)
+}
+
 // Adds `limbs` to `target`, and returns the carry out of its last limb.
 fn add_limbs(edit target: [u64], limbs: [u64]) -> u64 {
   require limbs.size <= target.size
+  claim limbs_value(target) + result * place_value(target.size)
+    == limbs_value(old target) + limbs_value(limbs)
 
   var carry: u64 = 0
   for at in 0..target.size {
+    invariant limbs_value(target) + carry * place_value(at)
+      == limbs_value(old target) + limbs_value(limbs[..min(at, limbs.size)])
+
     limb = if at < limbs.size { limbs[at] } else { 0 }
-    (carry, target[at]) = multiply_add(limb, 1, target[at], carry)
+    (high, low) = multiply_add(limb, 1, target[at], carry)
+    proof changing_a_limb(target, at, low)
+    (carry, target[at]) = (high, low)
   }
 
   carry
@@ -344,12 +414,18 @@ fn add_multiple(edit target: [u64], start: Size, limbs: [u64], factor: u64) {
 // Takes factor * limbs from `target`, and returns what had to be borrowed from above its last limb.
 fn subtract_multiple(edit target: [u64], limbs: [u64], factor: u64) -> u64 {
   require limbs.size <= target.size
+  claim limbs_value(target) - result * place_value(target.size)
+    == limbs_value(old target) - factor * limbs_value(limbs)
 
   var borrow: u64 = 0
   for at in 0..target.size {
-    (high, low) = multiply_add(if at < limbs.size { limbs[at] } else { 0 }, factor, borrow, 0)
-    borrow = high + u64(target[at] < low)
-    target[at] = target[at] -% low
+    invariant limbs_value(target) - borrow * place_value(at)
+      == limbs_value(old target) - factor * limbs_value(limbs[..min(at, limbs.size)])
+
+    limb = if at < limbs.size { limbs[at] } else { 0 }
+    (high, low) = multiply_subtract(target[at], limb, factor, borrow)
+    proof changing_a_limb(target, at, low)
+    (borrow, target[at]) = (high, low)
   }
 
   borrow

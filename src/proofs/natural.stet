@@ -16,3 +16,39 @@ proof fn places_add(i: Int, j: Int) {
   require i >= 0, j >= 0
   claim place_value(i + j) == place_value(i) * place_value(j)
 }
+
+proof fn places_rise(i: Int, j: Int) {
+  require 0 <= i <= j
+  claim place_value(i) <= place_value(j)
+}
+
+proof fn splitting(limbs: [u64], at: Int) {
+  require 0 <= at <= limbs.size
+  claim limbs_value(limbs) == limbs_value(limbs[..at]) + place_value(at) * limbs_value(limbs[at..])
+
+  if at < limbs.size {
+    lower = limbs[..limbs.size - 1]
+    splitting(lower, at)
+    places_add(at, lower.size - at)
+    prove lower[..at] == limbs[..at] and lower[at..] == limbs[at..][..lower.size - at]
+  }
+}
+
+proof fn one_limb_lower(limbs: [u64], at: Int) {
+  require 0 <= at < limbs.size
+  claim limbs_value(limbs[at..]) == limbs[at] + (1 << 64) * limbs_value(limbs[at + 1..])
+
+  splitting(limbs[at..], 1)
+  prove limbs[at..][1..] == limbs[at + 1..]
+}
+
+proof fn shorter_is_smaller(a: Natural, b: Natural) {
+  claim if a.limbs.size < b.limbs.size { a.value() < b.value() }
+
+  if a.limbs.size < b.limbs.size { places_rise(a.limbs.size, b.limbs.size - 1) }
+}
+
+proof fn top_limb_decides(a: [u64], b: [u64]) {
+  require a.size == b.size, a.size > 0
+  claim if a[a.size - 1] < b[b.size - 1] { limbs_value(a) < limbs_value(b) }
+}

@@ -1,5 +1,5 @@
 // Whole numbers of any size, from zero up.
-part proofs/natural
+part long_division, proofs/long_division, proofs/natural
 
 pub const limb_bits = 64
 
@@ -199,58 +199,40 @@ pub fn Natural.shifted_right(self, bits: Size) -> Natural {
   }))
 }
 
-// Returns the quotient and the remainder, by long division (Knuth's algorithm D).
+// Returns the quotient and the remainder.
 pub fn Natural.divide(self, divisor: Natural) -> (Natural, Natural) {
   require divisor.limbs.size > 0
+  claim result.0.value() * divisor.value() + result.1.value() == @value()
+  claim result.1.value() < divisor.value()
 
-  var quotient = List.filled(max(@limbs.size - divisor.limbs.size + 1, 0), u64(0))
-  remainder = @long_division(divisor, (at, limb) => { quotient[at] = limb })
-  (Natural.from_limbs(quotient), remainder)
-}
-
-// Returns the remainder, and passes each limb of the quotient to `keep`, with its place.
-inline fn Natural.long_division(self, divisor: Natural, keep: fn(Int, u64)) -> Natural {
-  if @is_below(divisor) { return copy self }
-
-  // With the divisor's top bit set, its top limb gives a guess that's at most 2 too large.
-  size = divisor.limbs.size
-  shift = divisor.limbs[size - 1].leading_zeros()
-  scaled = scaled_limbs(divisor.limbs, u64(1) << shift)
-  top = scaled[size - 1]
-  var rest = scaled_limbs(@limbs, u64(1) << shift)
-  for at in reverse 0..rest.size - size {
-    edit window = rest[at..at + size + 1]
-    var guess = u64.max_value()
-    if window[size] < top { guess = window[size].div_wide(window[size - 1], top).0 }
-
-    var borrow = subtract_multiple(edit window, scaled, guess)
-    while borrow > 0 {
-      guess -= 1
-      borrow -= add_limbs(edit window, scaled)
-    }
-
-    keep(at, guess)
-  }
-
-  // The remainder is shifted back in place. The limb above it is zero.
-  if shift > 0 {
-    for at in 0..size {
-      rest[at] = (rest[at] >> shift) | (rest[at + 1] <<% (limb_bits - shift))
-    }
-  }
-
-  Natural.from_limbs(rest)
+  if @is_below(divisor) { return (Natural(0), copy self) }
+  var limbs = @long_division(divisor)
+  quotient = limbs.split_off(divisor.limbs.size)
+  (Natural.from_limbs(quotient), Natural.from_limbs(limbs))
 }
 
 pub fn Natural.quotient(self, divisor: Natural) -> Natural { @divide(divisor).0 }
 
 pub fn Natural.modulo(self, divisor: Natural) -> Natural {
   require divisor.limbs.size > 0
+  claim divisor.value() > 0 and result.value() == @value() % divisor.value()
 
-  @long_division(divisor, (_, _) => {})
+  if @is_below(divisor) { return copy self }
+  size = divisor.limbs.size
+  var limbs = @long_division(divisor)
+  proof division_is_unique(
+    @value(),
+    divisor.value(),
+    limbs_value(limbs[size..]),
+    limbs_value(limbs[..size]),
+  )
+  limbs.truncate(size)
+  Natural.from_limbs(limbs)
 }
 
 pub fn Natural.times_modulo(self, other: Natural, modulus: Natural) -> Natural {
+  claim modulus.value() > 0 and result.value() == @value() * other.value() % modulus.value()
+
   @times(other).modulo(modulus)
 }
 
@@ -264,9 +246,34 @@ pub fn Natural.power_modulo(self, exponent: Natural, modulus: Natural) -> Natura
   power
 }
 
+pub spec fn divides(divisor: Int, number: Int) -> Bool { divisor > 0 and number % divisor == 0 }
+
 pub fn Natural.gcd(self, other: Natural) -> Natural {
+  // Its divisors are just those that the two numbers have in common.
+  claim every d: Natural {
+    divides(d.value(), result.value())
+      == (divides(d.value(), @value()) and divides(d.value(), other.value()))
+  }
+
   var a = copy self, b = copy other
-  while not b.is_zero() { (a, b) = (b, a.modulo(b)) }
+  while not b.is_zero() {
+    invariant every d: Natural {
+      (divides(d.value(), a.value()) and divides(d.value(), b.value()))
+        == (divides(d.value(), @value()) and divides(d.value(), other.value()))
+    }
+
+    rest = a.modulo(b)
+    prove every d: Natural {
+      if divides(d.value(), b.value()) {
+        divides(d.value(), a.value()) == divides(d.value(), rest.value())
+      }
+    } by {
+      remainder_keeps_divisors(a.value(), b.value(), d.value())
+    }
+
+    (a, b) = (b, rest)
+  }
+
   a
 }
 

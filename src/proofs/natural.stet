@@ -52,3 +52,13 @@ proof fn top_limb_decides(a: [u64], b: [u64]) {
   require a.size == b.size, a.size > 0
   claim if a[a.size - 1] < b[b.size - 1] { limbs_value(a) < limbs_value(b) }
 }
+
+proof fn remainder_keeps_divisors(a: Int, b: Int, d: Int) {
+  require a >= 0, b > 0, divides(d, b)
+  claim a % d == a % b % d
+
+  prove b == b / d * d
+  prove a == a / b * (b / d) * d + a % b
+
+  division_is_unique(a, d, a / b * (b / d) + a % b / d, a % b % d)
+}

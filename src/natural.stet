@@ -1,5 +1,5 @@
 // Whole numbers of any size, from zero up.
-part long_division, proofs/long_division, proofs/natural
+part digits, long_division, proofs/digits, proofs/long_division, proofs/natural
 
 pub const limb_bits = 64
 
@@ -327,34 +327,6 @@ pub fn Natural.divide_out(edit self, divisor: u64) -> Size {
   }
 
   count
-}
-
-// The most decimal digits that always fit in a limb.
-const group_digits = 19
-
-// Reads one or more decimal digits, and nothing else.
-pub fn Natural.parse(text: Str) -> Natural? {
-  if text.is_empty() { return none }
-  var number = Natural(0)
-  for group in text.bytes.chunks(group_digits) {
-    number = number.times_word(u64(10).pow(group.size)).plus(Natural(try group.to_u64()))
-  }
-
-  number
-}
-
-pub fn Natural.decimal(self) -> Text {
-  var rest = copy self, groups = List<Text>()
-  loop {
-    (quotient, group) = rest.divide_by_word(u64(10).pow(group_digits))
-    groups.push(group.zero_pad(if quotient.is_zero() { 1 } else { group_digits }))
-    if quotient.is_zero() { return groups.reversed().join("") }
-    rest = quotient
-  }
-}
-
-pub Natural is Shown {
-  fn text(self) -> Text { @decimal() }
 }
 
 // Returns the high and low words of a * b + c + d, which always fits in two.

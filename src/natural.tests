@@ -29,7 +29,7 @@ test "decimals agree with the reference, and read back" (x: List<Limb>) {
 }
 
 test "zeros inside a number are kept, and those in front of it aren't" {
-  digits = "1" + "0".repeat(each(0, 18, 19, 20, 38, 60))
+  digits = "1" + "0".repeat(each(0, 17, 18, 19, 20, 36, 38, 60))
   expect "{number("000" + digits)}" == digits
 }
 

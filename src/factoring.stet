@@ -10,7 +10,15 @@ import ./stages { Stage }
 
 const trial_bits = 16
 const trial_limit = 1 << trial_bits
-const trial_primes: List<small_primes.Modulus> = small_primes.below(trial_limit)
+const trial_divisors: TrialDivisors = TrialDivisors.below(trial_limit)
+
+type TrialDivisors { primes: List<small_primes.Modulus> }
+  claim every prime in @primes { small_primes.is_prime(prime) }
+  claim every at in 1..@primes.size { @primes[at - 1] < @primes[at] }
+
+fn TrialDivisors.below(limit: Size) -> TrialDivisors {
+  TrialDivisors { primes: small_primes.below(limit) }
+}
 
 pub type SieveDigits = Int where 0 <= it <= parameters.max_digits
 
@@ -25,17 +33,42 @@ pub data Settings {
 // A piece is either finished with, or broken into smaller ones.
 type Outcome = settled(Standing) | broken(List<Power>)
 
-// The factors are in rising order, and no two have the same base.
+// A number has earned its label. "Prime" takes a proof, or passing the test where it's exact.
+pub spec fn is_honest(number: Natural, standing: Standing, sieve_digits: Int) -> Bool {
+  value = number.value()
+  match standing {
+    :prime => small_primes.is_prime(value) or (value < 1 << 64 and primality.passes(number))
+    :probable_prime => value >= 1 << 64 and primality.passes(number)
+    :unsplit => signed_decimal(value).size > sieve_digits and not primality.passes(number)
+  }
+}
+
+// They're in rising order, and no two have the same base.
+pub spec fn are_rising(factors: [Factor]) -> Bool {
+  every at in 1..factors.size { factors[at - 1].base.value() < factors[at].base.value() }
+}
+
 pub fn factor(number: Natural, settings: Settings, tell: fn(Stage)) -> Factorization {
   require not number.is_zero()
   claim factorization.product(result.factors) == number.value() and result.number == number
+  claim every found in result.factors {
+    is_honest(found.base, found.standing, settings.sieve_digits)
+  }
 
-  (small_factors, rest) = trial_divide(number)
+  claim are_rising(result.factors)
+
+  (small_factors, rest) = trial_divide(number, trial_divisors)
   tell(:trial_division(trial_limit, small_factors))
 
   var factors = small_factors, pieces = List<Power>()
   if not rest.is_one() { pieces.push(Power { base: rest, exponent: 1 }) }
   while pieces.pop() is some(piece) {
+    invariant every found in factors {
+      is_honest(found.base, found.standing, settings.sieve_digits)
+    }
+
+    invariant are_rising(factors)
+
     match examine(piece.base, settings, tell) {
       :settled(standing) => {
         add_factor(edit factors, Factor { base: piece.base, exponent: piece.exponent, standing })
@@ -50,9 +83,22 @@ pub fn factor(number: Natural, settings: Settings, tell: fn(Stage)) -> Factoriza
 }
 
 // Returns the prime factors below the limit, and what's left of the number.
-fn trial_divide(number: Natural) -> (List<Factor>, Natural) {
+fn trial_divide(number: Natural, divisors: TrialDivisors) -> (List<Factor>, Natural) {
+  claim every found in result.0 {
+    found.standing is :prime and small_primes.is_prime(found.base.value())
+  }
+
+  claim are_rising(result.0)
+
   var factors = List<Factor>(), rest = copy number
-  for prime in trial_primes {
+  for at, prime in divisors.primes {
+    invariant every found in factors {
+      found.standing is :prime and small_primes.is_prime(found.base.value())
+    }
+
+    invariant are_rising(factors)
+    invariant every found in factors { at > 0 and found.base.value() <= divisors.primes[at - 1] }
+
     exponent = rest.divide_out(u64(prime))
     if exponent > 0 {
       factors.push(Factor { base: Natural(u64(prime)), exponent, standing: :prime })
@@ -64,6 +110,8 @@ fn trial_divide(number: Natural) -> (List<Factor>, Natural) {
 
 // The piece has no factor below the trial limit.
 fn examine(piece: Natural, settings: Settings, tell: fn(Stage)) -> Outcome {
+  claim if result is :settled(standing) { is_honest(piece, standing, settings.sieve_digits) }
+
   tell(:piece(piece))
   verdict = primality.classify(piece)
   tell(:prime_test(verdict))
@@ -89,8 +137,11 @@ fn examine(piece: Natural, settings: Settings, tell: fn(Stage)) -> Outcome {
 }
 
 fn add_factor(edit factors: List<Factor>, take factor: Factor) {
+  proved require are_rising(factors)
+  claim are_rising(factors)
+
   at = factors.partition_point(other => other.base.is_below(factor.base))
-  if at < factors.size and factors[at].base == factor.base {
+  if at < factors.size and not factor.base.is_below(factors[at].base) {
     factors[at].exponent += factor.exponent
   } else {
     factors.insert(at, factor)

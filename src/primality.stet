@@ -9,13 +9,16 @@ pub type Primality = prime | probable_prime | composite
 // The number has to be at least 2.
 pub fn classify(number: Natural) -> Primality {
   require Natural(1).is_below(number)
+  claim (result is :prime) == (passes(number) and number.value() < 1 << 64)
+  claim (result is :composite) == not passes(number)
 
-  if number == Natural(2) { return :prime }
-  if not (number.has_bit(0) and passes_fermat(number) and passes_lucas(number)) {
-    return :composite
-  }
+  if not passes(number) { return :composite }
+  if Natural(u64.max_value()).is_below(number) { :probable_prime } else { :prime }
+}
 
-  if number.bit_width() <= 64 { :prime } else { :probable_prime }
+pub fn passes(number: Natural) -> Bool {
+  if number.is_below(Natural(3)) { return number == Natural(2) }
+  number.has_bit(0) and passes_fermat(number) and passes_lucas(number)
 }
 
 // With number - 1 = odd * 2^twos, a prime makes 2^odd equal 1, or reach -1 as it's squared.

@@ -1,15 +1,46 @@
 // Primes that fit in 31 bits, and arithmetic modulo them. The product of two residues fits an Int.
+part proofs/small_primes
+
 import ./natural { Natural }
 
 pub type Modulus = Int where 1 <= it < 1 << 31
 
+pub spec fn is_prime(number: Int) -> Bool {
+  number >= 2 and every divisor in 2..number { number % divisor != 0 }
+}
+
 // Uses the sieve of Eratosthenes.
 pub fn below(limit: Size) -> List<Modulus> {
+  claim every prime in result { is_prime(prime) }
+  claim every at in 1..result.size { result[at - 1] < result[at] }
+
   var is_crossed = List.filled(limit, false), primes = List<Modulus>()
   for candidate in 2..limit {
-    if is_crossed[candidate] { continue }
+    invariant every number in 0..limit { is_crossed[number] == is_struck(number, candidate) }
+    invariant every prime in primes { is_prime(prime) and prime < candidate }
+
+    if is_crossed[candidate] {
+      prove every number in 0..limit {
+        is_struck(number, candidate + 1) == is_struck(number, candidate)
+      } by {
+        struck_with_its_divisor(number, candidate, candidate)
+      }
+
+      continue
+    }
+
+    proof unstruck_is_prime(candidate)
     primes.push(candidate)
-    for multiple in candidate * candidate..limit by candidate { is_crossed[multiple] = true }
+    for multiple in candidate * candidate..limit by candidate {
+      invariant multiple % candidate == 0 and multiple >= candidate * candidate
+      invariant every number in 0..limit {
+        is_crossed[number]
+          == (is_struck(number, candidate) or (number < multiple and strikes(candidate, number)))
+      }
+
+      proof next_multiple(multiple, candidate)
+      is_crossed[multiple] = true
+    }
   }
 
   primes

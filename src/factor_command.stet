@@ -1,7 +1,9 @@
 // qsieve factor: takes a number apart, and prints each stage as it finishes.
 import cli
+import ./answer
 import ./factoring { SieveDigits, default_sieve_digits }
-import ./natural { Natural }
+import ./factorization
+import ./natural { Natural, is_numeral }
 import ./quadratic_sieve
 import ./report
 import ./tiles { TableWidth, default_table_width }
@@ -19,6 +21,24 @@ pub Options is cli.Cli { quiet as "-q --quiet", verbose as "-v --verbose" }
 const unsplit_exit_code: u8 = 1
 
 pub fn run(digits: Str, options: Options) -> u8 {
+  spec given = value_of_digits(digits, 10)
+
+  // Every positive number is taken. The last thing printed is factors that multiply back to it,
+  // with the labels that they've earned. The exit code is 1 if one is unsplit, and otherwise 0.
+  claim if is_numeral(digits) and given > 0 {
+    any factoring.factor(_, _, _) returned found {
+      (last Console.print(printed) returned _ and answer.states(printed, given, found.factors))
+        and factorization.product(found.factors) == given
+        and (every each in found.factors {
+          factoring.is_honest(each.base, each.standing, options.sieve_digits)
+        })
+        and result == Int(any each in found.factors { each.standing is :unsplit })
+    }
+  }
+
+  // Nothing else gets an answer.
+  claim if not (is_numeral(digits) and given > 0) { factoring.factor never called }
+
   number = Natural.parse(digits) else return refuse("NUMBER has to be written in digits alone")
   if number.is_zero() { return refuse("0 has no factorization") }
 
@@ -40,7 +60,7 @@ pub fn run(digits: Str, options: Options) -> u8 {
   })
 
   if not options.quiet { Console.print("") }
-  Console.print(report.factorization_text(found))
+  Console.print(answer.text(found))
   if found.is_complete() { 0 } else { unsplit_exit_code }
 }
 

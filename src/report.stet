@@ -1,16 +1,12 @@
 // The wording of what the program prints.
 import ./bit_matrix
 import ./dependencies { Core, Solution }
-import ./factorization { Factorization }
 import ./natural { Natural }
 import ./relations { Relation }
 import ./stages { Attempt, BaseSummary, Progress, Stage }
 
 const label_width = 16
 const time_width = 10
-
-// A factor that's longer than this doesn't push the other factors' labels off the screen.
-const max_aligned = 56
 
 // Returns a line that names a stage, and says what happened in it.
 pub fn line(label: Str, detail: Str) -> Text { "  {label.pad_end(label_width)}{detail}" }
@@ -115,21 +111,6 @@ fn attempt_lines(attempt: Attempt, is_verbose: Bool) -> Text {
     "Dependency {attempt.position + 1}",
     details.join("\n" + " ".repeat(time_width) + line("", "")),
   )
-}
-
-// Has a line for each factor, with its label.
-pub fn factorization_text(found: Factorization) -> Text {
-  if found.factors.is_empty() { return "{found.number} has no prime factors" }
-
-  powers = found.factors.map(factor => power_text(factor.base, factor.exponent))
-  width = powers.map(power => power.size).filter(size => size <= max_aligned).max() else 0
-  var text = "{found.number} ="
-  for at, factor in found.factors {
-    sign = if at == 0 { " " } else { "*" }
-    text.add("\n  {sign} {powers[at].pad_end(width)}  ({factor.standing.label})")
-  }
-
-  text
 }
 
 pub fn sized(number: Natural) -> Text {

@@ -1,4 +1,5 @@
-import ./numbers { number }
+import big
+import ./numbers { number, reference }
 
 const limit = 20_000
 
@@ -49,4 +50,26 @@ test "the primes just above a googol" {
   googol = Natural(10).to_power(100)
   offsets = List.filled_by(300, at => u64(at))
   expect offsets.filter(at => classify(googol.plus(Natural(at))) is not :composite) == [267]
+}
+
+// The strong test to the first thirteen primes, which is exact below 2^81. The number has to be odd
+// and above 41.
+fn passes_miller_rabin(odd: big.Nat) -> Bool {
+  one = big.Nat.from_limbs([1])
+  minus_one = odd.shr(1).shl(1)
+  twos = minus_one.trailing_zeros() else panic("the number is 1")
+  [u64(2), 3, 5, 7, 11, 13, 17, 19, 23, 29, 31, 37, 41].all(word => {
+    base = big.Nat.from_limbs([word])
+    big.pow_mod(base, minus_one.shr(twos), odd) == one
+      or twos.any_below(at => big.pow_mod(base, minus_one.shr(at + 1), odd) == minus_one)
+  })
+}
+
+test "it agrees with another exact test, on both sides of 2^64" (drawn: u64) {
+  start = Natural(drawn *% 0x9e37_79b9_7f4a_7c15).shifted_left(16).shifted_right(each(1, 16, 40))
+  for step in 0..30 {
+    odd = start.times_word(2).plus(Natural(u64(43 + 2 * step)))
+    passing: Primality = if reference(odd).bit_length() <= 64 { :prime } else { :probable_prime }
+    expect classify(odd) == if passes_miller_rabin(reference(odd)) { passing } else { :composite }
+  }
 }

@@ -1,4 +1,6 @@
 // Matrices over the field of two elements, with each row packed into words.
+part proofs/bit_matrix
+
 import parallel
 import random
 import ./tiles { Chunk, chunk_bytes, zero_chunk }
@@ -9,19 +11,41 @@ pub const chunk_words = chunk_bytes / 8
 // A matrix is built on all cores, in parts of this many rows.
 const part_rows = 1024
 
-// Column c of a row is bit c % 64 of its word c / 64. The bits past the last column are zero.
+// Column c of a row is bit c % 64 of its word c / 64.
 //
 // A sieve's rows are nearly all zeros, so only the other words are kept. Row r has the `words` from
-// `starts[r]` to `starts[r + 1]`, and `places` says which word of the row each is, in rising order.
+// `starts[r]` to `starts[r + 1]`, and `places` says which word of the row each is.
 pub type BitMatrix {
   pub readonly column_count: Size,
   starts: List<Size>,
   places: List<u32>,
   words: List<u64>,
 }
+  // The rows share out all the words, in order, and each word has a place.
+  claim @starts.size > 0 and @starts[0] == 0 and @starts[@starts.size - 1] == @words.size
+  claim @places.size == @words.size
+  claim every row in 0..@starts.size - 1 { rise(@places, @starts[row], @starts[row + 1]) }
+  // No word is zero, and none has a bit past the last column.
+  claim every at, word in @words { word != 0 and fits(word, @places[at], @column_count) }
 
-// A row that's being built. `touched` has a bit for each word that may not be zero.
+// A row that's being built.
 pub type Draft { column_count: Size, words: List<u64>, touched: List<u64> }
+  claim @words.size == @column_count.ceil_div(word_bits)
+  claim @touched.size == @words.size.ceil_div(word_bits)
+  claim every place, word in @words { fits(word, place, @column_count) }
+  // `touched` has a bit for each word that isn't zero.
+  claim every place, word in @words { word == 0 or has_column(@touched, place) }
+
+// There are places from `start` to `end`, and each is above the one before.
+spec fn rise(places: [u32], start: Int, end: Int) -> Bool {
+  0 <= start <= end <= places.size and every at in start + 1..end { places[at - 1] < places[at] }
+}
+
+// The word at this place of a row has no bit past the last column.
+pub spec fn fits(word: u64, place: Int, column_count: Int) -> Bool {
+  room = column_count - place * word_bits
+  room >= word_bits or (room > 0 and word >> room == 0)
+}
 
 pub data Summary { row_count: Size, column_count: Size, one_count: Int }
 
@@ -47,44 +71,116 @@ pub fn BitMatrix.new(
   column_count: Size,
   draw: pure fn(Int, edit Draft),
 ) -> BitMatrix {
-  parts = parallel.filled_by(row_count.ceil_div(part_rows), number => {
-    var part = BitMatrix.empty(column_count), draft = Draft(column_count)
-    for row in number * part_rows..min((number + 1) * part_rows, row_count) {
-      draw(row, edit draft)
-      part.push(edit draft)
-    }
+  claim result.row_count() == row_count and result.column_count == column_count
 
-    part
+  parts = parallel.filled_by(row_count.ceil_div(part_rows), number => {
+    start = number * part_rows
+    BitMatrix.drawn(start, min(start + part_rows, row_count), column_count, draw)
   })
 
   var matrix = BitMatrix.empty(column_count)
   word_count = parts.sum(part => part.words.size)
   matrix.places.reserve_exact(word_count)
   matrix.words.reserve_exact(word_count)
-  for part in take parts {
-    for end in part.starts[1..] { matrix.starts.push(matrix.words.size + end) }
-    matrix.places.extend(part.places)
-    matrix.words.extend(part.words)
+  for number, part in take parts {
+    invariant matrix.row_count() == min(number * part_rows, row_count)
+
+    matrix.append(part)
   }
 
   matrix
+}
+
+fn BitMatrix.drawn(
+  start: Size,
+  end: Size,
+  column_count: Size,
+  draw: pure fn(Int, edit Draft),
+) -> BitMatrix {
+  require start <= end
+  claim result.row_count() == end - start
+
+  var part = BitMatrix.empty(column_count), draft = Draft(column_count)
+  for row in start..end {
+    invariant part.row_count() == row - start
+
+    draw(row, edit draft)
+    part.push(edit draft)
+  }
+
+  part
+}
+
+fn BitMatrix.append(edit self, part: BitMatrix) {
+  require part.column_count == @column_count
+  claim @starts.size == old @starts.size + part.starts.size - 1
+
+  (offset, first_row) = (@words.size, @row_count())
+  for row in 1..part.starts.size {
+    invariant @starts.size == first_row + row and @starts[..first_row + 1] == old @starts
+    invariant every at in first_row..@starts.size {
+      @starts[at] == offset + part.starts[at - first_row]
+    }
+
+    @starts.push(offset + part.starts[row])
+  }
+
+  @places.extend(part.places)
+  @words.extend(part.words)
+  prove every row in 0..first_row { rise(@places, @starts[row], @starts[row + 1]) } by {
+    prove rise(old @places, (old @starts)[row], (old @starts)[row + 1])
+  }
+
+  prove every row in first_row..@starts.size - 1 {
+    rise(@places, @starts[row], @starts[row + 1])
+  } by {
+    prove rise(part.places, part.starts[row - first_row], part.starts[row - first_row + 1])
+  }
 }
 
 fn BitMatrix.empty(column_count: Size) -> BitMatrix {
   BitMatrix { column_count, starts: [0], places: [], words: [] }
 }
 
-// Leaves the draft as zeros again.
+// Moves the draft's words into a new last row.
 fn BitMatrix.push(edit self, edit draft: Draft) {
+  require draft.column_count == @column_count
+  claim @starts == old @starts + [@words.size]
+  claim (old @words).is_prefix_of(@words) and (old @places).is_prefix_of(@places)
+  claim every word in draft.words { word == 0 }
+  claim are_moved(@places, @words, old @words.size, old draft.words, draft.words)
+
+  spec start = @words.size
   for at in 0..draft.touched.size {
-    each_bit(replace(edit draft.touched[at], 0), bit => {
-      place = at * word_bits + bit
+    invariant (old @words).is_prefix_of(@words) and (old @places).is_prefix_of(@places)
+    invariant are_moved(@places, @words, start, old draft.words, draft.words)
+    invariant @places.size == start or @places[@places.size - 1] < at * word_bits
+    invariant every k in at..draft.touched.size { draft.touched[k] == (old draft.touched)[k] }
+    invariant every place, word in draft.words { word == 0 or place >= at * word_bits }
+
+    var rest = replace(edit draft.touched[at], 0)
+    spec var done = 0
+    while rest != 0 {
+      invariant (old @words).is_prefix_of(@words) and (old @places).is_prefix_of(@places)
+      invariant are_moved(@places, @words, start, old draft.words, draft.words)
+      invariant 0 <= done <= word_bits
+      invariant @places.size == start or @places[@places.size - 1] < at * word_bits + done
+      invariant every k in 0..word_bits {
+        has_bit(rest, k) == (k >= done and has_bit((old draft.touched)[at], k))
+      }
+
+      invariant every k, word in draft.words { word == 0 or k >= at * word_bits + done }
+
+      proof lowest_bit(rest)
+      place = at * word_bits + rest.trailing_zeros()
+      spec done = rest.trailing_zeros() + 1
+      rest &= rest - 1
       word = replace(edit draft.words[place], 0)
       if word != 0 {
         @places.push(u32(place))
         @words.push(word)
       }
-    })
+    }
   }
 
   @starts.push(@words.size)
@@ -98,6 +194,9 @@ fn Draft.new(column_count: Size) -> Draft {
 
 pub fn Draft.flip(edit self, column: Int) {
   require 0 <= column < @column_count
+  claim every each in 0..@column_count {
+    has_column(@words, each) == (has_column(old @words, each) != (each == column))
+  }
 
   place = column / word_bits
   @words[place] ^= u64(1) << (column % word_bits)
@@ -158,18 +257,67 @@ pub fn BitMatrix.add_row_to(self, edit sum: [u64], row: Int) {
 
 // Returns the row's part of a strip. The last strip is padded with zeros.
 pub fn BitMatrix.chunk(self, row: Int, strip: Size) -> Chunk {
+  claim every k in 0..chunk_words {
+    every bit in 0..word_bits {
+      has_bit(word_of(result, k), bit) == @entry(row, (strip * chunk_words + k) * word_bits + bit)
+    }
+  }
+
   var chunk = zero_chunk, at = @starts[row]
   (first, end) = (strip * chunk_words, @starts[row + 1])
+  proof all_rise(@places, at, end)
   if strip > 0 {
     at += @places[at..end].partition_point(place => place < first)
   }
 
+  prove every k in @starts[row]..at { @places[k] < first }
+  prove every k in at..end { @places[k] >= first }
+  prove every k in 0..chunk_words { @word_at(@starts[row], at, first + k) == 0 } by {
+    missing_word_is_zero(self, @starts[row], at, first + k)
+  }
+
   while at < end and @places[at] < first + chunk_words {
-    chunk.store_le64(8 * (@places[at] - first), @words[at])
+    invariant @starts[row] <= at <= end
+    invariant every k in 0..chunk_words {
+      word_of(chunk, k) == @word_at(@starts[row], at, first + k)
+    }
+
+    prove every k in 0..chunk_words {
+      @word_at(@starts[row], at + 1, first + k)
+        == if first + k == @places[at] { @words[at] } else { @word_at(@starts[row], at, first + k) }
+    } by {
+      one_more_word(self, @starts[row], at, first + k)
+    }
+
+    set_word(edit chunk, @places[at] - first, @words[at])
     at += 1
   }
 
+  prove every k in 0..chunk_words {
+    every bit in 0..word_bits {
+      has_bit(word_of(chunk, k), bit)
+        == @words_have(@starts[row], end, (first + k) * word_bits + bit)
+    }
+  } by {
+    word_has_entries(self, @starts[row], at, end, first + k)
+  }
+
   chunk
+}
+
+pub spec fn word_of(chunk: Chunk, at: Int) -> u64 {
+  opaque
+
+  if 0 <= at < chunk_words { chunk.load_le64(8 * at) } else { 0 }
+}
+
+pub inline fn set_word(edit chunk: Chunk, at: Int, word: u64) {
+  require 0 <= at < chunk_words
+  claim every k in 0..chunk_words {
+    word_of(chunk, k) == if k == at { word } else { word_of(old chunk, k) }
+  }
+
+  chunk.store_le64(8 * at, word)
 }
 
 pub fn BitMatrix.count_ones(self) -> Int { @words.sum(word => word.count_ones()) }

@@ -20,7 +20,7 @@ test "its rows and its strips have the words that one generator gives, row after
 
   var reader = tossed.reader(), chunks = List.filled(19, zero_chunk)
   for strip in 0..word_count.ceil_div(8) {
-    reader.read(edit chunks)
+    reader.read(strip, edit chunks)
     for row, chunk in chunks {
       for at in 0..8 {
         expect chunk.load_le64(8 * at) == (rows[row].get(8 * strip + at) else 0)

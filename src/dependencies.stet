@@ -103,7 +103,7 @@ fn solve_unpruned(
     column_count,
     table_width,
     wanted,
-    (_, edit chunks) => reader.read(edit chunks),
+    (strip, edit chunks) => reader.read(strip, edit chunks),
   )
 }
 

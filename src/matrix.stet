@@ -52,6 +52,7 @@ pub fn Matrix.add_row_to(self, edit sum: [u64], row: Int) {
 pub spec fn Matrix.entry(self, row: Int, column: Int) -> Bool {
   match self {
     :packed(matrix) => matrix.entry(row, column)
-    :tossed(matrix) => 0 <= row < matrix.row_count() and has_column(matrix.row(row), column)
+    :tossed(matrix) =>
+      column >= 0 and has_bit(matrix.word(row, column / word_bits), column % word_bits)
   }
 }

@@ -35,62 +35,72 @@ pub fn solve(
 ) -> Solution {
   claim every rows in result.dependencies { cancel_out(matrix, rows) }
 
-  found = match matrix {
-    :packed(packed) => solve_packed(packed, table_width, wanted, on_pruned)
-    :tossed(tossed) if tossed.has_every_column_twice() => {
-      solve_unpruned(tossed, table_width, wanted, on_pruned)
-    }
-    :tossed(tossed) => solve_packed(tossed.packed(), table_width, wanted, on_pruned)
-  }
-
+  found =
+    eliminate(matrix, List.filled(matrix.column_count(), u64(0)), table_width, wanted, on_pruned)
   if not parallel
       .map(found.dependencies, rows => is_dependency(matrix, rows))
       .all(is_right => is_right) {
     panic("elimination gave rows that don't sum to zero")
   }
 
-  Solution {
-    rank: found.rank,
-    available: matrix.row_count() - found.rank,
-    dependencies: found.dependencies,
+  rank = found.pivots.size
+  Solution { rank, available: matrix.row_count() - rank, dependencies: found.dependencies }
+}
+
+fn eliminate(
+  matrix: Matrix,
+  targets: [u64],
+  table_width: TableWidth,
+  wanted: Size,
+  on_pruned: fn(Core),
+) -> Elimination {
+  match matrix {
+    :packed(packed) => solve_packed(packed, targets, table_width, wanted, on_pruned)
+    :tossed(tossed) if tossed.has_every_column_twice() => {
+      solve_unpruned(tossed, targets, table_width, wanted, on_pruned)
+    }
+    :tossed(tossed) => solve_packed(tossed.packed(), targets, table_width, wanted, on_pruned)
   }
 }
 
 fn solve_packed(
   matrix: BitMatrix,
+  targets: [u64],
   table_width: TableWidth,
   wanted: Size,
   on_pruned: fn(Core),
 ) -> Elimination {
   pruned = pruning.prune(matrix)
-  pruned_rows = matrix.row_count() - pruned.rows.size
   on_pruned(Core {
     row_count: pruned.rows.size,
     column_count: pruned.columns.size,
-    pruned_rows,
+    pruned_rows: pruned.removed.size,
     round_count: pruned.round_count,
   })
 
   merged = merging.merge(matrix, pruned.rows)
+  var found = pruned.removed + List.filled_by(merged.pivot_count, at => merged.pivot(at)).reversed()
+  var rest = copy targets, picks = List.filled(matrix.row_count(), u64(0))
+  for pivot in found { pivot.settle(matrix, edit rest, edit picks) }
+
   var strips = merged.core_strips(matrix)
-  (row_count, column_count) = (merged.core_row_count(), merged.core_column_count(matrix))
-  found = four_russians.eliminate(
-    row_count,
-    column_count,
+  core = four_russians.eliminate(
+    merged.core_row_count(),
+    List.filled_by(merged.core_column_count(matrix), at => rest[merged.original_column(at)]),
     table_width,
     wanted,
     (strip, edit chunks) => { chunks.copy_from(strips[strip].take()) },
   )
 
-  Elimination {
-    rank: pruned_rows + merged.pivot_count + found.rank,
-    dependencies: merged.expanded(matrix, found.dependencies),
-  }
+  for pivot in core.pivots { found.push(merged.original_pivot(pivot)) }
+  for row, word in merged.members(matrix, core.picks) { picks[row] ^= word }
+  Elimination { pivots: found, dependencies: merged.expanded(matrix, core.dependencies), picks }
 }
 
 // This is for a matrix that pruning would leave as it is.
 fn solve_unpruned(
   matrix: CoinMatrix,
+  targets: [u64],
   table_width: TableWidth,
   wanted: Size,
   on_pruned: fn(Core),
@@ -100,7 +110,7 @@ fn solve_unpruned(
   var reader = matrix.reader()
   four_russians.eliminate(
     row_count,
-    column_count,
+    targets,
     table_width,
     wanted,
     (strip, edit chunks) => reader.read(strip, edit chunks),

@@ -1,4 +1,4 @@
-import ./matrices { are_dependencies, drawn, model_rank, scattered }
+import ./matrices { are_dependencies, drawn, meets_targets, model_rank, random_words, scattered }
 
 test "a dependency has the rows' original numbers" {
   solution =
@@ -18,6 +18,14 @@ fn expect_agreement(matrix: Matrix) {
   expect solution.rank == model_rank(matrix)
   expect solution.dependencies.size == matrix.row_count() - solution.rank
   expect are_dependencies(matrix, solution.dependencies)
+
+  targets = random_words(matrix.column_count(), 9)
+  found = eliminate(matrix, targets, 6, 0, _ => {})
+  expect meets_targets(matrix, targets, found.pivots, found.picks)
+}
+
+test "a matrix with heavy, deferred, merged and pruned columns is solved" {
+  expect_agreement(:packed(BitMatrix.random_sparse(1500, 30, 1)))
 }
 
 test "pruning loses no rank and no dependency" (row_count: u8, column_count: u8, seed: Int) {

@@ -9,62 +9,75 @@
 // times the pivot rows bring the new strip up to date. Then the sums that clear it, times its
 // pivots' records, bring the records up to date.
 import parallel
-import ./bit_matrix { each_bit }
+import ./bit_matrix { each_bit, word_bits }
 import ./panel { Panel }
+import ./pivots { Pivot }
 import ./tiles { Band, Chunk, Multiplier, TableWidth, band_rows, strip_columns, zero_chunk }
 
 // The records are shared among this many workers, each of which needs its own tables and sums.
 const worker_count = 4
 
 // A dependency is a set of rows that sum to zero, as row numbers in rising order.
-pub data Elimination { rank: Int, dependencies: List<List<u32>> }
+pub data Elimination { pivots: List<Pivot>, dependencies: List<List<u32>>, picks: List<u64> }
 
 // One strip of the records. `pivots` has the original number of each column's pivot row.
-type Record { bands: List<Band>, pivots: List<u32?> }
+type Record { first_column: Size, bands: List<Band>, pivots: List<u32?> }
 
 // `origins` has the original number of each row in the bands. The first `spent` of those are
-// pivots, which are dropped when they fill a band.
+// pivots, which are dropped when they fill a band. The last are the targets, which are cleared like
+// spare rows, but never become pivots.
 type Eliminator { records: List<Record>, origins: List<u32>, spent: Size, width: TableWidth }
 
-// Returns the rank, and as many independent dependencies as there are, up to `wanted`. Those that
+// Returns the pivots, and as many independent dependencies as there are, up to `wanted`. Those that
 // are returned are the ones for the last rows that didn't become pivots.
 //
 // `fill_strip` is called for each strip in order, and has to set that chunk of every row.
 pub fn eliminate(
   row_count: Size,
-  column_count: Size,
+  targets: [u64],
   table_width: TableWidth,
   wanted: Size,
   fill_strip: fn(Int, edit [Chunk]),
 ) -> Elimination {
   var eliminator = Eliminator {
     records: [],
-    origins: List.filled_by(row_count, row => u32(row)),
+    origins: List.filled_by(row_count + word_bits, row => u32(row)),
     spent: 0,
     width: table_width,
   }
 
-  var strip = List.filled(row_count, zero_chunk)
-  for number in 0..column_count.ceil_div(strip_columns) {
-    fill_strip(number, edit strip)
-    eliminator.clear(strip, min(column_count - number * strip_columns, strip_columns))
+  var strip = List.filled(row_count + word_bits, zero_chunk)
+  for number in 0..targets.size.ceil_div(strip_columns) {
+    columns = targets.chunk_up_to(number, strip_columns)
+    fill_strip(number, edit strip[..row_count])
+    fill_targets(columns, edit strip[row_count..])
+    eliminator.clear(strip, number * strip_columns, columns.size)
   }
 
-  spare_count = eliminator.origins.size - eliminator.spent
-  var spare_rows = List.filled_by(spare_count, at => eliminator.spent + at)
+  var spare_rows =
+    List.filled_by(eliminator.first_target() - eliminator.spent, at => eliminator.spent + at)
   spare_rows.sort_by_int(row => eliminator.origins[row])
   dependencies = spare_rows.last_items(wanted).map(row => eliminator.dependency(row))
-  Elimination { rank: row_count - spare_count, dependencies }
+  Elimination { pivots: eliminator.all_pivots(), dependencies, picks: eliminator.picks(row_count) }
 }
 
-fn Eliminator.clear(edit self, strip: [Chunk], column_count: Size) {
+fn fill_targets(columns: [u64], edit rows: [Chunk]) {
+  for edit row in rows { row = zero_chunk }
+  for column, word in columns {
+    each_bit(word, row => { rows[row][column / 8] |= u8(1) << (column % 8) })
+  }
+}
+
+fn Eliminator.first_target(self) -> Size { @origins.size - word_bits }
+
+fn Eliminator.clear(edit self, strip: [Chunk], first_column: Size, column_count: Size) {
   var rest = @updated(strip)
-  (panel, places) = find_pivots(rest, @spent, @origins.size, column_count)
+  (panel, places) = find_pivots(rest, @spent, @first_target(), column_count)
   if places.is_empty() { return }
 
-  var pivots = List<u32?>.filled(strip_columns, none)
+  var pivot_rows = List<u32?>.filled(strip_columns, none)
   for at, place in places {
-    pivots[panel.columns[at]] = @origins[place]
+    pivot_rows[panel.columns[at]] = @origins[place]
     @origins.swap(@spent + at, place)
   }
 
@@ -86,7 +99,7 @@ fn Eliminator.clear(edit self, strip: [Chunk], column_count: Size) {
     }
   })
 
-  @records.push(Record { bands, pivots })
+  @records.push(Record { first_column, bands, pivots: pivot_rows })
   @origins.remove_range(0, dropped * band_rows)
   @spent += places.size - dropped * band_rows
 }
@@ -157,16 +170,42 @@ fn take_pivots(edit bands: List<Band>, spent: Size, places: [Int], columns: [Int
   square
 }
 
-fn Eliminator.dependency(self, row: Size) -> List<u32> {
-  var members: List<u32> = [@origins[row]]
+fn Eliminator.all_pivots(self) -> List<Pivot> {
+  var found = List<Pivot>()
   for record in @records {
-    for at, byte in tiles.row_of(record.bands, row) {
-      each_bit(byte, bit => {
-        members.push(record.pivots[8 * at + bit] else panic("a record has a column with no pivot"))
-      })
+    for at, pivot in record.pivots {
+      if pivot is some(row) {
+        found.push(Pivot { row, column: u32(record.first_column + at) })
+      }
     }
   }
 
+  found
+}
+
+fn Eliminator.dependency(self, row: Size) -> List<u32> {
+  var members: List<u32> = [@origins[row]]
+  @each_recorded(row, pivot => members.push(pivot))
   members.sort_by_int(member => member)
   members
+}
+
+fn Eliminator.picks(self, row_count: Size) -> List<u64> {
+  var words = List.filled(row_count, u64(0))
+  for target in 0..word_bits {
+    @each_recorded(@first_target() + target, pivot => { words[pivot] |= u64(1) << target })
+  }
+
+  words
+}
+
+// Calls `visit` with the original number of each pivot row that it takes to clear this row.
+inline fn Eliminator.each_recorded(self, row: Size, visit: fn(u32)) {
+  for record in @records {
+    for at, byte in tiles.row_of(record.bands, row) {
+      each_bit(byte, bit => {
+        visit(record.pivots[8 * at + bit] else panic("a record has a column with no pivot"))
+      })
+    }
+  }
 }

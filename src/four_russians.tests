@@ -1,22 +1,29 @@
 import ./bit_matrix { BitMatrix }
-import ./matrices { are_dependencies, dense, drawn, model_rank, scattered }
+import ./matrices {
+  are_dependencies, dense, drawn, meets_targets, model_rank, random_words, scattered,
+}
 
 fn eliminated(matrix: BitMatrix, table_width: TableWidth, wanted: Size) -> Elimination {
-  eliminate(matrix.row_count(), matrix.column_count, table_width, wanted, (strip, edit rows) => {
+  targets = random_words(matrix.column_count, 9)
+  found = eliminate(matrix.row_count(), targets, table_width, wanted, (strip, edit rows) => {
     for row, edit chunk in rows { chunk = matrix.chunk(row, strip) }
   })
+
+  expect meets_targets(:packed(matrix), targets, found.pivots, found.picks)
+  found
 }
 
 fn expect_agreement(matrix: BitMatrix, table_width: TableWidth) {
   found = eliminated(matrix, table_width, matrix.row_count())
-  expect found.rank == model_rank(:packed(matrix))
-  expect found.dependencies.size == matrix.row_count() - found.rank
+  expect found.pivots.size == model_rank(:packed(matrix))
+  expect found.dependencies.size == matrix.row_count() - found.pivots.size
   expect are_dependencies(:packed(matrix), found.dependencies)
 }
 
 test "a zero row, a repeated row and a sum of rows are each a dependency" {
   found = eliminated(drawn("000 110 011 110 101"), 2, 9)
-  expect found == Elimination { rank: 2, dependencies: [[0], [1, 3], [1, 2, 4]] }
+  expect found.pivots == [Pivot { row: 1, column: 0 }, Pivot { row: 2, column: 1 }]
+  expect found.dependencies == [[0], [1, 3], [1, 2, 4]]
 }
 
 test "when fewer are wanted, those of the last rows are returned" {

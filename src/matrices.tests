@@ -3,6 +3,7 @@ import random
 import ./bit_matrix { BitMatrix, add_row, word_bits }
 import ./coin_matrix { CoinMatrix }
 import ./matrix { Matrix }
+import ./pivots { Pivot }
 
 // Reads rows of zeros and ones that are separated by spaces, as in "110 011".
 pub fn drawn(drawing: Str) -> BitMatrix {
@@ -51,6 +52,31 @@ pub fn are_dependencies(matrix: Matrix, sets: [List<u32>]) -> Bool {
   })
 
   model_rank(:packed(members)) == sets.size
+}
+
+pub fn random_words(count: Size, seed: Int) -> List<u64> {
+  var rng = random.new(seed)
+  List.filled_by(count, _ => rng.next())
+}
+
+// Adds up the rows that each bit of the picks chooses, an entry at a time.
+pub fn model_sums(matrix: Matrix, picks: [u64]) -> List<u64> {
+  var sums = List.filled(matrix.column_count(), u64(0))
+  for row, picked in picks {
+    words = matrix.row(row)
+    for column, edit sum in sums {
+      if (words[column / word_bits] >> (column % word_bits)) & 1 == 1 { sum ^= picked }
+    }
+  }
+
+  sums
+}
+
+// Says whether only pivots are picked, and they sum to the targets in the pivots' columns.
+pub fn meets_targets(matrix: Matrix, targets: [u64], found: [Pivot], picks: [u64]) -> Bool {
+  sums = model_sums(matrix, picks)
+  found.all(pivot => sums[pivot.column] == targets[pivot.column])
+    and found.count(pivot => picks[pivot.row] != 0) == picks.count(picked => picked != 0)
 }
 
 // Gaussian elimination, one column at a time. It's the model for both of the program's methods.

@@ -6,6 +6,7 @@
 // once the pivots are added to them, which is zero in all but the heavy and the deferred columns.
 import parallel
 import ./bit_matrix { BitMatrix, chunk_words, each_bit, word_bits }
+import ./pivots { Pivot }
 import ./tiles { Chunk, add_chunk, by_byte, strip_columns, zero_chunk }
 
 // A strip is heavy if its rows have at least this many bits each. It's only looked for at the
@@ -19,13 +20,14 @@ fn Lists.at(self, number: Int) -> [u32] { @items[@starts[number]..@starts[number
 
 // `rows` has the pivots as they were chosen, and then the core's rows. Light columns are given
 // slots, with the deferred ones first and then each pivot's, and `slots` has those of each of the
-// rows.
+// rows. `columns` has each slot's column.
 pub type Merged {
   pub readonly pivot_count: Size,
   heavy_strips: Size,
   deferred_count: Size,
   rows: List<Int>,
   slots: Lists,
+  columns: List<u32>,
 }
 
 // The order in which the light columns were closed. The pivots are places among the given rows.
@@ -38,7 +40,8 @@ pub fn merge(matrix: BitMatrix, rows: [Int]) -> Merged {
   plan = choose_pivots(light, transposed(light, matrix.column_count))
 
   var slot_of = List.filled(matrix.column_count, u32(0)), is_pivot = List.filled(rows.size, false)
-  for slot, column in plan.deferred + plan.pivot_columns { slot_of[column] = u32(slot) }
+  slotted = plan.deferred + plan.pivot_columns
+  for slot, column in slotted { slot_of[column] = u32(slot) }
 
   var order = copy plan.pivots
   for pivot in plan.pivots { is_pivot[pivot] = true }
@@ -60,6 +63,7 @@ pub fn merge(matrix: BitMatrix, rows: [Int]) -> Merged {
     deferred_count: plan.deferred.size,
     rows: order.map(place => rows[place]),
     slots,
+    columns: slotted,
   }
 }
 
@@ -159,6 +163,21 @@ pub fn Merged.core_column_count(self, matrix: BitMatrix) -> Size {
   if @deferred_count == 0 { min(heavy, matrix.column_count) } else { heavy + @deferred_count }
 }
 
+// No pivot's row has the column of a later one.
+pub fn Merged.pivot(self, at: Size) -> Pivot {
+  Pivot { row: u32(@rows[at]), column: @columns[@deferred_count + at] }
+}
+
+// Returns the matrix's number for a column of the core.
+pub fn Merged.original_column(self, column: Size) -> u32 {
+  heavy = @heavy_strips * strip_columns
+  if column < heavy { u32(column) } else { @columns[column - heavy] }
+}
+
+pub fn Merged.original_pivot(self, pivot: Pivot) -> Pivot {
+  Pivot { row: u32(@rows[@pivot_count + pivot.row]), column: @original_column(pivot.column) }
+}
+
 // Returns each core row's chunk of each of the core's strips.
 pub fn Merged.core_strips(self, matrix: BitMatrix) -> List<List<Chunk>> {
   parallel.filled_by(
@@ -199,18 +218,22 @@ simd fn Merged.core_strip(self, matrix: BitMatrix, strip: Size) -> List<Chunk> {
 // Turns dependencies of the core's rows into those of the matrix's.
 pub fn Merged.expanded(self, matrix: BitMatrix, dependencies: [List<u32>]) -> List<List<u32>> {
   dependencies.chunks(word_bits).list().flat_map(some_of_them => {
-    members = @members(matrix, some_of_them)
+    var core_members = List.filled(@core_row_count(), u64(0))
+    for bit, rows in some_of_them {
+      for row in rows { core_members[row] |= u64(1) << bit }
+    }
+
+    members = @members(matrix, core_members)
     parallel.filled_by(some_of_them.size, bit => rows_with_bit(members, bit))
   })
 }
 
-// Returns a word for each of the matrix's rows, with a bit for each dependency that it's in. Going
-// back through the pivots, each is needed just if its column is odd so far.
-fn Merged.members(self, matrix: BitMatrix, dependencies: [List<u32>]) -> List<u64> {
+// Turns 64 sets of the core's rows into those of the matrix's. Each row has a word, with a bit for
+// each set that it's in. Going back through the pivots, each is needed just if its column is odd so
+// far.
+pub fn Merged.members(self, matrix: BitMatrix, core_members: [u64]) -> List<u64> {
   var members = List.filled(matrix.row_count(), u64(0))
-  for bit, rows in dependencies {
-    for row in rows { members[@rows[@pivot_count + row]] |= u64(1) << bit }
-  }
+  for row, word in core_members { members[@rows[@pivot_count + row]] = word }
 
   var parities = List.filled(@deferred_count + @pivot_count, u64(0))
   for at, row in reverse @rows {

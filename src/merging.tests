@@ -10,7 +10,7 @@ fn expect_agreement(matrix: BitMatrix) {
   (strips, size) = (merged.core_strips(matrix), merged.core_row_count())
   found = four_russians.eliminate(
     size,
-    merged.core_column_count(matrix),
+    List.filled(merged.core_column_count(matrix), u64(0)),
     6,
     size,
     (strip, edit chunks) => { chunks.copy_from(strips[strip]) },
@@ -18,7 +18,8 @@ fn expect_agreement(matrix: BitMatrix) {
 
   rank = model_rank(:packed(matrix))
   dependencies = merged.expanded(matrix, found.dependencies)
-  expect merged.pivot_count + found.rank == rank and dependencies.size == matrix.row_count() - rank
+  expect merged.pivot_count + found.pivots.size == rank
+    and dependencies.size == matrix.row_count() - rank
   expect are_dependencies(:packed(matrix), dependencies)
 }
 

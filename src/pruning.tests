@@ -2,12 +2,14 @@ import ./matrices { columns_of, drawn, scattered }
 
 test "a chain unravels a row at a time, and a cycle stays" {
   pruned = prune(drawn("1100000 0000110 0110000 0000011 0010100 0000101"))
-  expect pruned == Pruned { rows: [1, 3, 5], columns: [4, 5, 6], round_count: 3 }
+  removed = List.filled_by(3, at => Pivot { row: u32(2 * at), column: u32(at) })
+  expect pruned == Pruned { rows: [1, 3, 5], columns: [4, 5, 6], removed, round_count: 3 }
 }
 
 test "a row that's alone in two columns is removed once" {
   pruned = prune(drawn("111 001 001"))
-  expect pruned == Pruned { rows: [1, 2], columns: [2], round_count: 1 }
+  removed: List<Pivot> = [Pivot { row: 0, column: 0 }]
+  expect pruned == Pruned { rows: [1, 2], columns: [2], removed, round_count: 1 }
 }
 
 fn rows_with(matrix: BitMatrix, rows: [Int], column: Int) -> List<Int> {

@@ -255,6 +255,50 @@ pub fn BitMatrix.add_row_to(self, edit sum: [u64], row: Int) {
   }
 }
 
+// Adds `word` to the sum for each column in which the row has a bit.
+pub fn BitMatrix.add_to_columns(self, row: Int, word: u64, edit sums: [u64]) {
+  require 0 <= row < @row_count()
+
+  claim every column, sum in sums {
+    sum == if @entry(row, column) { (old sums)[column] ^ word } else { (old sums)[column] }
+  }
+
+  (start, end) = (@starts[row], @starts[row + 1])
+  for at in start..end {
+    invariant every column, sum in sums {
+      sum
+        == if @words_have(start, at, column) {
+          (old sums)[column] ^ word
+        } else {
+          (old sums)[column]
+        }
+    }
+
+    add_at_bits(edit sums, @places[at], @words[at], word)
+  }
+}
+
+inline fn add_at_bits(edit sums: [u64], place: Size, bits: u64, word: u64) {
+  claim every column, sum in sums {
+    is_hit = column / 64 == place and has_bit(bits, column % 64)
+    sum == if is_hit { (old sums)[column] ^ word } else { (old sums)[column] }
+  }
+
+  var rest = bits
+  while rest != 0 {
+    invariant every bit in 0..word_bits { has_bit(bits, bit) or not has_bit(rest, bit) }
+    invariant every column, sum in sums {
+      is_hit =
+        column / 64 == place and has_bit(bits, column % 64) and not has_bit(rest, column % 64)
+      sum == if is_hit { (old sums)[column] ^ word } else { (old sums)[column] }
+    }
+
+    proof lowest_bit(rest)
+    sums[place * word_bits + rest.trailing_zeros()] ^= word
+    rest &= rest - 1
+  }
+}
+
 // Returns the row's part of a strip. The last strip is padded with zeros.
 pub fn BitMatrix.chunk(self, row: Int, strip: Size) -> Chunk {
   claim every k in 0..chunk_words {

@@ -13,5 +13,5 @@ pub data Pivot { row: u32, column: u32 }
 pub inline fn Pivot.settle(self, matrix: BitMatrix, edit targets: [u64], edit picks: [u64]) {
   picked = targets[@column]
   picks[@row] = picked
-  matrix.each_column(@row, column => { targets[column] ^= picked })
+  matrix.add_to_columns(@row, picked, edit targets)
 }

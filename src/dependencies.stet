@@ -6,6 +6,7 @@ import ./four_russians { Elimination }
 import ./matrix { Matrix }
 import ./merging
 import ./pruning
+import ./rank_check
 import ./tiles { TableWidth }
 
 // The size of what pruning left, and how much it removed.
@@ -35,8 +36,19 @@ pub fn solve(
 ) -> Solution {
   claim every rows in result.dependencies { cancel_out(matrix, rows) }
 
-  found =
-    eliminate(matrix, List.filled(matrix.column_count(), u64(0)), table_width, wanted, on_pruned)
+  // The rank is one that passed its check, on the original matrix and its own targets.
+  claim any rank_check.passes(checked, given, counted, _) returned true {
+    checked == matrix and given == rank_check.targets_for(matrix) and counted.size == result.rank
+  }
+
+  claim result.available == matrix.row_count() - result.rank
+
+  targets = rank_check.targets_for(matrix)
+  found = eliminate(matrix, targets, table_width, wanted, on_pruned)
+  if not rank_check.passes(matrix, targets, found.pivots, found.picks) {
+    panic("elimination gave a rank that its pivots don't show")
+  }
+
   if not parallel
       .map(found.dependencies, rows => is_dependency(matrix, rows))
       .all(is_right => is_right) {

@@ -27,6 +27,15 @@ pub spec fn cancel_out(matrix: Matrix, rows: [u32]) -> Bool {
     }
 }
 
+// Each set has a row that no other has, so none is a sum of others.
+pub spec fn are_independent(sets: [List<u32>]) -> Bool {
+  every at, rows in sets {
+    any row in rows {
+      every other in 0..sets.size { other == at or not sets[other].has(row) }
+    }
+  }
+}
+
 // Returns at most `wanted` dependencies, and prefers those that use the last rows.
 pub fn solve(
   matrix: Matrix,
@@ -35,6 +44,8 @@ pub fn solve(
   on_pruned: fn(Core),
 ) -> Solution {
   claim every rows in result.dependencies { cancel_out(matrix, rows) }
+  claim are_independent(result.dependencies)
+  claim result.dependencies.size == min(wanted, result.available)
 
   // The rank is one that passed its check, on the original matrix and its own targets.
   claim any rank_check.passes(checked, given, counted, _) returned true {
@@ -56,7 +67,13 @@ pub fn solve(
   }
 
   rank = found.pivots.size
-  Solution { rank, available: matrix.row_count() - rank, dependencies: found.dependencies }
+  available = matrix.row_count() - rank
+  if found.dependencies.size != min(wanted, available) { panic("a dependency was lost") }
+  if not have_own_rows(found.dependencies, matrix.row_count()) {
+    panic("the dependencies aren't independent")
+  }
+
+  Solution { rank, available, dependencies: found.dependencies }
 }
 
 fn eliminate(
@@ -143,4 +160,34 @@ fn is_dependency(matrix: Matrix, rows: [u32]) -> Bool {
   }
 
   not rows.is_empty() and sum.all(word => word == 0)
+}
+
+fn have_own_rows(sets: [List<u32>], row_count: Size) -> Bool {
+  claim if result { are_independent(sets) }
+
+  (nobody, several) = (-1, -2)
+  var owners = List.filled(row_count, nobody)
+  for at, rows in sets {
+    invariant every done in 0..at {
+      every row in sets[done] {
+        row < row_count and (owners[row] == done or owners[row] == several)
+      }
+    }
+
+    for place, member in rows {
+      invariant every done in 0..at {
+        every row in sets[done] {
+          row < row_count and (owners[row] == done or owners[row] == several)
+        }
+      }
+
+      invariant every row in rows[..place] {
+        row < row_count and (owners[row] == at or owners[row] == several)
+      }
+
+      owners[member] = if owners[member] == nobody { at } else { several }
+    }
+  }
+
+  every at, rows in sets { rows.any(row => owners[row] == at) }
 }

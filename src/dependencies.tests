@@ -50,3 +50,9 @@ test "the check refuses an odd sum, no rows, a repeated row and a row that isn't
   wrong: List<List<u32>> = [[0, 1], [], [1, 1], [0, 1, 0, 1], [0, 1, 2, 3], [u32.max_value()]]
   expect not wrong.any(rows => is_dependency(matrix, rows))
 }
+
+test "the check on independence refuses a repeated dependency, and a sum of two" {
+  expect have_own_rows([[0, 1, 2], [0, 3]], 4) and have_own_rows([], 4)
+  expect not have_own_rows([[0, 3], [0, 3]], 4)
+  expect not have_own_rows([[0, 1], [1, 2], [0, 2]], 4)
+}

@@ -255,8 +255,11 @@ pub fn Natural.gcd(self, other: Natural) -> Natural {
       == (divides(d.value(), @value()) and divides(d.value(), other.value()))
   }
 
+  claim if @value() > 0 { divides(result.value(), @value()) }
+
   var a = copy self, b = copy other
   while not b.is_zero() {
+    invariant @value() == 0 or a.value() > 0
     invariant every d: Natural {
       (divides(d.value(), a.value()) and divides(d.value(), b.value()))
         == (divides(d.value(), @value()) and divides(d.value(), other.value()))

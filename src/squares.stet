@@ -1,6 +1,6 @@
 // Turns relations into a matrix of parities, and a dependency into congruent squares.
 import ./bit_matrix { BitMatrix }
-import ./natural { Natural }
+import ./natural { Natural, divides }
 import ./relations { Relation }
 
 // x^2 = y^2 modulo the number, and `divisor` is the greatest common divisor of it and x - y.
@@ -74,6 +74,10 @@ fn square_root(exponents: Map<i32, Int>, number: Natural) -> Natural {
 // The rows have to be a dependency of the relations' parity matrix.
 pub fn congruence(number: Natural, relations: [Relation], rows: [u32]) -> Congruence {
   claim every factor: i32 { exponent_sum(relations, rows, factor) % 2 == 0 }
+  claim number.value() > 0
+    and result.x.value() * result.x.value() % number.value()
+      == result.y.value() * result.y.value() % number.value()
+  claim divides(result.divisor.value(), number.value())
 
   exponents = even_exponents(relations, rows) else panic("a dependency has an odd exponent")
   y = square_root(exponents, number)

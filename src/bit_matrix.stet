@@ -102,8 +102,6 @@ fn BitMatrix.drawn(
 
   var part = BitMatrix.empty(column_count), draft = Draft(column_count)
   for row in start..end {
-    invariant part.row_count() == row - start
-
     draw(row, edit draft)
     part.push(edit draft)
   }
@@ -118,24 +116,12 @@ fn BitMatrix.append(edit self, part: BitMatrix) {
   (offset, first_row) = (@words.size, @row_count())
   for row in 1..part.starts.size {
     invariant @starts.size == first_row + row and @starts[..first_row + 1] == old @starts
-    invariant every at in first_row..@starts.size {
-      @starts[at] == offset + part.starts[at - first_row]
-    }
 
     @starts.push(offset + part.starts[row])
   }
 
   @places.extend(part.places)
   @words.extend(part.words)
-  prove every row in 0..first_row { rise(@places, @starts[row], @starts[row + 1]) } by {
-    prove rise(old @places, (old @starts)[row], (old @starts)[row + 1])
-  }
-
-  prove every row in first_row..@starts.size - 1 {
-    rise(@places, @starts[row], @starts[row + 1])
-  } by {
-    prove rise(part.places, part.starts[row - first_row], part.starts[row - first_row + 1])
-  }
 }
 
 fn BitMatrix.empty(column_count: Size) -> BitMatrix {
@@ -152,16 +138,9 @@ fn BitMatrix.push(edit self, edit draft: Draft) {
 
   spec start = @words.size
   for at in 0..draft.touched.size {
-    invariant (old @words).is_prefix_of(@words) and (old @places).is_prefix_of(@places)
-    invariant are_moved(@places, @words, start, old draft.words, draft.words)
-    invariant @places.size == start or @places[@places.size - 1] < at * word_bits
-    invariant every k in at..draft.touched.size { draft.touched[k] == (old draft.touched)[k] }
-    invariant every place, word in draft.words { word == 0 or place >= at * word_bits }
-
     var rest = replace(edit draft.touched[at], 0)
     spec var done = 0
     while rest != 0 {
-      invariant (old @words).is_prefix_of(@words) and (old @places).is_prefix_of(@places)
       invariant are_moved(@places, @words, start, old draft.words, draft.words)
       invariant 0 <= done <= word_bits
       invariant @places.size == start or @places[@places.size - 1] < at * word_bits + done
@@ -293,7 +272,6 @@ inline fn add_at_bits(edit sums: [u64], place: Size, bits: u64, word: u64) {
       sum == if is_hit { (old sums)[column] ^ word } else { (old sums)[column] }
     }
 
-    proof lowest_bit(rest)
     sums[place * word_bits + rest.trailing_zeros()] ^= word
     rest &= rest - 1
   }
@@ -314,14 +292,11 @@ pub fn BitMatrix.chunk(self, row: Int, strip: Size) -> Chunk {
     at += @places[at..end].partition_point(place => place < first)
   }
 
-  prove every k in @starts[row]..at { @places[k] < first }
-  prove every k in at..end { @places[k] >= first }
   prove every k in 0..chunk_words { @word_at(@starts[row], at, first + k) == 0 } by {
     missing_word_is_zero(self, @starts[row], at, first + k)
   }
 
   while at < end and @places[at] < first + chunk_words {
-    invariant @starts[row] <= at <= end
     invariant every k in 0..chunk_words {
       word_of(chunk, k) == @word_at(@starts[row], at, first + k)
     }

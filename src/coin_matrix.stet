@@ -79,7 +79,6 @@ pub fn CoinMatrix.new(row_count: Size, column_count: Size, seed: Int) -> CoinMat
   starts.reserve_exact(row_count)
   for at, part in parts {
     invariant starts.size == min(at * part_rows, row_count)
-    invariant one_count == ones_in_rows(starts, column_count)
 
     starts.extend(part.starts)
     one_count += part.one_count
@@ -190,11 +189,9 @@ pub fn StripReader.read(edit self, strip: Int, edit chunks: [Chunk]) {
   }
 
   starts: ProofOnly<List<Rng>> = proof_only(@matrix.starts)
-  spec before = @generators
   column_count = @column_count
   edit generators = @generators[..]
   parallel.each_index(chunks.size, row => {
-    invariant every later in row..chunks.size { generators[later] == before[later] }
     invariant every done in 0..row {
       is_read(starts[done], column_count, strip, chunks[done], generators[done])
     }

@@ -174,17 +174,7 @@ fn have_own_rows(sets: [List<u32>], row_count: Size) -> Bool {
       }
     }
 
-    for place, member in rows {
-      invariant every done in 0..at {
-        every row in sets[done] {
-          row < row_count and (owners[row] == done or owners[row] == several)
-        }
-      }
-
-      invariant every row in rows[..place] {
-        row < row_count and (owners[row] == at or owners[row] == several)
-      }
-
+    for member in rows {
       owners[member] = if owners[member] == nobody { at } else { several }
     }
   }

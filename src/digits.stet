@@ -25,7 +25,6 @@ pub fn Natural.parse(text: Str) -> Natural? {
     proof short_digits_fit(group)
     low = try group.parse_digits(10)
     proof joining_digits(text.bytes[..done], group)
-    prove text.bytes[..done] + group == text.bytes[..end]
     number = number.times_word(u64(10).pow(group.size)).plus(Natural(u64(low)))
     done = end
   }

@@ -17,6 +17,7 @@ fn Natural.long_division(self, divisor: Natural) -> List<u64> {
   proof top_limb_has_room(divisor.limbs[size - 1])
   proof scaling_fits(self, divisor, scale)
   for at in reverse 0..rest.size - size {
+    // Each pass turns the remainder's top limb into the quotient's lowest.
     invariant is_division(rest, at + size, @value() * scale, limbs_value(scaled) * place_value(at))
 
     spec before = rest
@@ -27,7 +28,6 @@ fn Natural.long_division(self, divisor: Natural) -> List<u64> {
 
   spec divided = rest
   shift_down(edit rest[..size], shift)
-  prove rest[size..] == divided[size..]
   proof unscaling(divided, size, @value(), divisor.value(), scale)
   rest
 }
@@ -59,9 +59,7 @@ inline fn divide_window(edit window: [u64], divisor: [u64]) {
   }
 
   prove window[size] == 0
-  spec remainder = window[..size]
   window[size] = guess
-  prove window[..size] == remainder and limbs_value(window[size..]) == guess
 }
 
 inline fn guess_quotient(window: [u64], divisor: [u64]) -> u64 {
@@ -85,30 +83,18 @@ inline fn shift_down(edit limbs: [u64], shift: Int) {
 
   var above: u64 = 0
   for at in reverse 0..limbs.size {
-    invariant limbs[..at] == (old limbs)[..at]
     invariant limbs_value(limbs[at..]) * (1 << shift) + above % (1 << shift)
       == limbs_value((old limbs)[at..])
 
-    spec done = limbs[at + 1..]
     (limbs[at], above) = (shifted_limb(above, limbs[at], shift), limbs[at])
-    prove limbs[at + 1..] == done
     proof one_limb_lower(limbs, at)
     proof one_limb_lower(old limbs, at)
   }
-
-  proof division_is_unique(
-    limbs_value(old limbs),
-    1 << shift,
-    limbs_value(limbs),
-    above % (1 << shift),
-  )
 }
 
 inline fn shifted_limb(above: u64, limb: u64, shift: Int) -> u64 {
   require 0 <= shift < limb_bits
-  claim result * (1 << shift) + limb % (1 << shift) == above % (1 << shift) * (1 << 64) + limb by {
-    cases shift
-  }
+  claim result * (1 << shift) + limb % (1 << shift) == above % (1 << shift) * (1 << 64) + limb
 
   if shift == 0 { limb } else { (limb >> shift) | (above <<% (limb_bits - shift)) }
 }

@@ -93,8 +93,6 @@ pub fn Natural.is_below(self, other: Natural) -> Bool {
   for at in reverse 0..@limbs.size {
     invariant @value() - other.value() == limbs_value(@limbs[..at]) - limbs_value(other.limbs[..at])
 
-    proof top_limb_decides(@limbs[..at + 1], other.limbs[..at + 1])
-    proof top_limb_decides(other.limbs[..at + 1], @limbs[..at + 1])
     if @limbs[at] != other.limbs[at] { return @limbs[at] < other.limbs[at] }
   }
 
@@ -110,7 +108,6 @@ pub fn Natural.plus(self, other: Natural) -> Natural {
   sum.grow_to(other.limbs.size, 0)
   proof splitting(sum, @limbs.size)
   proof zeros_have_no_value(sum[@limbs.size..])
-  prove sum[..@limbs.size] == @limbs
   carry = add_limbs(edit sum, other.limbs)
   sum.push(carry)
   Natural.from_limbs(sum)
@@ -220,12 +217,6 @@ pub fn Natural.modulo(self, divisor: Natural) -> Natural {
   if @is_below(divisor) { return copy self }
   size = divisor.limbs.size
   var limbs = @long_division(divisor)
-  proof division_is_unique(
-    @value(),
-    divisor.value(),
-    limbs_value(limbs[size..]),
-    limbs_value(limbs[..size]),
-  )
   limbs.truncate(size)
   Natural.from_limbs(limbs)
 }
@@ -265,16 +256,7 @@ pub fn Natural.gcd(self, other: Natural) -> Natural {
         == (divides(d.value(), @value()) and divides(d.value(), other.value()))
     }
 
-    rest = a.modulo(b)
-    prove every d: Natural {
-      if divides(d.value(), b.value()) {
-        divides(d.value(), a.value()) == divides(d.value(), rest.value())
-      }
-    } by {
-      remainder_keeps_divisors(a.value(), b.value(), d.value())
-    }
-
-    (a, b) = (b, rest)
+    (a, b) = (b, a.modulo(b))
   }
 
   a
@@ -287,12 +269,9 @@ pub fn Natural.divide_by_word(self, divisor: u64) -> (Natural, u64) {
 
   var quotient = copy @limbs, remainder: u64 = 0
   for at in reverse 0..quotient.size {
-    invariant quotient[..at] == @limbs[..at] and remainder < divisor
     invariant limbs_value(quotient[at..]) * divisor + remainder == limbs_value(@limbs[at..])
 
-    spec above = quotient[at + 1..]
     (quotient[at], remainder) = remainder.div_wide(quotient[at], divisor)
-    prove quotient[at + 1..] == above
     proof one_limb_lower(quotient, at)
     proof one_limb_lower(@limbs, at)
   }
@@ -307,6 +286,7 @@ pub fn Natural.modulo_word(self, divisor: u64) -> u64 {
   var remainder: u64 = 0
   spec var quotient = 0
   for at, limb in reverse @limbs {
+    // This is a division whose quotient only the proof keeps.
     invariant quotient * divisor + remainder == limbs_value(@limbs[at..]) and remainder < divisor
 
     proof one_limb_lower(@limbs, at)
@@ -315,7 +295,6 @@ pub fn Natural.modulo_word(self, divisor: u64) -> u64 {
     remainder = step.1
   }
 
-  proof division_is_unique(@value(), divisor, quotient, remainder)
   remainder
 }
 

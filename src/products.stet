@@ -40,11 +40,11 @@ pub fn sums(matrix: Matrix, picks: [u64]) -> List<u64> {
 
   var total = List.filled(matrix.column_count(), u64(0))
   for at, part in parts {
+    // The total is of the rows that come before this part.
     invariant are_sums(total, matrix, picks, 0, at * picks.size / worker_count)
 
     spec middle = at * picks.size / worker_count
     spec end = (at + 1) * picks.size / worker_count
-    prove are_sums(part, matrix, picks, middle, end)
     joined = List.filled_by(total.size, column => total[column] ^ part[column])
     prove every column, word in joined {
       every set in 0..word_bits {
@@ -125,7 +125,6 @@ fn add_to_picked(edit rows: [List<u64>], picked: u64, row: [u64]) {
       }
     }
 
-    proof bit_matrix.lowest_bit(rest)
     add_row(edit rows[rest.trailing_zeros()], row)
     rest &= rest - 1
   }
@@ -137,10 +136,6 @@ fn column_word(rows: [List<u64>], column: Size) -> u64 {
 
   var word: u64 = 0
   for at, row in rows {
-    invariant every set in 0..word_bits {
-      has_bit(word, set) == (set < at and has_column(rows[set], column))
-    }
-
     word |= ((row[column / word_bits] >> (column % word_bits)) & 1) << at
   }
 

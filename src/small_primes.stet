@@ -38,7 +38,6 @@ pub fn below(limit: Size) -> List<Modulus> {
           == (is_struck(number, candidate) or (number < multiple and strikes(candidate, number)))
       }
 
-      proof next_multiple(multiple, candidate)
       is_crossed[multiple] = true
     }
   }

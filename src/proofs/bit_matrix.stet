@@ -14,7 +14,7 @@ spec fn are_moved(places: [u32], words: [u64], start: Int, was: [u64], now: [u64
     }
 }
 
-pub proof fn lowest_bit(word: u64) {
+proof fn lowest_bit(word: u64) {
   require word != 0
   claim word.trailing_zeros() < 64 and has_bit(word, word.trailing_zeros())
   claim every k in 0..64 {

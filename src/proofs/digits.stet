@@ -5,23 +5,12 @@ proof fn joining_digits(high: [u8], low: [u8]) {
   claim value_of_digits(high + low, 10)
     == value_of_digits(high, 10) * 10.power(low.size) + value_of_digits(low, 10)
 
-  if low.size > 0 {
-    joining_digits(high, low[..low.size - 1])
-    prove (high + low)[..high.size + low.size - 1] == high + low[..low.size - 1]
-  }
-}
-
-proof fn digits_are_bounded(digits: [u8]) {
-  require every byte in digits { '0' <= byte <= '9' }
-  claim value_of_digits(digits, 10) < 10.power(digits.size)
+  if low.size > 0 { joining_digits(high, low[..low.size - 1]) }
 }
 
 proof fn short_digits_fit(group: [u8]) {
   require group.size <= group_digits
   claim if is_numeral(group) { value_of_digits(group, 10) < group_limit }
-
-  if is_numeral(group) { digits_are_bounded(group) }
-  prove 10.power(group.size) <= group_limit by { cases group.size }
 }
 
 proof fn last_group(high: Int, low: Int) {
@@ -30,9 +19,7 @@ proof fn last_group(high: Int, low: Int) {
     == signed_decimal(high) + zero_padded(low, group_digits)
 
   number_reads_back(low, group_digits)
-  decimal_back(high)
   prove zero_padded(low, group_digits).size == group_digits
-  prove is_numeral(decimal(high)) and decimal(high)[0] != '0'
   joining_digits(decimal(high), zero_padded(low, group_digits))
   one_decimal(decimal(high) + zero_padded(low, group_digits))
 }

@@ -3,7 +3,7 @@ part of natural
 
 proof fn top_limb_has_room(top: u64) {
   require top > 0
-  claim (top + 1) * (1 << top.leading_zeros()) <= 1 << 64 by { cases top.leading_zeros() }
+  claim (top + 1) * (1 << top.leading_zeros()) <= 1 << 64
 }
 
 // The scaled divisor needs no more limbs, and the first window's quotient is one limb.
@@ -17,11 +17,7 @@ proof fn scaling_fits(dividend: Natural, divisor: Natural, scale: Int) {
   last = divisor.limbs.size - 1
   above = dividend.limbs.size - last
   places_add(last, above)
-  prove place_value(last) <= divisor.value() < (divisor.limbs[last] + 1) * place_value(last)
   products_rise(divisor.value() + 1, (divisor.limbs[last] + 1) * place_value(last), scale)
-  products_rise((divisor.limbs[last] + 1) * scale, 1 << 64, place_value(last))
-  products_rise(place_value(last), divisor.value(), place_value(above))
-  products_rise(dividend.value() + 1, divisor.value() * place_value(above), scale)
 }
 
 proof fn products_rise(a: Int, b: Int, factor: Int) {
@@ -37,11 +33,9 @@ proof fn top_limbs_bound(window: [u64], divisor: [u64], bound: Int) {
 
   at = window.size - 2
   head = window[at + 1] * (1 << 64) + window[at]
-  prove limbs_value(window[..at + 1]) < (window[at] + 1) * place_value(at)
   prove limbs_value(window) < (head + 1) * place_value(at)
   prove divisor[at] * place_value(at) <= limbs_value(divisor[..at + 1]) <= limbs_value(divisor)
   products_rise(head + 1, bound * divisor[at], place_value(at))
-  products_rise(divisor[at] * place_value(at), limbs_value(divisor), bound)
 }
 
 proof fn window_is_small(rest: [u64], at: Int, size: Int, divisor: Int) {
@@ -50,10 +44,6 @@ proof fn window_is_small(rest: [u64], at: Int, size: Int, divisor: Int) {
   claim limbs_value(rest[at..at + size + 1]) < divisor * (1 << 64)
 
   splitting(rest[..at + size + 1], at)
-  prove rest[..at + size + 1][at..] == rest[at..at + size + 1]
-  if limbs_value(rest[at..at + size + 1]) >= divisor * (1 << 64) {
-    products_rise(divisor * (1 << 64), limbs_value(rest[at..at + size + 1]), place_value(at))
-  }
 }
 
 // Dividing one window moves a limb from the remainder to the quotient.
@@ -69,8 +59,6 @@ proof fn window_divided(was: [u64], now: [u64], at: Int, size: Int, dividend: In
   splitting(was[..end + 1], at)
   splitting(now[..end], at)
   one_limb_lower(now, end)
-  prove was[..end + 1][..at] == was[..at] and was[..end + 1][at..] == was[at..end + 1]
-  prove now[..end][..at] == was[..at] and now[..end][at..] == window[..size]
   prove limbs_value(window[size..]) == now[end]
   products_rise(limbs_value(window[..size]) + 1, divisor, place_value(at))
 }
@@ -79,12 +67,4 @@ proof fn unscaling(limbs: [u64], size: Int, dividend: Int, divisor: Int, scale: 
   require scale > 0, is_division(limbs, size, dividend * scale, divisor * scale)
   claim limbs_value(limbs[size..]) * divisor + limbs_value(limbs[..size]) / scale == dividend
   claim limbs_value(limbs[..size]) / scale < divisor
-
-  division_is_unique(
-    limbs_value(limbs[..size]),
-    scale,
-    dividend - limbs_value(limbs[size..]) * divisor,
-    0,
-  )
-  quotient_bound(limbs_value(limbs[..size]), scale, divisor)
 }

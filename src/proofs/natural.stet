@@ -30,35 +30,16 @@ proof fn splitting(limbs: [u64], at: Int) {
     lower = limbs[..limbs.size - 1]
     splitting(lower, at)
     places_add(at, lower.size - at)
-    prove lower[..at] == limbs[..at] and lower[at..] == limbs[at..][..lower.size - at]
   }
 }
 
 proof fn one_limb_lower(limbs: [u64], at: Int) {
   require 0 <= at < limbs.size
   claim limbs_value(limbs[at..]) == limbs[at] + (1 << 64) * limbs_value(limbs[at + 1..])
-
-  splitting(limbs[at..], 1)
-  prove limbs[at..][1..] == limbs[at + 1..]
 }
 
 proof fn shorter_is_smaller(a: Natural, b: Natural) {
   claim if a.limbs.size < b.limbs.size { a.value() < b.value() }
 
   if a.limbs.size < b.limbs.size { places_rise(a.limbs.size, b.limbs.size - 1) }
-}
-
-proof fn top_limb_decides(a: [u64], b: [u64]) {
-  require a.size == b.size, a.size > 0
-  claim if a[a.size - 1] < b[b.size - 1] { limbs_value(a) < limbs_value(b) }
-}
-
-proof fn remainder_keeps_divisors(a: Int, b: Int, d: Int) {
-  require a >= 0, b > 0, divides(d, b)
-  claim a % d == a % b % d
-
-  prove b == b / d * d
-  prove a == a / b * (b / d) * d + a % b
-
-  division_is_unique(a, d, a / b * (b / d) + a % b / d, a % b % d)
 }

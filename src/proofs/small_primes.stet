@@ -10,23 +10,8 @@ spec fn is_struck(number: Int, end: Int) -> Bool {
   any divisor in 2..end { strikes(divisor, number) }
 }
 
-proof fn next_multiple(multiple: Int, divisor: Int) {
-  require divisor > 0, multiple >= 0, multiple % divisor == 0
-  claim (multiple + divisor) % divisor == 0
-  claim every number in multiple + 1..multiple + divisor { number % divisor != 0 } by {
-    division_is_unique(number, divisor, multiple / divisor, number - multiple)
-  }
-}
-
 proof fn struck_with_its_divisor(number: Int, divisor: Int, end: Int) {
   claim if strikes(divisor, number) and is_struck(divisor, end) { is_struck(number, end) }
-
-  prove every small in 2..end {
-    if strikes(divisor, number) and strikes(small, divisor) { strikes(small, number) }
-  } by {
-    prove divisor == divisor / small * small and number == number / divisor * divisor
-    division_is_unique(number, small, number / divisor * (divisor / small), 0)
-  }
 }
 
 proof fn unstruck_is_prime(number: Int) {
@@ -44,8 +29,6 @@ proof fn smaller_divisor_strikes(number: Int, divisor: Int) {
 
   if number % divisor == 0 {
     other = number / divisor
-    prove other * divisor == number and 2 <= other < number
-    division_is_unique(number, other, divisor, 0)
     if divisor <= other { prove strikes(divisor, number) } else { prove strikes(other, number) }
   }
 }

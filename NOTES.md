@@ -8,11 +8,13 @@
 ## Rules that must always hold
 1. The printed factors multiply back to the number that I gave.
 2. A factor's label is honest: "prime" is certain, "probable prime" has passed the test but isn't
-   certain, and a composite that wasn't split says so.
+   certain, and a composite that wasn't split says so. Only one that's over the limit on digits is
+   left unsplit, and the exit code is 1 just when there is one.
 3. Every dependency that's reported picks out original relations, at least one and none twice,
    whose exponents sum to even numbers.
 4. The fast elimination finds the same rank as the plain one, and pruning and merging lose no
-   dependency.
+   dependency. No rank is printed until it has been checked against the original matrix, and the
+   dependencies that are extracted are independent.
 5. Every relation is true: its root squared equals the product of its factors, modulo the number.
 6. A forty-digit product of two primes takes seconds at most, and so does a trial on a matrix that's
    ten thousand rows square.

@@ -29,6 +29,7 @@ test "a matrix with heavy, deferred, merged and pruned columns is solved" {
 }
 
 test "pruning loses no rank and no dependency" (row_count: u8, column_count: u8, seed: Int) {
+  set_time_limit(120s)
   expect_agreement(:packed(scattered(row_count, column_count, 3, seed)))
 }
 

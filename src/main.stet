@@ -1,6 +1,7 @@
 import cli
 import ./factor_command
 import ./matrix_command
+import ./output
 
 // Factors large numbers with the quadratic sieve, and shows each stage.
 type Command =
@@ -12,6 +13,9 @@ type Command =
 Command is cli.Cli
 
 fn main() -> u8 {
+  // Nothing that's printed waits in a buffer while the work goes on.
+  claim never uses Console except [output.show, cli.read, cli.report]
+
   command = cli.read<Command>("qsieve") catch e { return cli.report(e) }
   match command {
     :factor(number, options) => factor_command.run(number, options)

@@ -4,6 +4,7 @@ import ./answer
 import ./factoring { SieveDigits, default_sieve_digits }
 import ./factorization
 import ./natural { Natural, is_numeral }
+import ./output
 import ./quadratic_sieve
 import ./report
 import ./tiles { TableWidth, default_table_width }
@@ -48,19 +49,15 @@ pub fn run(digits: Str, options: Options) -> u8 {
   }
 
   start = Clock.monotonic()
-  if not options.quiet { Console.print("Factoring {report.sized(number)}") }
+  if not options.quiet { output.show("Factoring {report.sized(number)}") }
   found = factoring.factor(number, settings, stage => {
     if options.quiet { return }
     text = report.stage_text(stage, Clock.monotonic() - start, options.verbose) else return
-    Console.print(text)
-
-    // The next stage may be long, and a pipe's reader shouldn't have to wait for it. Lost output
-    // sets the exit code by itself.
-    _ = Stdout.flush()
+    output.show(text)
   })
 
-  if not options.quiet { Console.print("") }
-  Console.print(answer.text(found))
+  if not options.quiet { output.show("") }
+  output.show(answer.text(found))
   if found.is_complete() { 0 } else { unsplit_exit_code }
 }
 

@@ -4,6 +4,7 @@ import ./bit_matrix { BitMatrix, each_bit, word_bits }
 import ./coin_matrix { CoinMatrix }
 import ./dependencies
 import ./matrix { Matrix }
+import ./output
 import ./plain_elimination
 import ./report
 import ./tiles { TableWidth, default_table_width }
@@ -24,23 +25,23 @@ pub data Options {
 pub Options is cli.Cli { verbose as "-v --verbose" }
 
 pub fn run(size: Side, options: Options) -> u8 {
-  Console.print("Matrix trial with seed {options.seed}")
+  output.show("Matrix trial with seed {options.seed}")
   matrix = if options.weight is some(weight) {
     Matrix.packed(BitMatrix.random_sparse(size, weight, options.seed))
   } else {
     Matrix.tossed(CoinMatrix(size, size, options.seed))
   }
 
-  Console.print(report.matrix_line(matrix.summary()))
+  output.show(report.matrix_line(matrix.summary()))
   if options.verbose { print_rows(matrix) }
 
   start = Clock.monotonic()
   solution = dependencies.solve(matrix, options.table_width, wanted_dependencies, core => {
-    Console.print(report.pruning_line(core))
+    output.show(report.pruning_line(core))
   })
 
   print_rank("Four Russians", solution.rank, start)
-  Console.print(report.dependencies_line(solution))
+  output.show(report.dependencies_line(solution))
   if options.verbose { print_dependencies(solution.dependencies) }
   if options.no_plain { return 0 }
 
@@ -49,13 +50,13 @@ pub fn run(size: Side, options: Options) -> u8 {
   plain_rank = plain_elimination.rank(matrix)
   print_rank("Plain", plain_rank, plain_start)
   if solution.rank != plain_rank { panic("the two eliminations found different ranks") }
-  Console.print("The ranks agree.")
+  output.show("The ranks agree.")
   0
 }
 
 fn print_rank(method: Str, rank: Int, start: MonotonicTime) {
   time = report.seconds(Clock.monotonic() - start)
-  Console.print(report.line(method, "rank {rank.with_commas()}, in {time}"))
+  output.show(report.line(method, "rank {rank.with_commas()}, in {time}"))
 }
 
 fn print_rows(matrix: Matrix) {
@@ -65,12 +66,12 @@ fn print_rows(matrix: Matrix) {
       each_bit(word, bit => columns.push(u32(place * word_bits + bit)))
     }
 
-    Console.print("    row {row + 1}: {report.numbered(columns)}".trim_end())
+    output.show("    row {row + 1}: {report.numbered(columns)}".trim_end())
   }
 }
 
 fn print_dependencies(found: [List<u32>]) {
   for at, rows in found {
-    Console.print("    dependency {at + 1}: rows {report.numbered(rows)}")
+    output.show("    dependency {at + 1}: rows {report.numbered(rows)}")
   }
 }

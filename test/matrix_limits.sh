@@ -1,0 +1,15 @@
+#!/bin/sh
+# A trial that's ten thousand rows square takes seconds, at both ends of each option's range.
+set -eu
+
+ends() { "$PROGRAM" matrix --help | sed -n "s/^ *$1 N .*(\([0-9]*\) to \([0-9]*\)).*/\1 \2/p"; }
+
+for option in --weight --table-width; do
+  values=$(ends "$option")
+  [ -n "$values" ] || { echo "--help gives no range for $option"; exit 1; }
+  for value in $values; do
+    timeout 30 "$PROGRAM" matrix 10000 "$option" "$value" > out \
+      || { echo "$option $value: the exit code was $?"; exit 1; }
+    grep -q 'The ranks agree' out
+  done
+done

@@ -33,4 +33,6 @@
   piece, starting again with no relations waiting. A matrix trial extracts at most 64.
 - The sieve reports its progress at most once for each tenth of the relations, and when it has them
   all. A short run has fewer reports.
-- A trial's size and weight can be at most 1,000,000. A dense one of that size needs over 30 GB.
+- A trial's size can be at most 1,000,000. A dense one of that size needs over 30 GB.
+- A trial's weight can be at most 10,000. Two bits that land in one column cancel, so a row usually
+  has fewer than its weight.

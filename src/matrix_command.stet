@@ -12,10 +12,13 @@ import ./tiles { TableWidth, default_table_width }
 // The largest of these takes over 30 GB, so memory sets the real limit.
 pub type Side = Int where 1 <= it <= 1_000_000
 
+// Each bit is drawn separately. At this limit, ten thousand rows take about a second.
+pub type Weight = Int where 1 <= it <= 10_000
+
 const wanted_dependencies = 64
 
 pub data Options {
-  weight: Side?,  // scatter this many bits in each row, as a sieve does, and not half of them
+  weight: Weight?,  // scatter this many bits in each row, as a sieve does, and not half of them
   table_width: TableWidth = default_table_width,  // how many columns one table lookup clears
   seed: Int = 1,  // which matrix to generate
   no_plain: Bool,  // don't compare with plain elimination

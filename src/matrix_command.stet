@@ -28,6 +28,12 @@ pub data Options {
 pub Options is cli.Cli { verbose as "-v --verbose" }
 
 pub fn run(size: Side, options: Options) -> u8 {
+  // Unless it's told not to compare them, a trial only ends once both methods have found the same
+  // rank in the same matrix.
+  claim options.no_plain or any dependencies.solve(solved, _, _, _) returned fast {
+    any plain_elimination.rank(ranked) returned plain { ranked == solved and plain == fast.rank }
+  }
+
   output.show("Matrix trial with seed {options.seed}")
   matrix = if options.weight is some(weight) {
     Matrix.packed(BitMatrix.random_sparse(size, weight, options.seed))

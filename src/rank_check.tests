@@ -1,6 +1,6 @@
 import ./bit_matrix { BitMatrix }
 import ./four_russians { Elimination }
-import ./matrices { columns_of, drawn, model_rank, scattered }
+import ./matrices { columns_of, dense, drawn, model_rank, scattered }
 
 fn eliminated(matrix: BitMatrix, targets: [u64]) -> Elimination {
   four_russians.eliminate(matrix.row_count(), targets, 6, 0, (strip, edit rows) => {
@@ -49,4 +49,25 @@ test "right picks don't excuse a pivot that's dropped, repeated or made up" {
   ]
 
   expect not passes(:packed(matrix), targets, each(wrong), found.picks)
+}
+
+// Returns the rank of the matrix's first rows and its first targets together.
+fn rank_with_targets(matrix: BitMatrix, row_count: Size, target_count: Size) -> Int {
+  targets = targets_for(:packed(matrix))
+  stacked = BitMatrix(row_count + target_count, targets.size, (row, edit draft) => {
+    if row < row_count { return matrix.each_column(row, column => draft.flip(column)) }
+    for column, word in targets {
+      if (word >> (row - row_count)) & 1 == 1 { draft.flip(column) }
+    }
+  })
+
+  model_rank(:packed(stacked))
+}
+
+// The chance of 1 in 2^32 rests on this, and no claim says what the targets are.
+test "32 targets are independent sums of rows, and 32 more are independent of the rows" {
+  matrix = dense(80, 200, each(1, 2, 3))
+  expect rank_with_targets(matrix, 0, 32) == 32
+  expect rank_with_targets(matrix, 80, 32) == 80
+  expect rank_with_targets(matrix, 80, 64) == 80 + 32
 }

@@ -7,3 +7,9 @@ test "factors are accepted only if they multiply back" {
   expect Factorization.checked(Natural(120), factors) is some(found) and not found.is_complete()
   expect Factorization.checked(Natural(each(u64(0), 30, 60, 121, 240)), factors) is none
 }
+
+test "a factor that leaves the product as it is isn't accepted" {
+  (base, exponent) = each((1, 1), (7, 0))
+  idle = Factor { base: Natural(u64(base)), exponent, standing: :prime }
+  expect Factorization.checked(Natural(1), [idle]) is none
+}

@@ -4,6 +4,16 @@
 - The spec asks for unsplit pieces to be labelled, but doesn't say when to give up on one. Here a
   composite piece is left unsplit if it has more digits than `--sieve-digits`, which is 80 unless
   the user sets it, and at most 100. The sieve never gives up on a piece that it has started.
+- Should a piece that's too long to sieve be searched for medium factors? Only trial division and
+  the sieve look for factors, so 65537^17 * 65539, with 87 digits, is unsplit by default. A short
+  run of Pollard's rho method would split it, but the spec names no such stage.
+- Should the test for a power come before the prime test? They're in the spec's order, and the prime
+  test's time grows with the cube of the length, so 65537^2000 takes half a minute. Swapping them
+  would speed up long powers, and add a power test to every prime's report.
+- Should a trial that's too large for memory be refused? It runs until memory is gone. At 1,000,000
+  rows the comparison needs 125 GB, even with `--weight`.
+- Should a run stop once its output can't be written, as on a full disk? It finishes the work, which
+  can take minutes, and then exits with 101.
 
 ## Rules that must always hold
 1. The printed factors multiply back to the number that I gave.
@@ -18,13 +28,12 @@
 5. Every relation is true: its root squared equals the product of its factors, modulo the number.
 6. A forty-digit product of two primes takes seconds at most, and so does a trial on a matrix that's
    ten thousand rows square.
+7. Each stage is shown as it finishes, even in a pipe or a file, so a kill loses none.
 
 ## Other rules that a user would notice
 - The number is written in decimal digits alone, and may have zeros in front. 0 is refused, and 1 is
   reported as having no prime factors.
 - The factors are listed in rising order, each once, with an exponent if it's repeated.
-- Only trial division and the sieve look for factors. So a piece that's too long to sieve stays
-  unsplit even if it has a factor just above 65,536.
 - The same command prints the same thing on any number of cores, apart from the times.
 - A factoring run's times count from its start. A matrix trial's are for each method, and the time
   for Four Russians includes the pruning and the checks.

@@ -1,25 +1,14 @@
 # Notes
 
 ## Open questions
-- The spec asks for unsplit pieces to be labelled, but doesn't say when to give up on one. Here a
-  composite piece is left unsplit if it has more digits than `--sieve-digits`, which is 80 unless
-  the user sets it, and at most 100. The sieve never gives up on a piece that it has started.
-- Should a piece that's too long to sieve be searched for medium factors? Only trial division and
-  the sieve look for factors, so 65537^17 * 65539, with 87 digits, is unsplit by default. A short
-  run of Pollard's rho method would split it, but the spec names no such stage.
-- Should the test for a power come before the prime test? They're in the spec's order, and the prime
-  test's time grows with the cube of the length, so 65537^2000 takes half a minute. Swapping them
-  would speed up long powers, and add a power test to every prime's report.
-- Should a trial that's too large for memory be refused? It runs until memory is gone. At 1,000,000
-  rows the comparison needs 125 GB, even with `--weight`.
-- Should a run stop once its output can't be written, as on a full disk? It finishes the work, which
-  can take minutes, and then exits with 101.
+None.
 
 ## Rules that must always hold
 1. The printed factors multiply back to the number that I gave.
 2. A factor's label is honest: "prime" is certain, "probable prime" has passed the test but isn't
    certain, and a composite that wasn't split says so. Only one that's over the limit on digits is
-   left unsplit, and the exit code is 1 just when there is one.
+   left unsplit, and the exit code is 1 just when there is one. No piece is called prime, probable
+   prime or unsplit without the prime test.
 3. Every dependency that's reported picks out original relations, at least one and none twice,
    whose exponents sum to even numbers.
 4. The fast elimination finds the same rank as the plain one, and pruning and merging lose no
@@ -29,11 +18,18 @@
 6. A forty-digit product of two primes takes seconds at most, and so does a trial on a matrix that's
    ten thousand rows square.
 7. Each stage is shown as it finishes, even in a pipe or a file, so a kill loses none.
+8. No trial of more than 100,000 rows starts unless I said `--huge`.
+9. A run that exits with 0 or 1 has written the whole of its report.
 
 ## Other rules that a user would notice
 - The number is written in decimal digits alone, and may have zeros in front. 0 is refused, and 1 is
   reported as having no prime factors.
 - The factors are listed in rising order, each once, with an exponent if it's repeated.
+- Each piece is tested for being a perfect power first. One that is gets no prime test.
+- Only trial division and the sieve look for factors, so 65537^17 * 65539, with 87 digits, is
+  unsplit by default. The sieve never gives up on a piece that it has started.
+- A run stops at the first line that can't be written, begins no further stage, says so once on
+  standard error, and exits with 101.
 - The same command prints the same thing on any number of cores, apart from the times.
 - A factoring run's times count from its start. A matrix trial's are for each method, and the time
   for Four Russians includes the pruning and the checks.
@@ -42,6 +38,10 @@
   piece, starting again with no relations waiting. A matrix trial extracts at most 64.
 - The sieve reports its progress at most once for each tenth of the relations, and when it has them
   all. A short run has fewer reports.
-- A trial's size can be at most 1,000,000. A dense one of that size needs over 30 GB.
+- Without `--huge`, a trial of more than 100,000 rows is refused before any work, whatever its other
+  options. It prints nothing on standard output, exits with 2, and says that such a trial may use up
+  memory and that `--huge` runs it anyway. At 100,000 rows or fewer the flag changes nothing.
+- Even with `--huge`, a trial's size can be at most 1,000,000. A dense one of that size needs over
+  30 GB.
 - A trial's weight can be at most 10,000. Two bits that land in one column cancel, so a row usually
   has fewer than its weight.

@@ -7,7 +7,7 @@ import ./output
 type Command =
   // take a whole number apart
   | factor(number: Text, factor_command.Options)
-  // eliminate a generated square matrix
+  // eliminate a generated square matrix, of at most 100,000 rows without --huge
   | matrix(size: matrix_command.Side, matrix_command.Options)
 
 Command is cli.Cli

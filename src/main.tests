@@ -217,6 +217,37 @@ test "a sparse trial is pruned, and can list its rows and dependencies" with sce
   })
 }
 
+test "a trial of more than 100,000 rows is refused without --huge" with scenarios {
+  size = each(100_001, 1_000_000)
+  options = each("", "--weight 20", "--weight 1 --no-plain", "-v --table-width 1 --seed 2")
+  with_tool(() => {
+    expect run_command("matrix {size} {options}") == CommandResult {
+      exit_code: 2,
+      stderr: "qsieve: a trial of more than 100,000 rows may use up memory, "
+        + "and --huge runs it anyway (see --help)\n",
+    }
+  })
+}
+
+test "--huge doesn't allow more than a million rows" with scenarios {
+  with_tool(() => {
+    outcome = run_command("matrix 1000001 --huge")
+    expect outcome.exit_code == 2 and outcome.stdout == "" and outcome.stderr.contains("1000000")
+  })
+}
+
+test "--huge changes nothing in a small trial" with scenarios {
+  trial = each("matrix 100", "matrix 8 --weight 3 --verbose --no-plain")
+  with_tool(() => { expect run_command("{trial} --huge") == run_command(trial) })
+}
+
+test "the help gives the limit that --huge lifts" with scenarios {
+  with_tool(() => {
+    help = run_command(each("--help", "matrix --help")).stdout
+    expect help.lines().any(line => line.contains("--huge") and line.contains("100,000"))
+  })
+}
+
 test "a bad command line is refused" with scenarios {
   arguments = each(
     "",

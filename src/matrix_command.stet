@@ -15,6 +15,9 @@ pub type Side = Int where 1 <= it <= 1_000_000
 // Each bit is drawn separately. At this limit, ten thousand rows take about a second.
 pub type Weight = Int where 1 <= it <= 10_000
 
+// A larger trial needs --huge. A sparse one of this size takes 1.6 GB.
+const max_ordinary_size = 100_000
+
 const wanted_dependencies = 64
 
 pub data Options {
@@ -22,12 +25,34 @@ pub data Options {
   table_width: TableWidth = default_table_width,  // how many columns one table lookup clears
   seed: Int = 1,  // which matrix to generate
   no_plain: Bool,  // don't compare with plain elimination
+  huge: Bool,  // allow a SIZE above 100,000, which may use up memory
   verbose: Bool,  // list each row's columns, and each dependency's rows
 }
 
 pub Options is cli.Cli { verbose as "-v --verbose" }
 
 pub fn run(size: Side, options: Options) -> u8 {
+  // Without --huge, nothing is begun for more than 100,000 rows. Every other trial is run.
+  claim if size > 100_000 and not options.huge {
+    run_trial never called and output.show never called and cli.report called
+  } else {
+    run_trial(size, options) returned _ and result == 0
+  }
+
+  if size > max_ordinary_size and not options.huge { return refuse_huge() }
+
+  run_trial(size, options)
+  0
+}
+
+fn refuse_huge() -> u8 {
+  reason: LogLine = "a trial of more than 100,000 rows may use up memory, and --huge runs it anyway"
+  cli.report(cli.invalid("qsieve", reason))
+}
+
+fn run_trial(size: Side, options: Options) {
+  proved require size <= 100_000 or options.huge
+
   // Unless it's told not to compare them, a trial only ends once both methods have found the same
   // rank in the same matrix.
   claim options.no_plain or any dependencies.solve(solved, _, _, _) returned fast {
@@ -52,7 +77,7 @@ pub fn run(size: Side, options: Options) -> u8 {
   print_rank("Four Russians", solution.rank, start)
   output.show(report.dependencies_line(solution))
   if options.verbose { print_dependencies(solution.dependencies) }
-  if options.no_plain { return 0 }
+  if options.no_plain { return }
 
   // This gets the whole matrix, so that it checks the pruning too.
   plain_start = Clock.monotonic()
@@ -60,7 +85,6 @@ pub fn run(size: Side, options: Options) -> u8 {
   print_rank("Plain", plain_rank, plain_start)
   if solution.rank != plain_rank { panic("the two eliminations found different ranks") }
   output.show("The ranks agree.")
-  0
 }
 
 fn print_rank(method: Str, rank: Int, start: MonotonicTime) {

@@ -113,6 +113,12 @@ fn examine(piece: Natural, settings: Settings, tell: fn(Stage)) -> Outcome {
   claim if result is :settled(standing) { is_honest(piece, standing, settings.sieve_digits) }
 
   tell(:piece(piece))
+
+  // This comes first because on a long piece the prime test takes hundreds of times as long.
+  power = powers.perfect_power(piece, trial_bits)
+  tell(:power_test(power))
+  if power is some(found) { return :broken([found]) }
+
   verdict = primality.classify(piece)
   tell(:prime_test(verdict))
   match verdict {
@@ -120,10 +126,6 @@ fn examine(piece: Natural, settings: Settings, tell: fn(Stage)) -> Outcome {
     :probable_prime => return :settled(:probable_prime)
     :composite => {}
   }
-
-  power = powers.perfect_power(piece, trial_bits)
-  tell(:power_test(power))
-  if power is some(found) { return :broken([found]) }
 
   if piece.decimal().size > settings.sieve_digits {
     tell(:too_long(settings.sieve_digits))

@@ -11,10 +11,10 @@ test "small factors, a power and a prime are each reported" with scenarios {
          0.000 s  Trial division  by the primes below 65,536 found 2^3 * 3
 
       Piece 4295098369 (10 digits)
-         0.000 s  Prime test      composite
          0.000 s  Power test      65537^2
 
       Piece 65537 (5 digits)
+         0.000 s  Power test      not a perfect power
          0.000 s  Prime test      prime
 
       103082360856 =
@@ -26,6 +26,20 @@ test "small factors, a power and a prime are each reported" with scenarios {
   })
 }
 
+test "a power gets no prime test, and its base gets both tests" with scenarios {
+  with_tool(() => {
+    expect run_command("factor 4295098369").stdout.contains("""
+      Piece 4295098369 (10 digits)
+         0.000 s  Power test      65537^2
+
+      Piece 65537 (5 digits)
+         0.000 s  Power test      not a perfect power
+         0.000 s  Prime test      prime
+
+      """)
+  })
+}
+
 test "a sieved number shows every stage" with scenarios {
   with_tool(() => {
     expect run_command("factor 18446743979220271189").stdout == """
@@ -33,8 +47,8 @@ test "a sieved number shows every stage" with scenarios {
          0.000 s  Trial division  by the primes below 65,536 found no factor
 
       Piece 18446743979220271189 (20 digits)
-         0.000 s  Prime test      composite
          0.000 s  Power test      not a perfect power
+         0.000 s  Prime test      composite
          0.000 s  Factor base     97 primes up to 937, and one large prime below 18,740
          0.000 s  Polynomials     multiplier 21, with 2,048 positions each
          0.000 s  Sieve           130 of 130 relations (61 paired, 235 waiting) from 4 polynomials
@@ -53,9 +67,11 @@ test "a sieved number shows every stage" with scenarios {
          0.000 s  Split           4294967291 * 4294967279
 
       Piece 4294967291 (10 digits)
+         0.000 s  Power test      not a perfect power
          0.000 s  Prime test      prime
 
       Piece 4294967279 (10 digits)
+         0.000 s  Power test      not a perfect power
          0.000 s  Prime test      prime
 
       18446743979220271189 =
@@ -148,6 +164,48 @@ test "an unsplit piece is labelled, and sets the exit code" with scenarios {
       exit_code: 1,
       stdout: "4295229443 =\n    4295229443  (composite, unsplit)\n",
     }
+  })
+}
+
+test "powers of nearly ten thousand digits are factored" with scenarios {
+  (digits, factors) = each(
+    (integer("65537").pow(1999), "    65537^1999  (prime)\n"),
+    (
+      integer("618970019642690137449562111").pow(360),
+      """
+            618970019642690137449562111^360  (probable prime)
+
+        """,
+    ),
+    (
+      product(Map.of_pairs([(12, 1), (65_537, 1000), (65_539, 1000)])),
+      """
+            2^2         (prime)
+          * 3           (prime)
+          * 65537^1000  (prime)
+          * 65539^1000  (prime)
+
+        """,
+    ),
+  )
+
+  with_tool(() => {
+    expect run_command("factor -q {digits}") == CommandResult { stdout: "{digits} =\n{factors}" }
+  })
+}
+
+test "a long piece that's nearly a power is unsplit, after both tests" with scenarios {
+  digits = product(Map.of_pairs([(65_537, 17), (65_539, 1)]))
+  with_tool(() => {
+    expect run_command("factor -q {digits}")
+      == CommandResult { exit_code: 1, stdout: "{digits} =\n    {digits}  (composite, unsplit)\n" }
+
+    expect run_command("factor {digits}").stdout.contains("""
+      Piece {digits} (87 digits)
+         0.000 s  Power test      not a perfect power
+         0.000 s  Prime test      composite
+
+      """)
   })
 }
 

@@ -46,9 +46,9 @@ pub fn stage_text(stage: Stage, elapsed: Duration, is_verbose: Bool) -> Text? {
       time + line("Trial division", "by the primes below {limit.with_commas()} found {outcome}")
     }
     :piece(number) => "\nPiece {sized(number)}"
-    :prime_test(verdict) => time + line("Prime test", verdict.name.replace("_", " "))
     :power_test(none) => time + line("Power test", "not a perfect power")
     :power_test(some(power)) => time + line("Power test", power_text(power.base, power.exponent))
+    :prime_test(verdict) => time + line("Prime test", verdict.name.replace("_", " "))
     :too_long(limit) => time + line("Sieve", "skipped, since --sieve-digits is {limit}")
     :lucky_divisor(prime) => time + line("Factor base", "ran into the divisor {prime}")
     :factor_base(base) => time + base_line(base) + "\n" + time + polynomials_line(base)

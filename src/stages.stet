@@ -11,8 +11,8 @@ import ./squares { Congruence }
 pub type Stage =
   | trial_division(limit: Int, found: List<Factor>)
   | piece(Natural)
-  | prime_test(Primality)
   | power_test(Power?)
+  | prime_test(Primality)
   | too_long(digit_limit: Int)
   | lucky_divisor(Int)
   | factor_base(BaseSummary)

@@ -36,23 +36,29 @@ pub spec fn are_independent(sets: [List<u32>]) -> Bool {
   }
 }
 
-// Returns at most `wanted` dependencies, and prefers those that use the last rows.
-pub fn solve(
+// Returns at most `wanted` dependencies, and prefers those that use the last rows. If `on_pruned`
+// fails, nothing is eliminated.
+pub fn solve<E>(
   matrix: Matrix,
   table_width: TableWidth,
   wanted: Size,
-  on_pruned: fn(Core),
+  on_pruned: fn(Core) fails E,
 ) -> Solution {
-  claim every rows in result.dependencies { cancel_out(matrix, rows) }
-  claim are_independent(result.dependencies)
-  claim result.dependencies.size == min(wanted, result.available)
-
-  // The rank is one that passed its check, on the original matrix and its own targets.
-  claim any rank_check.passes(checked, given, counted, _) returned true {
-    checked == matrix and given == rank_check.targets_for(matrix) and counted.size == result.rank
+  claim if succeeds {
+    every rows in result.dependencies { cancel_out(matrix, rows) }
   }
 
-  claim result.available == matrix.row_count() - result.rank
+  claim if succeeds { are_independent(result.dependencies) }
+  claim if succeeds { result.dependencies.size == min(wanted, result.available) }
+
+  // The rank is one that passed its check, on the original matrix and its own targets.
+  claim if succeeds {
+    any rank_check.passes(checked, given, counted, _) returned true {
+      checked == matrix and given == rank_check.targets_for(matrix) and counted.size == result.rank
+    }
+  }
+
+  claim if succeeds { result.available == matrix.row_count() - result.rank }
 
   targets = rank_check.targets_for(matrix)
   found = eliminate(matrix, targets, table_width, wanted, on_pruned)
@@ -76,12 +82,12 @@ pub fn solve(
   Solution { rank, available, dependencies: found.dependencies }
 }
 
-fn eliminate(
+fn eliminate<E>(
   matrix: Matrix,
   targets: [u64],
   table_width: TableWidth,
   wanted: Size,
-  on_pruned: fn(Core),
+  on_pruned: fn(Core) fails E,
 ) -> Elimination {
   match matrix {
     :packed(packed) => solve_packed(packed, targets, table_width, wanted, on_pruned)
@@ -92,12 +98,12 @@ fn eliminate(
   }
 }
 
-fn solve_packed(
+fn solve_packed<E>(
   matrix: BitMatrix,
   targets: [u64],
   table_width: TableWidth,
   wanted: Size,
-  on_pruned: fn(Core),
+  on_pruned: fn(Core) fails E,
 ) -> Elimination {
   pruned = pruning.prune(matrix)
   on_pruned(Core {
@@ -127,12 +133,12 @@ fn solve_packed(
 }
 
 // This is for a matrix that pruning would leave as it is.
-fn solve_unpruned(
+fn solve_unpruned<E>(
   matrix: CoinMatrix,
   targets: [u64],
   table_width: TableWidth,
   wanted: Size,
-  on_pruned: fn(Core),
+  on_pruned: fn(Core) fails E,
 ) -> Elimination {
   (row_count, column_count) = (matrix.row_count(), matrix.column_count)
   on_pruned(Core { row_count, column_count, pruned_rows: 0, round_count: 0 })

@@ -13,6 +13,13 @@ test "a matrix that's pruned to nothing has full rank" {
   expect solution.rank == 3 and solution.dependencies.is_empty()
 }
 
+type Stop {}
+
+test "a failure to report the pruning is passed on" {
+  matrix = each(Matrix.packed(drawn("110 011 001")), :tossed(CoinMatrix(each(2, 40), 4, 1)))
+  expect solve(matrix, 8, 64, _ => { fail Stop {} }) fails Stop {}
+}
+
 fn expect_agreement(matrix: Matrix) {
   solution = solve(matrix, 8, matrix.row_count(), _ => {})
   expect solution.rank == model_rank(matrix)

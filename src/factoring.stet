@@ -48,14 +48,18 @@ pub spec fn are_rising(factors: [Factor]) -> Bool {
   every at in 1..factors.size { factors[at - 1].base.value() < factors[at].base.value() }
 }
 
-pub fn factor(number: Natural, settings: Settings, tell: fn(Stage)) -> Factorization {
+// If `tell` fails, the work stops there.
+pub fn factor<E>(number: Natural, settings: Settings, tell: fn(Stage) fails E) -> Factorization {
   require not number.is_zero()
-  claim factorization.product(result.factors) == number.value() and result.number == number
-  claim every found in result.factors {
-    is_honest(found.base, found.standing, settings.sieve_digits)
+  claim if succeeds {
+    factorization.product(result.factors) == number.value() and result.number == number
   }
 
-  claim are_rising(result.factors)
+  claim if succeeds {
+    every found in result.factors { is_honest(found.base, found.standing, settings.sieve_digits) }
+  }
+
+  claim if succeeds { are_rising(result.factors) }
 
   (small_factors, rest) = trial_divide(number, trial_divisors)
   tell(:trial_division(trial_limit, small_factors))
@@ -109,8 +113,10 @@ fn trial_divide(number: Natural, divisors: TrialDivisors) -> (List<Factor>, Natu
 }
 
 // The piece has no factor below the trial limit.
-fn examine(piece: Natural, settings: Settings, tell: fn(Stage)) -> Outcome {
-  claim if result is :settled(standing) { is_honest(piece, standing, settings.sieve_digits) }
+fn examine<E>(piece: Natural, settings: Settings, tell: fn(Stage) fails E) -> Outcome {
+  claim if succeeds and result is :settled(standing) {
+    is_honest(piece, standing, settings.sieve_digits)
+  }
 
   tell(:piece(piece))
 

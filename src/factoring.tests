@@ -38,6 +38,30 @@ test "a piece is sieved up to the limit on its digits, and no further" {
     == Factor { base: number("4295229443"), exponent: 2, standing: :unsplit }
 }
 
+type Stop {}
+
+// These meet a power, a sieve that reports progress, a lucky divisor and a piece that's too long.
+test "nothing more is told once telling of a stage fails" {
+  value = each(
+    number("18446743979220271189").to_power(2),
+    number("853973422267569663238536474907"),
+    Natural(65_537).times(Natural(10).to_power(60).plus(Natural(7))),
+    Natural(65_537).to_power(17).times_word(65_539),
+  )
+
+  var all = List<Stage>()
+  _ = factor(value, Settings {}, stage => all.push(stage))
+  for count in 1..=all.size {
+    var told = List<Stage>()
+    expect factor(value, Settings {}, stage => {
+      told.push(stage)
+      if told.size == count { fail Stop {} }
+    }) fails Stop {}
+
+    expect told == all[..count]
+  }
+}
+
 // Divides by every number in turn.
 fn plain_factors(value: u64) -> List<u64> {
   var factors = List<u64>(), rest = value, divisor: u64 = 2

@@ -33,7 +33,7 @@ type Gatherer { sieve: Sieve, chooser: Chooser, pool: Pool, polynomial_count: In
 
 // Returns a divisor other than 1 and the number. The number has to be odd and have two different
 // prime factors, since no congruence splits a prime or its powers.
-pub fn find_divisor(number: Natural, settings: Settings, tell: fn(Stage)) -> Natural {
+pub fn find_divisor<E>(number: Natural, settings: Settings, tell: fn(Stage) fails E) -> Natural {
   chosen = parameters.for_bits(number.bit_width())
   base = FactorBase(number, chosen.base_size) catch LuckyDivisor(lucky) {
     tell(:lucky_divisor(lucky.prime))
@@ -77,7 +77,7 @@ fn summary(sieve: Sieve) -> BaseSummary {
   }
 }
 
-fn Gatherer.gather(edit self, wanted: Int, tell: fn(Stage)) {
+fn Gatherer.gather<E>(edit self, wanted: Int, tell: fn(Stage) fails E) {
   require @pool.relation_count() < wanted
 
   var reported = 0, batch_size = batch_step
@@ -114,12 +114,12 @@ fn Gatherer.progress(self, wanted: Int) -> Progress {
   }
 }
 
-fn try_dependencies(
+fn try_dependencies<E>(
   number: Natural,
   relations: [Relation],
   primes: [u32],
   settings: Settings,
-  tell: fn(Stage),
+  tell: fn(Stage) fails E,
 ) -> Natural? {
   matrix = Matrix.packed(squares.parity_matrix(relations, primes))
   tell(:matrix(matrix.summary()))

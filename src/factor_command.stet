@@ -24,9 +24,10 @@ const unsplit_exit_code: u8 = 1
 pub fn run(digits: Str, options: Options) -> u8 {
   spec given = value_of_digits(digits, 10)
 
-  // Every positive number is taken. The last thing printed is factors that multiply back to it,
-  // with the labels that they've earned. The exit code is 1 if one is unsplit, and otherwise 0.
-  claim if is_numeral(digits) and given > 0 {
+  // Every positive number is taken. Unless output is lost, the last thing printed is factors that
+  // multiply back to it, with the labels that they've earned. The exit code is then 1 if one is
+  // unsplit, and otherwise 0.
+  claim if succeeds and is_numeral(digits) and given > 0 {
     any factoring.factor(_, _, _) returned found {
       (last Console.print(printed) returned _ and answer.states(printed, given, found.factors))
         and factorization.product(found.factors) == given

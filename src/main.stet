@@ -1,4 +1,5 @@
 import cli
+import io
 import ./factor_command
 import ./matrix_command
 import ./output
@@ -12,11 +13,19 @@ type Command =
 
 Command is cli.Cli
 
+const lost_output_exit_code: u8 = 101
+
 fn main() -> u8 {
   // Nothing that's printed waits in a buffer while the work goes on.
   claim never uses Console except [output.show, cli.read, cli.report]
 
   command = cli.read<Command>("qsieve") catch e { return cli.report(e) }
+  run(command) catch output.Lost(lost) {
+    io.report(lost_output_exit_code, "qsieve: the report couldn't be written: {lost.reason}")
+  }
+}
+
+fn run(command: Command) -> u8 {
   match command {
     :factor(number, options) => factor_command.run(number, options)
     :matrix(size, options) => matrix_command.run(size, options)

@@ -1,5 +1,6 @@
 // These tests run the real main on a simulated machine, where computing takes no time.
 import big
+import system { FakeEnv, FakeLog, FakeStdout }
 import server/scenarios { CommandResult, run_command }
 
 fn with_tool(scene: fn()) { scenarios.run(main, autostart: false, scene) }
@@ -321,4 +322,29 @@ test "a bad command line is refused" with scenarios {
     outcome = run_command(arguments)
     expect outcome.exit_code == 2 and outcome.stdout == "" and outcome.stderr != ""
   })
+}
+
+test "a run stops at whichever line is the first to be lost, and says so once"
+    with Stdout, Console = FakeStdout.new(), Env = FakeEnv.new(), Log = FakeLog.new() {
+  command = each(
+    "factor 103082360856",
+    "factor 4295229443 --verbose",
+    "factor 4295229443 --sieve-digits 9",
+    "factor 4295229443 --sieve-digits 9 --quiet",
+    "matrix 100",
+    "matrix 8 --weight 3 --verbose --no-plain",
+  )
+
+  Env.arguments = command.words().map(word => "{word}")
+  expect main() <= 1 and Log.lines.is_empty()
+
+  // The same run again, on a disk that's full after some of those prints.
+  whole = Console.print.calls.map(call => call.args.t)
+  kept = each(0..whole.size)
+  for _ in 0..kept { Stdout.flush.answer_next(:done) }
+  Stdout.flush.answer_next(:failed(:full))
+
+  expect main() == 101
+  expect Console.print.calls.map(call => call.args.t) == whole + whole[..kept + 1]
+  expect Log.lines == ["qsieve: the report couldn't be written: the disk is full"]
 }

@@ -36,7 +36,7 @@ pub fn run(size: Side, options: Options) -> u8 {
   claim if size > 100_000 and not options.huge {
     run_trial never called and output.show never called and cli.report called
   } else {
-    run_trial(size, options) returned _ and result == 0
+    run_trial(size, options) called and if succeeds { run_trial never failed and result == 0 }
   }
 
   if size > max_ordinary_size and not options.huge { return refuse_huge() }
@@ -53,10 +53,12 @@ fn refuse_huge() -> u8 {
 fn run_trial(size: Side, options: Options) {
   proved require size <= 100_000 or options.huge
 
-  // Unless it's told not to compare them, a trial only ends once both methods have found the same
-  // rank in the same matrix.
-  claim options.no_plain or any dependencies.solve(solved, _, _, _) returned fast {
-    any plain_elimination.rank(ranked) returned plain { ranked == solved and plain == fast.rank }
+  // Unless it's told not to compare them, a trial only finishes once both methods have found the
+  // same rank in the same matrix.
+  claim if succeeds and not options.no_plain {
+    any dependencies.solve(solved, _, _, _) returned fast {
+      any plain_elimination.rank(ranked) returned plain { ranked == solved and plain == fast.rank }
+    }
   }
 
   output.show("Matrix trial with seed {options.seed}")

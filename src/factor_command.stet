@@ -38,6 +38,10 @@ pub fn run(digits: Str, options: Options) -> u8 {
     }
   }
 
+  // It only fails if a line is lost, and only succeeds if its last line was written.
+  claim if fails { output.show failed _ }
+  claim if succeeds and is_numeral(digits) and given > 0 { last output.show returned _ }
+
   // Nothing else gets an answer.
   claim if not (is_numeral(digits) and given > 0) { factoring.factor never called }
 

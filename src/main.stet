@@ -19,6 +19,10 @@ fn main() -> u8 {
   // Nothing that's printed waits in a buffer while the work goes on.
   claim never uses Console except [output.show, cli.read, cli.report]
 
+  // A line that's lost is the last to be shown. That's said once, and the exit code is 101.
+  claim before output.show(_) { output.show never failed }
+  claim if run failed _ { result == 101 and io.report.calls.size == 1 }
+
   command = cli.read<Command>("qsieve") catch e { return cli.report(e) }
   run(command) catch output.Lost(lost) {
     io.report(lost_output_exit_code, "qsieve: the report couldn't be written: {lost.reason}")

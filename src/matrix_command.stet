@@ -39,6 +39,9 @@ pub fn run(size: Side, options: Options) -> u8 {
     run_trial(size, options) called and if succeeds { run_trial never failed and result == 0 }
   }
 
+  // It fails just when a line is lost.
+  claim fails == (output.show failed _)
+
   if size > max_ordinary_size and not options.huge { return refuse_huge() }
 
   run_trial(size, options)

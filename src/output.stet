@@ -10,6 +10,7 @@ pub data Lost { reason: FsError }
 pub fn show(text: Str) {
   claim last Console.print(printed) returned _ and printed == text
   claim after Console.print(_) returned _ { Stdout.flush called }
+  claim succeeds == (last Stdout.flush returned :done)
 
   Console.print(text)
   if Stdout.flush() is :failed(reason) { fail Lost { reason } }

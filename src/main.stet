@@ -21,7 +21,9 @@ fn main() -> u8 {
 
   // A line that's lost is the last to be shown. That's said once, and the exit code is 101.
   claim before output.show(_) { output.show never failed }
-  claim if run failed _ { result == 101 and io.report.calls.size == 1 }
+  claim if (factor_command.run failed _) or (matrix_command.run failed _) {
+    result == 101 and io.report.calls.size == 1
+  }
 
   command = cli.read<Command>("qsieve") catch e { return cli.report(e) }
   run(command) catch output.Lost(lost) {

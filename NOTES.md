@@ -20,14 +20,30 @@ None.
 7. Each stage is shown as it finishes, even in a pipe or a file, so a kill loses none.
 8. No trial of more than 100,000 rows starts unless I said `--huge`.
 9. A run that exits with 0 or 1 has written the whole of its report.
+10. No two listed factors have a common divisor above 1, so an unsplit piece never hides another
+    copy of a listed prime.
 
 ## Other rules that a user would notice
 - The number is written in decimal digits alone, and may have zeros in front. 0 is refused, and 1 is
   reported as having no prime factors.
 - The factors are listed in rising order, each once, with an exponent if it's repeated.
 - Each piece is tested for being a perfect power first. One that is gets no prime test.
-- Only trial division and the sieve look for factors, so 65537^17 * 65539, with 87 digits, is
-  unsplit by default. The sieve never gives up on a piece that it has started.
+- A composite piece is searched, upward from short factors, before it's sieved or left unsplit. The
+  search stops when the piece splits. The sieve never gives up on a piece that it has started.
+- A piece that's too long to sieve is searched to `--search-digits`, which is 0 to 40. That finds a
+  prime of so many digits at least nine times in ten, and practically always one that's five digits
+  shorter, even when all the piece's factors are that short.
+- Without the option, such a piece is searched to 20 digits if it has up to 200. A longer one is
+  searched less deeply, so that a fruitless search takes seconds, even at 2,000 digits.
+- A piece that can be sieved gets only the search that the sieve's time justifies, which adds at
+  most a quarter from 60 to 80 digits. A `--search-digits` that's given caps that, and the default
+  of 20 doesn't.
+- With `--search-digits 0` there's no search, and no "Search" line.
+- Each part of a split is a piece in its own right, whose own length sets its depth. Its search
+  carries on from where its parent's stopped.
+- A search shows each depth that it finishes, the tenths of a long one, and each find with what's
+  needed to repeat it. Before a piece is left unsplit it says how deep it went, and never that
+  there's no such factor. Its effort never depends on the clock.
 - A run stops at the first line that can't be written, begins no further stage, says so once on
   standard error, and exits with 101.
 - The same command prints the same thing on any number of cores, apart from the times.

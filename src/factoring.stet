@@ -83,7 +83,7 @@ pub fn factor<E>(number: Natural, settings: Settings, tell: fn(Stage) fails E) -
     }
   }
 
-  Factorization.checked(number, factors) else panic("the factors don't multiply back")
+  Factorization.checked(number, factors) else panic("the factors overlap or don't multiply back")
 }
 
 // Returns the prime factors below the limit, and what's left of the number.

@@ -1,5 +1,7 @@
 // The answer: a number, and labelled factors that multiply back to it.
-import ./natural { Natural }
+part proofs/factorization
+
+import ./natural { Natural, divides }
 
 pub table Standing | label: Str {
   prime            | "prime"
@@ -14,13 +16,30 @@ pub type Factorization { pub readonly number: Natural, pub readonly factors: Lis
   claim product(@factors) == @number.value()
   // Each one counts toward that, so none is 1 or has an exponent of 0.
   claim every factor in @factors { factor.base.value() != 1 and factor.exponent > 0 }
+  // No two have a common divisor above 1, so none hides another copy of a listed prime.
+  claim are_coprime(@factors)
 
 pub spec fn product(factors: [Factor]) -> Int {
+  claim result >= 0
+
   last = factors.last() else return 1
   product(factors[..factors.size - 1]) * last.base.value().power(last.exponent)
 }
 
-// Returns none unless the factors multiply to the number, and each is needed.
+pub spec fn are_coprime(factors: [Factor]) -> Bool {
+  every later in 0..factors.size {
+    every earlier in 0..later { share_nothing(factors[earlier].base, factors[later].base) }
+  }
+}
+
+spec fn share_nothing(a: Natural, b: Natural) -> Bool {
+  every d: Natural {
+    if divides(d.value(), a.value()) and divides(d.value(), b.value()) { d.value() == 1 }
+  }
+}
+
+// Returns none unless the factors multiply to the number, each is needed, and no two share a
+// divisor.
 pub fn Factorization.checked(number: Natural, factors: List<Factor>) -> Factorization? {
   claim if result is some(found) { found.number == number and found.factors == factors }
 
@@ -29,6 +48,19 @@ pub fn Factorization.checked(number: Natural, factors: List<Factor>) -> Factoriz
   var total = Natural(1)
   for at, factor in factors {
     invariant total.value() == product(factors[..at])
+    invariant are_coprime(factors[..at])
+
+    // One gcd with the product so far stands for one with each factor in it.
+    if not total.gcd(factor.base).is_one() { return none }
+    prove every earlier in 0..at { share_nothing(factors[earlier].base, factor.base) } by {
+      prove every d: Natural {
+        if divides(d.value(), factors[earlier].base.value()) { divides(d.value(), total.value()) }
+      } by {
+        if divides(d.value(), factors[earlier].base.value()) {
+          divides_the_product(d.value(), factors[..at], earlier)
+        }
+      }
+    }
 
     total = total.times(factor.base.to_power(factor.exponent))
   }

@@ -13,3 +13,11 @@ test "a factor that leaves the product as it is isn't accepted" {
   idle = Factor { base: Natural(u64(base)), exponent, standing: :prime }
   expect Factorization.checked(Natural(1), [idle]) is none
 }
+
+test "factors that have a common divisor aren't accepted" {
+  bases: List<u64> = each([7, 7], [7, 77], [7, 11, 91], [15, 11, 35])
+  factors = bases.map(base => Factor { base: Natural(base), exponent: 1, standing: :unsplit })
+  var total = Natural(1)
+  for base in bases { total = total.times_word(base) }
+  expect Factorization.checked(total, factors) is none
+}

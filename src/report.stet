@@ -3,7 +3,7 @@ import ./bit_matrix
 import ./dependencies { Core, Solution }
 import ./natural { Natural }
 import ./relations { Relation }
-import ./stages { Attempt, BaseSummary, Progress, Stage }
+import ./stages { Attempt, BaseSummary, Effort, Find, Progress, Stage }
 
 const label_width = 16
 const time_width = 10
@@ -49,6 +49,9 @@ pub fn stage_text(stage: Stage, elapsed: Duration, is_verbose: Bool) -> Text? {
     :power_test(none) => time + line("Power test", "not a perfect power")
     :power_test(some(power)) => time + line("Power test", power_text(power.base, power.exponent))
     :prime_test(verdict) => time + line("Prime test", verdict.name.replace("_", " "))
+    :searching(effort, tenths) => time + depth_line(effort, "{10 * tenths}% of ", "")
+    :searched(effort) => time + depth_line(effort, "", " found nothing")
+    :search_find(find) => time + find_line(find)
     :too_long(limit) => time + line("Sieve", "skipped, since --sieve-digits is {limit}")
     :lucky_divisor(prime) => time + line("Factor base", "ran into the divisor {prime}")
     :factor_base(base) => time + base_line(base) + "\n" + time + polynomials_line(base)
@@ -64,6 +67,19 @@ pub fn stage_text(stage: Stage, elapsed: Duration, is_verbose: Bool) -> Text? {
     :split(a, b) => time + line("Split", "{a} * {b}")
   }
 }
+
+fn depth_line(effort: Effort, before: Str, after: Str) -> Text {
+  curves = "{effort.curve_count.with_noun("curve")} with {bounds(effort)}"
+  line("Search", "to {effort.digits} digits: {before}{curves}{after}")
+}
+
+fn find_line(find: Find) -> Text {
+  curve = "Suyama's sigma = {find.sigma}, {bounds(find.effort)}"
+  line("Search", "found {find.divisor} in stage {find.stage} of ECM, with {curve}")
+}
+
+// These have no commas, so that they can be pasted into another program.
+fn bounds(effort: Effort) -> Text { "B1 = {effort.b1} and B2 = {effort.b2}" }
 
 fn base_line(base: BaseSummary) -> Text {
   primes = "{base.prime_count.with_noun("prime")} up to {base.largest_prime.with_commas()}"

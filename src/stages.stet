@@ -13,6 +13,9 @@ pub type Stage =
   | piece(Natural)
   | power_test(Power?)
   | prime_test(Primality)
+  | searching(Effort, tenths: Int)
+  | searched(Effort)
+  | search_find(Find)
   | too_long(digit_limit: Int)
   | lucky_divisor(Int)
   | factor_base(BaseSummary)
@@ -23,6 +26,12 @@ pub type Stage =
   | solved(Solution)
   | attempt(Attempt)
   | split(Natural, Natural)
+
+// What a search spends on the depth of this many digits.
+pub data Effort { digits: Int, curve_count: Size, b1: Size, b2: Size }
+
+// The curve with this sigma found the divisor, in its first stage or its second.
+pub data Find { divisor: Natural, sigma: Int, stage: Int, effort: Effort }
 
 pub data BaseSummary {
   multiplier: Int,

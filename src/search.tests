@@ -1,0 +1,82 @@
+import ./numbers { number }
+import ./primality
+
+// These two primes are beyond any search here.
+fn hard() -> Natural { number("4767644479788524513103359497637924948383") }
+
+fn prime_below(start: u64) -> Natural {
+  var candidate = Natural((start - 2) | 1)
+  while not primality.passes(candidate) { candidate = candidate.minus(Natural(2)) }
+  candidate
+}
+
+fn searched(
+  edit position: Position,
+  piece: Natural,
+  limit: SearchDigits,
+  seed: Int,
+) -> List<Stage> {
+  var told = List<Stage>()
+  found = position.find_divisor(piece, limit, seed, stage => told.push(stage))
+  expect found == if told.last() is some(:search_find(find)) { find.divisor } else { none }
+  told
+}
+
+fn finished_depths(told: [Stage]) -> List<Int> {
+  told.filter_map(stage => if stage is :searched(effort) { effort.digits } else { none })
+}
+
+test "a fruitless search finishes each depth up to its limit, and a later one carries on" {
+  var position = Position.start()
+  expect searched(edit position, hard(), 4, 1) == []
+  expect finished_depths(searched(edit position, hard(), 7, 1)) == [5, 6, 7]
+  expect searched(edit position, hard(), 6, 1) == []
+  expect finished_depths(searched(edit position, hard(), 9, 1)) == [8, 9]
+}
+
+test "a product of two primes that are five digits short of the limit is split" {
+  (top, limit) = each((u64(65_540), 5), (u64(99_999), 10), (u64(9_999_999), 12))
+  p = prime_below(top + 1)
+  q = prime_below(p.limb(0))
+  var position = Position.start()
+  divisor = position.find_divisor(p.times(q), limit, each(-1..9), _ => {})
+  expect divisor == p or divisor == q
+}
+
+test "a part gets the finds of its parent's last batch, with no more curves" {
+  var rest = hard().times_word(65_537 * 65_539).times_word(65_543 * 65_551)
+  var position = Position.start()
+  while rest != hard() {
+    rest = rest.quotient(position.find_divisor(rest, 5, 1, _ => {}) else panic("no find"))
+    expect position.depth == 5 and position.curves_done == 32
+  }
+}
+
+test "the curve that's told finds the divisor again, and the seed picks it" {
+  piece = hard().times_word(1_000_000_007)
+  var sigmas = Set<Int>()
+  for seed in 1..=3 {
+    var position = Position.start()
+    some(:search_find(find)) = searched(edit position, piece, 14, seed).last() else panic("no find")
+    (modulus, plan) = (Modulus(piece), Plan(find.effort.b1))
+    var again = Curves(modulus, List<Sigma>.filled(lane_count, find.sigma))
+    for step in 0..step_count { again.take_step(modulus, plan, step) }
+    expect again.divisors(modulus, find.stage)[0] == Natural(1_000_000_007)
+    expect find.divisor == Natural(1_000_000_007) and find.effort.b2 == plan.b2()
+    sigmas.add(find.sigma)
+  }
+
+  expect sigmas.size == 3
+}
+
+test "each depth's curves fill their lanes, and no two are the same" {
+  var sigmas = List<Int>()
+  for depth in depths.min_depth..=25 {
+    for curve in 0..depths.effort(depth).0 { sigmas.push(sigma_for(1, depth, curve)) }
+  }
+
+  expect Set.of(sigmas).size == sigmas.size
+  expect every depth in depths.min_depth..=depths.max_depth {
+    depths.effort(depth).0 % batch_step == 0
+  }
+}

@@ -1,4 +1,4 @@
-// Whole roots, and the test for a perfect power.
+// Whole roots, the test for a perfect power, and products of powers.
 import ./natural { Natural }
 import ./small_primes
 
@@ -43,4 +43,24 @@ pub fn perfect_power(number: Natural, min_base_bits: Size) -> Power? {
   }
 
   none
+}
+
+// Rewrites a product of powers so that no two bases have a common divisor, and none is 1.
+pub fn coprime(powers: [Power]) -> List<Power> {
+  var done = List<Power>(), waiting = powers.reversed()
+  while waiting.pop() is some(next) {
+    if next.base.is_one() { continue }
+    at = done.find_where(other => not other.base.gcd(next.base).is_one()) else {
+      done.push(next)
+      continue
+    }
+
+    other = done.remove(at)
+    common = other.base.gcd(next.base)
+    waiting.push(Power { base: other.base.quotient(common), exponent: other.exponent })
+    waiting.push(Power { base: next.base.quotient(common), exponent: next.exponent })
+    waiting.push(Power { base: common, exponent: other.exponent + next.exponent })
+  }
+
+  done
 }

@@ -26,3 +26,24 @@ test "the perfect powers below 130" {
   found = List.filled_by(130, n => u64(n)).filter(n => perfect_power(Natural(n), 1) is not none)
   expect found == [4, 8, 9, 16, 25, 27, 32, 36, 49, 64, 81, 100, 121, 125, 128]
 }
+
+fn power_of(base: u64, exponent: Size) -> Power { Power { base: Natural(base), exponent } }
+
+fn product(powers: [Power]) -> Natural {
+  var total = Natural(1)
+  for power in powers { total = total.times(power.base.to_power(power.exponent)) }
+  total
+}
+
+expect coprime([power_of(35, 1), power_of(6, 2)]) == [power_of(35, 1), power_of(6, 2)]
+expect coprime([power_of(3 * 1024, 1), power_of(2, 1)]) == [power_of(2, 11), power_of(3, 1)]
+
+test "coprime powers have the same product, and no common divisor" (drawn: List<(u16, u8)>) {
+  given = drawn.first_items(5).map(((base, times)) => power_of(u64(base) + 1, Int(times % 3) + 1))
+  found = coprime(given)
+  expect product(found) == product(given)
+  for at, power in found {
+    expect not power.base.is_one()
+    expect found[..at].all(other => other.base.gcd(power.base).is_one())
+  }
+}

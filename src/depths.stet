@@ -12,7 +12,7 @@ const default_digits = 20
 const max_default_length = 200
 
 // This much work takes about two seconds on README's machine.
-const long_work = 150_000_000_000
+const long_work = 100_000_000_000
 
 // Gives a depth's count of curves, and their B1. Together with the rows above it, each row expects
 // three finds of a prime near 10^depth, so it misses one in twenty. That's by Dickman's function,
@@ -69,7 +69,7 @@ pub fn limit(length: Size, can_sieve: Bool, given: SearchDigits?) -> SearchDigit
 }
 
 // This takes about a tenth of the sieve's time, by timing from 60 digits to 100.
-fn before_sieving(length: Size) -> Depth { ((3 * length - 82) / 8).clamp(min_depth, max_depth) }
+fn before_sieving(length: Size) -> Depth { ((3 * length - 85) / 8).clamp(min_depth, max_depth) }
 
 // A longer piece gets no more work than one of `max_default_length` digits.
 fn default_for(length: Size) -> Depth {

@@ -10,7 +10,7 @@ test "the default is 20 up to 200 digits, and then falls" {
 }
 
 test "a piece that can be sieved gets a search that grows with it, up to what's asked" {
-  (length, digits) = each((10, 5), (40, 5), (60, 12), (70, 16), (80, 19), (100, 27))
+  (length, digits) = each((10, 5), (40, 5), (60, 11), (70, 15), (80, 19), (100, 26))
   expect limit(length, true, none) == digits
   expect limit(length, true, 40) == digits
   expect limit(length, true, 4) == 4

@@ -1,6 +1,7 @@
 // qsieve factor: takes a number apart, and prints each stage as it finishes.
 import cli
 import ./answer
+import ./depths { SearchDigits }
 import ./factoring { SieveDigits, default_sieve_digits }
 import ./factorization
 import ./natural { Natural, is_numeral }
@@ -11,8 +12,10 @@ import ./tiles { TableWidth, default_table_width }
 
 pub data Options {
   sieve_digits: SieveDigits = default_sieve_digits,  // leave a longer composite unsplit
+  // search for factors this long: 20 by default, less above 200 digits, and 0 for no search
+  search_digits: SearchDigits?,
   table_width: TableWidth = default_table_width,  // how many columns one table lookup clears
-  seed: Int = 1,  // which polynomials to sieve
+  seed: Int = 1,  // which curves to search with, and which polynomials to sieve
   quiet: Bool,  // print only the factors
   verbose: Bool,  // list the relations, and those in each dependency that's tried
 } where not (quiet and verbose), "--quiet and --verbose can't be used together"
@@ -50,6 +53,8 @@ pub fn run(digits: Str, options: Options) -> u8 {
 
   settings = factoring.Settings {
     sieve_digits: options.sieve_digits,
+    search_digits: options.search_digits,
+    search_seed: options.seed,
     sieve: quadratic_sieve.Settings { table_width: options.table_width, seed: options.seed },
   }
 

@@ -1,10 +1,12 @@
 // Takes a number apart, one piece at a time.
+import ./depths { SearchDigits }
 import ./factorization { Factor, Factorization, Standing }
 import ./natural { Natural }
 import ./parameters
 import ./powers { Power }
 import ./primality
 import ./quadratic_sieve
+import ./search { Position }
 import ./small_primes
 import ./stages { Stage }
 
@@ -24,11 +26,17 @@ pub type SieveDigits = Int where 0 <= it <= parameters.max_digits
 
 pub const default_sieve_digits = 80
 
-// A composite piece with more than `sieve_digits` digits is left unsplit.
+// A composite piece with more than `sieve_digits` digits is left unsplit, unless the search splits
+// it. Without `search_digits`, a piece's length sets how deep that goes.
 pub data Settings {
   sieve_digits: SieveDigits = default_sieve_digits,
+  search_digits: SearchDigits? = none,
+  search_seed: Int = 1,
   sieve: quadratic_sieve.Settings = quadratic_sieve.Settings {},
 }
+
+// A part of the number, and how far it has been searched.
+type Piece { base: Natural, exponent: Size, position: Position }
 
 // A piece is either finished with, or broken into smaller ones.
 type Outcome = settled(Standing) | broken(List<Power>)
@@ -64,8 +72,11 @@ pub fn factor<E>(number: Natural, settings: Settings, tell: fn(Stage) fails E) -
   (small_factors, rest) = trial_divide(number, trial_divisors)
   tell(:trial_division(trial_limit, small_factors))
 
-  var factors = small_factors, pieces = List<Power>()
-  if not rest.is_one() { pieces.push(Power { base: rest, exponent: 1 }) }
+  var factors = small_factors, pieces = List<Piece>()
+  if not rest.is_one() {
+    pieces.push(Piece { base: rest, exponent: 1, position: Position.start() })
+  }
+
   while pieces.pop() is some(piece) {
     invariant every found in factors {
       is_honest(found.base, found.standing, settings.sieve_digits)
@@ -73,12 +84,13 @@ pub fn factor<E>(number: Natural, settings: Settings, tell: fn(Stage) fails E) -
 
     invariant are_rising(factors)
 
-    match examine(piece.base, settings, tell) {
+    var position = copy piece.position
+    match examine(piece.base, edit position, settings, tell) {
       :settled(standing) => {
         add_factor(edit factors, Factor { base: piece.base, exponent: piece.exponent, standing })
       }
       :broken(parts) => for part in parts {
-        pieces.push(Power { base: part.base, exponent: part.exponent * piece.exponent })
+        pieces.push(Piece { base: part.base, exponent: part.exponent * piece.exponent, position })
       }
     }
   }
@@ -113,7 +125,12 @@ fn trial_divide(number: Natural, divisors: TrialDivisors) -> (List<Factor>, Natu
 }
 
 // The piece has no factor below the trial limit.
-fn examine<E>(piece: Natural, settings: Settings, tell: fn(Stage) fails E) -> Outcome {
+fn examine<E>(
+  piece: Natural,
+  edit position: Position,
+  settings: Settings,
+  tell: fn(Stage) fails E,
+) -> Outcome {
   claim if succeeds and result is :settled(standing) {
     is_honest(piece, standing, settings.sieve_digits)
   }
@@ -133,15 +150,30 @@ fn examine<E>(piece: Natural, settings: Settings, tell: fn(Stage) fails E) -> Ou
     :composite => {}
   }
 
-  if piece.decimal().size > settings.sieve_digits {
+  length = piece.decimal().size
+  can_sieve = length <= settings.sieve_digits
+  depth = depths.limit(length, can_sieve, settings.search_digits)
+  if position.find_divisor(piece, depth, settings.search_seed, tell) is some(divisor) {
+    // A part may end up unsplit, so it can't be left with a copy of another part's prime.
+    halves = split(piece, divisor, tell)
+    parts = powers.coprime(halves)
+    if parts != halves { tell(:regrouped(parts)) }
+    return :broken(parts)
+  }
+
+  if not can_sieve {
+    if depth > 0 { tell(:search_ended(depth)) }
     tell(:too_long(settings.sieve_digits))
     return :settled(:unsplit)
   }
 
-  divisor = quadratic_sieve.find_divisor(piece, settings.sieve, tell)
+  :broken(split(piece, quadratic_sieve.find_divisor(piece, settings.sieve, tell), tell))
+}
+
+fn split<E>(piece: Natural, divisor: Natural, tell: fn(Stage) fails E) -> List<Power> {
   cofactor = piece.quotient(divisor)
   tell(:split(divisor, cofactor))
-  :broken([Power { base: cofactor, exponent: 1 }, Power { base: divisor, exponent: 1 }])
+  [Power { base: cofactor, exponent: 1 }, Power { base: divisor, exponent: 1 }]
 }
 
 fn add_factor(edit factors: List<Factor>, take factor: Factor) {

@@ -1,7 +1,10 @@
 import ./numbers { number }
 
+const no_search: Settings = Settings { search_digits: 0 }
+
 fn described(value: Natural) -> Text {
   found = factor(value, Settings {}, _ => {})
+  expect factor(value, no_search, _ => {}).factors == found.factors
   found.factors.map(each => "{each.base}^{each.exponent} {each.standing.name}").join(", ")
 }
 
@@ -33,14 +36,43 @@ test "a prime that turns up in several pieces is listed once" {
 
 test "a piece is sieved up to the limit on its digits, and no further" {
   value = number("4295229443").to_power(2).times_word(3)
-  expect factor(value, Settings { sieve_digits: 10 }, _ => {}).is_complete()
-  expect factor(value, Settings { sieve_digits: 9 }, _ => {}).factors[1]
+  expect factor(value, Settings { ..no_search, sieve_digits: 10 }, _ => {}).is_complete()
+  expect factor(value, Settings { ..no_search, sieve_digits: 9 }, _ => {}).factors[1]
     == Factor { base: number("4295229443"), exponent: 2, standing: :unsplit }
+}
+
+// Neither of its primes is short enough for a search here.
+fn hard() -> Natural { number("853973422267569663238536474907") }
+
+test "an unsplit piece hides no copy of a prime that the search found" (seed: Int, times: [u8; 4]) {
+  bases = [Natural(65_537), Natural(65_539), Natural(99_991), hard()]
+  var value = Natural(1), expected = List<Factor>()
+  for at, base in bases {
+    exponent = Int(times[at] % 4) + 1
+    value = value.times(base.to_power(exponent))
+    expected.push(Factor { base, exponent, standing: if at == 3 { :unsplit } else { :prime } })
+  }
+
+  settings = Settings { sieve_digits: 0, search_digits: 5, search_seed: seed }
+  expect factor(value, settings, _ => {}).factors == expected
+}
+
+test "a part's search carries on from its parent's, and it's sieved once it's short enough" {
+  value = hard().times_word(1_000_003).times_word(10_000_019).times_word(100_000_007)
+  var depths_done = List<Int>(), sieve_count = 0
+  found = factor(value, Settings { sieve_digits: 30, search_digits: 13 }, stage => {
+    if stage is :searched(effort) { depths_done.push(effort.digits) }
+    if stage is :factor_base(_) { sieve_count += 1 }
+  })
+
+  expect found.is_complete() and found.factors.size == 5 and sieve_count == 1
+  expect depths_done.size > 0 and depths_done == List.filled_by(depths_done.size, at => 5 + at)
 }
 
 type Stop {}
 
 // These meet a power, a sieve that reports progress, a lucky divisor and a piece that's too long.
+// The search splits the last two, and goes through its depths on the others.
 test "nothing more is told once telling of a stage fails" {
   value = each(
     number("18446743979220271189").to_power(2),
@@ -49,11 +81,12 @@ test "nothing more is told once telling of a stage fails" {
     Natural(65_537).to_power(17).times_word(65_539),
   )
 
+  settings = each(no_search, Settings { sieve_digits: 0, search_digits: 6 })
   var all = List<Stage>()
-  _ = factor(value, Settings {}, stage => all.push(stage))
+  _ = factor(value, settings, stage => all.push(stage))
   for count in 1..=all.size {
     var told = List<Stage>()
-    expect factor(value, Settings {}, stage => {
+    expect factor(value, settings, stage => {
       told.push(stage)
       if told.size == count { fail Stop {} }
     }) fails Stop {}
@@ -79,9 +112,11 @@ fn plain_factors(value: u64) -> List<u64> {
 }
 
 fn expect_plain_factors(value: u64, expected: [u64]) {
-  found = factor(Natural(value), Settings {}, _ => {}).factors
-  expect found.flat_map(each => List.filled(each.exponent, each.base.limb(0))) == expected
-  expect found.all(each => each.standing is :prime)
+  for settings in [no_search, Settings {}, Settings { sieve_digits: 0 }] {
+    found = factor(Natural(value), settings, _ => {}).factors
+    expect found.flat_map(each => List.filled(each.exponent, each.base.limb(0))) == expected
+    expect found.all(each => each.standing is :prime)
+  }
 }
 
 test "it agrees with dividing by every number" (below: u32) {

@@ -43,7 +43,7 @@ test "a power gets no prime test, and its base gets both tests" with scenarios {
 
 test "a sieved number shows every stage" with scenarios {
   with_tool(() => {
-    expect run_command("factor 18446743979220271189").stdout == """
+    expect run_command("factor 18446743979220271189 --search-digits 0").stdout == """
       Factoring 18446743979220271189 (20 digits)
          0.000 s  Trial division  by the primes below 65,536 found no factor
 
@@ -118,7 +118,7 @@ fn is_congruent(a: big.Integer, b: big.Integer, modulus: big.Integer) -> Bool {
 test "every printed relation is true, and each dependency's exponents are even" with scenarios {
   digits = each("4295229443", "18446743979220271189", "853973422267569663238536474907")
   with_tool(() => {
-    output = run_command("factor {digits} --verbose --seed {each(1, 2)}").stdout
+    output = run_command("factor {digits} --verbose --search-digits 0 --seed {each(1, 2)}").stdout
     lines = output.lines().map(line => line.trim())
     relations = lines.filter_map(line => line.strip_prefix("relation ")).map(read_relation)
     for relation in relations {
@@ -161,7 +161,7 @@ test "a quiet run prints only the factors, with their labels" with scenarios {
 
 test "an unsplit piece is labelled, and sets the exit code" with scenarios {
   with_tool(() => {
-    expect run_command("factor -q 4295229443 --sieve-digits 9") == CommandResult {
+    expect run_command("factor -q 4295229443 --sieve-digits 9 --search-digits 0") == CommandResult {
       exit_code: 1,
       stdout: "4295229443 =\n    4295229443  (composite, unsplit)\n",
     }
@@ -195,10 +195,11 @@ test "powers of nearly ten thousand digits are factored" with scenarios {
   })
 }
 
-test "a long piece that's nearly a power is unsplit, after both tests" with scenarios {
+test "a long piece that's nearly a power is unsplit with no search, after both tests"
+    with scenarios {
   digits = product(Map.of_pairs([(65_537, 17), (65_539, 1)]))
   with_tool(() => {
-    expect run_command("factor -q {digits}")
+    expect run_command("factor -q {digits} --search-digits 0")
       == CommandResult { exit_code: 1, stdout: "{digits} =\n    {digits}  (composite, unsplit)\n" }
 
     expect run_command("factor {digits}").stdout.contains("""
@@ -212,12 +213,87 @@ test "a long piece that's nearly a power is unsplit, after both tests" with scen
 
 test "it says why a piece wasn't sieved" with scenarios {
   with_tool(() => {
-    too_long = run_command("factor 4295229443 --sieve-digits 9").stdout
+    too_long = run_command("factor 4295229443 --sieve-digits 9 --search-digits 0").stdout
     expect too_long.contains("Sieve           skipped, since --sieve-digits is 9\n")
 
     // This is 65537 * (10^60 + 7).
-    lucky = run_command("factor 65537{"0".repeat(54)}458759").stdout
+    lucky = run_command("factor 65537{"0".repeat(54)}458759 --search-digits 0").stdout
     expect lucky.contains("Factor base     ran into the divisor 65537\n")
+  })
+}
+
+test "a search shows each depth, its find, and how deep an unsplit piece went" with scenarios {
+  with_tool(() => {
+    outcome = run_command(
+      "factor 853973428245383619111524117576755324349 --sieve-digits 0 --search-digits 9"
+    )
+    expect outcome.exit_code == 1
+    expect outcome.stdout == """
+      Factoring 853973428245383619111524117576755324349 (39 digits)
+         0.000 s  Trial division  by the primes below 65,536 found no factor
+
+      Piece 853973428245383619111524117576755324349 (39 digits)
+         0.000 s  Power test      not a perfect power
+         0.000 s  Prime test      composite
+         0.000 s  Search          to 5 digits: 32 curves with B1 = 30 and B2 = 1815 found nothing
+         0.000 s  Search          to 6 digits: 32 curves with B1 = 30 and B2 = 1815 found nothing
+         0.000 s  Search          to 7 digits: 32 curves with B1 = 30 and B2 = 1815 found nothing
+         0.000 s  Search          to 8 digits: 32 curves with B1 = 30 and B2 = 1815 found nothing
+         0.000 s  Search          found 1000000007 in stage 2 of ECM, with Suyama's sigma = 2131790529, B1 = 80 and B2 = 4830
+         0.000 s  Split           1000000007 * 853973422267569663238536474907
+
+      Piece 1000000007 (10 digits)
+         0.000 s  Power test      not a perfect power
+         0.000 s  Prime test      prime
+
+      Piece 853973422267569663238536474907 (30 digits)
+         0.000 s  Power test      not a perfect power
+         0.000 s  Prime test      composite
+         0.000 s  Search          to 9 digits: 32 curves with B1 = 80 and B2 = 4830 found nothing
+         0.000 s  Search          stopped at 9 digits, and may have missed a factor
+         0.000 s  Sieve           skipped, since --sieve-digits is 0
+
+      853973428245383619111524117576755324349 =
+          1000000007                      (prime)
+        * 853973422267569663238536474907  (composite, unsplit)
+
+      """
+  })
+}
+
+test "a prime that's left in both parts of a split is gathered" with scenarios {
+  digits = product(Map.of_pairs([(65_537, 17), (65_539, 1)]))
+  with_tool(() => {
+    expect run_command("factor -q {digits}")
+      == CommandResult { stdout: "{digits} =\n    65537^17  (prime)\n  * 65539     (prime)\n" }
+
+    expect run_command("factor 2305863761863034697752089985446736677").stdout.contains("""
+      Split           1000006000009 * 2305849926742721592081853
+         0.000 s  Regrouped       1000003^3 * 2305843009213693951, since those two have a common divisor
+
+      """)
+  })
+}
+
+test "a search can be from 0 to 40 digits, and the help gives its default" with scenarios {
+  with_tool(() => {
+    expect run_command("factor 6 --search-digits {each(0, 40)}").exit_code == 0
+    outcome = run_command("factor 6 --search-digits {each("41", "-1", "2.5", "x", "")}")
+    expect outcome.exit_code == 2
+      and outcome.stdout == ""
+      and outcome.stderr.contains("--search-digits")
+
+    help = run_command("factor --help").stdout
+    expect help.lines()
+      .any(line => line.contains("--search-digits") and line.contains("20 by default"))
+  })
+}
+
+test "the seed picks another search" with scenarios {
+  with_tool(() => {
+    first = run_command("factor 4295229443").stdout
+    expect first.contains("ECM") and run_command("factor 4295229443 --seed 1").stdout == first
+    expect run_command("factor 4295229443 --seed 2").stdout != first
   })
 }
 
@@ -328,9 +404,11 @@ test "a run stops at whichever line is the first to be lost, and says so once"
     with Stdout, Console = FakeStdout.new(), Env = FakeEnv.new(), Log = FakeLog.new() {
   command = each(
     "factor 103082360856",
-    "factor 4295229443 --verbose",
-    "factor 4295229443 --sieve-digits 9",
-    "factor 4295229443 --sieve-digits 9 --quiet",
+    "factor 4295229443 --verbose --search-digits 0",
+    "factor 4295229443 --sieve-digits 9 --search-digits 0",
+    "factor 4295229443 --sieve-digits 9 --search-digits 0 --quiet",
+    "factor 4295229443",
+    "factor 853973422267569663238536474907 --sieve-digits 9 --search-digits 6",
     "matrix 100",
     "matrix 8 --weight 3 --verbose --no-plain",
   )

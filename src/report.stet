@@ -52,6 +52,9 @@ pub fn stage_text(stage: Stage, elapsed: Duration, is_verbose: Bool) -> Text? {
     :searching(effort, tenths) => time + depth_line(effort, "{10 * tenths}% of ", "")
     :searched(effort) => time + depth_line(effort, "", " found nothing")
     :search_find(find) => time + find_line(find)
+    :search_ended(digits) => {
+      time + line("Search", "stopped at {digits.with_noun("digit")}, and may have missed a factor")
+    }
     :too_long(limit) => time + line("Sieve", "skipped, since --sieve-digits is {limit}")
     :lucky_divisor(prime) => time + line("Factor base", "ran into the divisor {prime}")
     :factor_base(base) => time + base_line(base) + "\n" + time + polynomials_line(base)
@@ -65,6 +68,10 @@ pub fn stage_text(stage: Stage, elapsed: Duration, is_verbose: Bool) -> Text? {
     }
     :attempt(attempt) => time + attempt_lines(attempt, is_verbose)
     :split(a, b) => time + line("Split", "{a} * {b}")
+    :regrouped(parts) => {
+      powers = parts.map(part => power_text(part.base, part.exponent))
+      time + line("Regrouped", "{powers.join(" * ")}, since those two have a common divisor")
+    }
   }
 }
 

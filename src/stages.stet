@@ -16,6 +16,7 @@ pub type Stage =
   | searching(Effort, tenths: Int)
   | searched(Effort)
   | search_find(Find)
+  | search_ended(digits: Int)
   | too_long(digit_limit: Int)
   | lucky_divisor(Int)
   | factor_base(BaseSummary)
@@ -26,6 +27,7 @@ pub type Stage =
   | solved(Solution)
   | attempt(Attempt)
   | split(Natural, Natural)
+  | regrouped(List<Power>)
 
 // What a search spends on the depth of this many digits.
 pub data Effort { digits: Int, curve_count: Size, b1: Size, b2: Size }

@@ -1,5 +1,6 @@
 #!/bin/sh
-# Runs the built program on numbers of the size that it's meant for.
+# Runs the built program on numbers of the size that it's meant for. There's no search here, so
+# that each goes to the sieve.
 set -eu
 
 # Factors a number within a time limit, and compares the exit code and the factors with those given.
@@ -7,7 +8,7 @@ expect_factors() {
   seconds=$1 number=$2 expected_code=$3
   shift 3
   code=0
-  timeout "$seconds" "$PROGRAM" factor --quiet "$number" > out || code=$?
+  timeout "$seconds" "$PROGRAM" factor --quiet --search-digits 0 "$number" > out || code=$?
   [ "$code" = "$expected_code" ] || { echo "$number: the exit code was $code"; exit 1; }
   printf '%s\n' "$number =" "$@" > expected
   sed 's/^[ *]*//; s/  */ /g' out | diff expected -

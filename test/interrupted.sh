@@ -21,5 +21,5 @@ expect_shown_early() {
 }
 
 expect_shown_early Pruning 'Four Russians' matrix 80000 --table-width 1 --no-plain
-expect_shown_early Polynomials Matrix factor --sieve-digits 90 \
+expect_shown_early Polynomials Matrix factor --sieve-digits 90 --search-digits 0 \
   382706284159102255102121591646877019058659013722509385618724265253879697803008490790534677

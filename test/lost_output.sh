@@ -27,13 +27,18 @@ expect_ended 'a sieve' 101 "$lost: the disk is full"
 run 10 matrix 100000 > /dev/full
 expect_ended 'a trial' 101 "$lost: the disk is full"
 
-run 10 factor --quiet "$rsa" > /dev/full
+run 10 factor --quiet --search-digits 0 "$rsa" > /dev/full
 expect_ended 'an unsplit piece' 101 "$lost: the disk is full"
 
 # A file of 512 bytes fills up just before the sieve would start.
-(ulimit -f 1; run 30 factor --sieve-digits 100 "$rsa" > out)
+(ulimit -f 1; run 30 factor --sieve-digits 100 --search-digits 0 "$rsa" > out)
 expect_ended 'a file that fills' 101 "$lost: it's too large"
 grep -q 'Prime test' out
+
+# One of 1,024 bytes fills up during a search that would take hours.
+(ulimit -f 2; run 30 factor --search-digits 40 "$rsa" > out)
+expect_ended 'a search' 101 "$lost: it's too large"
+grep -q 'Search' out
 
 # This prints more than a pipe holds.
 run 30 matrix 2000 --verbose | head -n 1 > out

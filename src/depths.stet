@@ -85,9 +85,10 @@ fn default_for(length: Size) -> Depth {
 pub fn is_long(depth: Depth, length: Size) -> Bool { steps(depth) > long_work / step_work(length) }
 
 // A depth's time is in proportion to its steps, times the work of one on a piece of that length.
+// Setting up a curve's stages counts for about 30, which matters at the first depths.
 fn steps(depth: Depth) -> Int {
   (curve_count, b1) = effort(depth)
-  curve_count * b1
+  curve_count * (b1 + 30)
 }
 
 fn step_work(length: Size) -> Int { (length + 40) * (length + 40) }

@@ -21,4 +21,4 @@ test "each depth takes at least the effort of the last, and less than three time
   expect steps(depth) <= steps(depth + 1) < 3 * steps(depth)
 }
 
-expect not is_long(20, 100) and is_long(23, 100) and is_long(14, 2000)
+expect not is_long(20, 100) and is_long(23, 100) and is_long(14, 2000) and is_long(5, 10_000)

@@ -41,8 +41,8 @@ test "a piece is sieved up to the limit on its digits, and no further" {
     == Factor { base: number("4295229443"), exponent: 2, standing: :unsplit }
 }
 
-// Neither of its primes is short enough for a search here.
-fn hard() -> Natural { number("853973422267569663238536474907") }
+// Its two primes have 20 digits, which no seed's search finds at these depths.
+fn hard() -> Natural { number("4767644479788524513103359497637924948383") }
 
 test "an unsplit piece hides no copy of a prime that the search found" (seed: Int, times: [u8; 4]) {
   bases = [Natural(65_537), Natural(65_539), Natural(99_991), hard()]
@@ -60,7 +60,7 @@ test "an unsplit piece hides no copy of a prime that the search found" (seed: In
 test "a part's search carries on from its parent's, and it's sieved once it's short enough" {
   value = hard().times_word(1_000_003).times_word(10_000_019).times_word(100_000_007)
   var depths_done = List<Int>(), sieve_count = 0
-  found = factor(value, Settings { sieve_digits: 30, search_digits: 13 }, stage => {
+  found = factor(value, Settings { sieve_digits: 40, search_digits: 13 }, stage => {
     if stage is :searched(effort) { depths_done.push(effort.digits) }
     if stage is :factor_base(_) { sieve_count += 1 }
   })

@@ -48,6 +48,8 @@ pub fn Factorization.checked(number: Natural, factors: List<Factor>) -> Factoriz
   var total = Natural(1)
   for at, factor in factors {
     invariant total.value() == product(factors[..at])
+
+    // The prover finds this by itself, but it's what the step below is for.
     invariant are_coprime(factors[..at])
 
     // One gcd with the product so far stands for one with each factor in it.

@@ -1,7 +1,11 @@
 # Notes
 
 ## Open questions
-None.
+- Should a find be repeatable by every ECM program? Stage 2 tries composites as well as primes, so
+  a program that tries only primes needs a larger B1 for a few finds, as README.md says. Such a find
+  is kept, since dropping it would throw away a factor.
+- Should the default of 20 cap the search of a piece that can be sieved? The ticket says "a given
+  N", so it doesn't, and with `--sieve-digits 100` a piece of 85 digits or more goes past 20.
 
 ## Rules that must always hold
 1. The printed factors multiply back to the number that I gave.
@@ -38,7 +42,8 @@ None.
 - A piece that can be sieved gets only the search that the sieve's time justifies, which adds at
   most a quarter from 60 to 80 digits. A `--search-digits` that's given caps that, and the default
   of 20 doesn't.
-- With `--search-digits 0` there's no search, and no "Search" line.
+- With `--search-digits 0` there's no search, and no "Search" line. From 1 to 4 no curve is run,
+  since trial division has found every such prime.
 - Each part of a split is a piece in its own right, whose own length sets its depth. Its search
   carries on from where its parent's stopped.
 - A search shows each depth that it finishes, the tenths of a long one, and each find with what's

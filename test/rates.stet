@@ -1,6 +1,6 @@
 // Measures how often a search to some depth finds a random prime of that many digits, and fails if
 // that's less than nine times in ten. README's figures are from
-// `stet run test/rates.stet -- 15 1000` and the like.
+// `stet build test/rates.stet -o tmp/rates && tmp/rates 15 1000` and the like.
 import random
 import /src/depths { Depth }
 import /src/natural { Natural }

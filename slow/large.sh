@@ -1,5 +1,5 @@
 #!/bin/sh
-# Runs the jobs that are too long for the gate, in about a quarter of an hour. Use
+# Runs the jobs that are too long for the gate, in about twenty minutes. Use
 # `stet build && slow/large.sh`.
 set -eu
 program=${PROGRAM:-tmp/main}
@@ -8,6 +8,10 @@ program=${PROGRAM:-tmp/main}
 report=$(timeout 60 "$program" matrix 40000 --no-plain)
 echo "$report" | grep 'with 800,013,716 bits set'
 echo "$report" | grep 'Four Russians  *rank 39,998,'
+
+# The gate runs this for short primes, since it only gets a development build there.
+stet build test/rates.stet -o tmp/rates
+for digits in 12 14 15 20; do tmp/rates "$digits" 200; done
 
 expect_split() {
   report=$(timeout 3600 "$program" factor --quiet --sieve-digits 100 "$1")

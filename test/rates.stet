@@ -10,7 +10,7 @@ import /src/search { Position }
 fn main() -> u8 {
   trials: List<(Depth, Size)> = match Env.args() {
     [digits, count] => [(whole(digits), whole(count))]
-    else => [(6, 200), (8, 200), (10, 200), (12, 200), (14, 200)]
+    else => [(6, 200), (8, 200), (10, 200)]
   }
 
   for (depth, count) in trials {

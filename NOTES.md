@@ -1,11 +1,7 @@
 # Notes
 
 ## Open questions
-- Should a find be repeatable by every ECM program? Stage 2 tries composites as well as primes, so
-  a program that tries only primes needs a larger B1 for a few finds, as README.md says. Such a find
-  is kept, since dropping it would throw away a factor.
-- Should the default of 20 cap the search of a piece that can be sieved? The ticket says "a given
-  N", so it doesn't, and with `--sieve-digits 100` a piece of 85 digits or more goes past 20.
+None.
 
 ## Rules that must always hold
 1. The printed factors multiply back to the number that I gave.
@@ -26,11 +22,25 @@
 9. A run that exits with 0 or 1 has written the whole of its report.
 10. No two listed factors have a common divisor above 1, so an unsplit piece never hides another
     copy of a listed prime.
+11. No search or sieve is spent on finding a factor that I gave.
+12. A mistyped factor that doesn't divide my number is always refused, before any work.
 
 ## Other rules that a user would notice
 - The number is written in decimal digits alone, and may have zeros in front. 0 is refused, and 1 is
   reported as having no prime factors.
 - The factors are listed in rising order, each once, with an exponent if it's repeated.
+- `--known` takes whole numbers in any order, with commas between them. Each is in digits alone, and
+  may have zeros in front. One may be my number itself, or a prime that trial division would find.
+  Giving one twice is the same as once, and giving the option twice joins its lists.
+- The list is refused if an entry is empty, isn't in digits alone, is 0 or 1, or doesn't divide my
+  number. The run prints nothing on standard output, and exits with 2. Its message names `--known`,
+  and gives the first such entry in full, as I typed it, or says that it's empty.
+- Each known factor gets one "Known" line, in rising order, before the "Trial division" line. It
+  gives the highest power that divides my whole number, whatever else is known. Trial division still
+  lists every small prime of my number.
+- Known factors are divided out as often as they go, before any search or sieve. Where they have a
+  common divisor, with each other or with what's left, that becomes a piece too. Those pieces are
+  taken from the smallest up, each within the limits for its own length.
 - Each piece is tested for being a perfect power first. One that is gets no prime test.
 - A composite piece is searched, upward from short factors, before it's sieved or left unsplit. The
   search stops when the piece splits. The sieve never gives up on a piece that it has started.
@@ -49,6 +59,7 @@
 - A search shows each depth that it finishes, the tenths of a long one, and each find with what's
   needed to repeat it. Before a piece is left unsplit it says how deep it went, and never that
   there's no such factor. Its effort never depends on the clock.
+- A find is kept even if another program needs a larger B1 to repeat it.
 - A run stops at the first line that can't be written, begins no further stage, says so once on
   standard error, and exits with 101.
 - The same command prints the same thing on any number of cores, apart from the times.

@@ -1,5 +1,5 @@
 // Whole roots, the test for a perfect power, and products of powers.
-import ./natural { Natural }
+import ./natural { Natural, divides }
 import ./small_primes
 
 pub data Power { base: Natural, exponent: Size }
@@ -45,6 +45,23 @@ pub fn perfect_power(number: Natural, min_base_bits: Size) -> Power? {
   none
 }
 
+// Returns the highest power of `base` that divides the number.
+pub fn highest_dividing(number: Natural, base: Natural) -> Power {
+  require not number.is_zero(), Natural(1).is_below(base)
+  claim result.base == base and divides(base.value().power(result.exponent), number.value())
+  claim not divides(base.value().power(result.exponent + 1), number.value())
+
+  var rest = copy number, exponent: Size = 0
+  loop {
+    invariant rest.value() * base.value().power(exponent) == number.value()
+
+    (quotient, remainder) = rest.divide(base)
+    if not remainder.is_zero() { return Power { base, exponent } }
+    rest = quotient
+    exponent += 1
+  }
+}
+
 // Rewrites a product of powers so that no two bases have a common divisor, and none is 1.
 pub fn coprime(powers: [Power]) -> List<Power> {
   var done = List<Power>(), waiting = powers.reversed()
@@ -63,4 +80,12 @@ pub fn coprime(powers: [Power]) -> List<Power> {
   }
 
   done
+}
+
+// Writes the number as a product of powers with coprime bases, such that each divisor is a product
+// of powers of those bases too. Just dividing by each in turn would lose what an overlap shows:
+// with 6 and 10 as divisors of 30, what's left after the first has no 10 in it.
+pub fn split_along(number: Natural, divisors: [Natural]) -> List<Power> {
+  // With an exponent of 0, a divisor breaks up the bases and leaves the product as it is.
+  coprime([Power { base: number, exponent: 1 }] + divisors.map(base => Power { base, exponent: 0 }))
 }

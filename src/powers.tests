@@ -47,3 +47,47 @@ test "coprime powers have the same product, and no common divisor" (drawn: List<
     expect found[..at].all(other => other.base.gcd(power.base).is_one())
   }
 }
+
+expect highest_dividing(Natural(343_001_029), Natural(7)) == power_of(7, 3)
+expect highest_dividing(Natural(32), Natural(4)) == power_of(4, 2)
+expect highest_dividing(Natural(15), Natural(15)) == power_of(15, 1)
+expect highest_dividing(Natural(15), Natural(16)) == power_of(16, 0)
+
+test "the highest power of a long base is found" (x: List<Limb>, times: u8) {
+  base = from_limbs(x.first_items(3)).plus(Natural(2))
+  exponent = Int(times % 20)
+  number = base.to_power(exponent).times(base.plus(Natural(1)))
+  expect highest_dividing(number, base) == Power { base, exponent }
+}
+
+// The powers are in rising order.
+fn split_words(number: u64, divisors: [u64]) -> List<Power> {
+  split_along(Natural(number), divisors.map(word => Natural(word)))
+    .sorted_by(part => part.base.limb(0))
+}
+
+expect split_words(1, []) == []
+expect split_words(30, []) == [power_of(30, 1)]
+expect split_words(30, [30, 1]) == [power_of(30, 1)]
+expect split_words(6 * 6 * 35, [6]) == [power_of(6, 2), power_of(35, 1)]
+expect split_words(30, [6, 10]) == [power_of(2, 1), power_of(3, 1), power_of(5, 1)]
+expect split_words(36, [6, 12]) == [power_of(2, 2), power_of(3, 2)]
+
+// The generated bytes pick exponents of 2, 3, 5 and 7, which are at most 3.
+fn product_of_primes(exponents: [u8; 4]) -> Natural {
+  primes: [u64; 4] = [2, 3, 5, 7]
+  product(List.filled_by(4, at => power_of(primes[at], Int(exponents[at] % 4))))
+}
+
+test "each divisor is made of the bases that a number is split into" (
+  whole: [u8; 4],
+  drawn: List<[u8; 4]>,
+) {
+  number = product_of_primes(whole)
+  divisors = drawn.first_items(4).map(exponents => product_of_primes(exponents).gcd(number))
+  found = split_along(number, divisors)
+  expect product(found) == number and found.all(part => part.exponent > 0)
+  for divisor in divisors {
+    expect product(found.map(part => highest_dividing(divisor, part.base))) == divisor
+  }
+}

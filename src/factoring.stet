@@ -1,7 +1,7 @@
 // Takes a number apart, one piece at a time.
 import ./depths { SearchDigits }
 import ./factorization { Factor, Factorization, Standing }
-import ./natural { Natural }
+import ./natural { Natural, divides }
 import ./parameters
 import ./powers { Power }
 import ./primality
@@ -29,6 +29,7 @@ pub const default_sieve_digits = 80
 // A composite piece with more than `sieve_digits` digits is left unsplit, unless the search splits
 // it. Without `search_digits`, a piece's length sets how deep that goes.
 pub data Settings {
+  known: List<Natural> = [],  // Each divides the number, and is above 1.
   sieve_digits: SieveDigits = default_sieve_digits,
   search_digits: SearchDigits? = none,
   search_seed: Int = 1,
@@ -56,6 +57,13 @@ pub spec fn are_rising(factors: [Factor]) -> Bool {
   every at in 1..factors.size { factors[at - 1].base.value() < factors[at].base.value() }
 }
 
+// Splitting the piece could turn up a factor that's already known.
+spec fn hides_any(piece: Natural, known: [Natural]) -> Bool {
+  any factor in known {
+    factor.value() < piece.value() and divides(factor.value(), piece.value())
+  }
+}
+
 // If `tell` fails, the work stops there.
 pub fn factor<E>(number: Natural, settings: Settings, tell: fn(Stage) fails E) -> Factorization {
   require not number.is_zero()
@@ -69,14 +77,15 @@ pub fn factor<E>(number: Natural, settings: Settings, tell: fn(Stage) fails E) -
 
   claim if succeeds { are_rising(result.factors) }
 
+  // No search or sieve is spent on finding a known factor.
+  claim before search.Position.find_divisor(_, piece) { not hides_any(piece, settings.known) }
+  claim before quadratic_sieve.find_divisor(piece) { not hides_any(piece, settings.known) }
+
+  for known in settings.known { tell(:known(powers.highest_dividing(number, known))) }
   (small_factors, rest) = trial_divide(number, trial_divisors)
   tell(:trial_division(trial_limit, small_factors))
 
-  var factors = small_factors, pieces = List<Piece>()
-  if not rest.is_one() {
-    pieces.push(Piece { base: rest, exponent: 1, position: Position.start() })
-  }
-
+  var factors = small_factors, pieces = first_pieces(rest, settings.known)
   while pieces.pop() is some(piece) {
     invariant every found in factors {
       is_honest(found.base, found.standing, settings.sieve_digits)
@@ -84,6 +93,7 @@ pub fn factor<E>(number: Natural, settings: Settings, tell: fn(Stage) fails E) -
 
     invariant are_rising(factors)
 
+    check_hides_none(piece.base, settings.known)
     var position = copy piece.position
     match examine(piece.base, edit position, settings, tell) {
       :settled(standing) => {
@@ -122,6 +132,23 @@ fn trial_divide(number: Natural, divisors: TrialDivisors) -> (List<Factor>, Natu
   }
 
   (factors, rest)
+}
+
+// Splits what trial division left along the known factors. The smallest piece is last, so that it's
+// taken first.
+fn first_pieces(rest: Natural, known: [Natural]) -> List<Piece> {
+  // The gcd leaves out a known factor's small primes, which trial division has found.
+  var parts = powers.split_along(rest, known.map(factor => rest.gcd(factor)))
+  parts.sort_with((a, b) => b.base.is_below(a.base))
+  parts.map(part => Piece { base: part.base, exponent: part.exponent, position: Position.start() })
+}
+
+fn check_hides_none(piece: Natural, known: [Natural]) {
+  claim not hides_any(piece, known)
+
+  if known.any(factor => factor.is_below(piece) and piece.modulo(factor).is_zero()) {
+    panic("a known factor was left in a piece")
+  }
 }
 
 // The piece has no factor below the trial limit.

@@ -69,6 +69,81 @@ test "a part's search carries on from its parent's, and it's sieved once it's sh
   expect depths_done.size > 0 and depths_done == List.filled_by(depths_done.size, at => 5 + at)
 }
 
+// With these, only the known factors and the test for powers can split a piece.
+fn only_knowing(known: List<Natural>) -> Settings {
+  Settings { ..no_search, sieve_digits: 0, known }
+}
+
+test "each known factor is told with its highest power in the whole number, before all else" {
+  known = [u64(2), 4, 6, 65_537, 4 * 65_537].map(word => Natural(word))
+  var told = List<Stage>()
+  _ = factor(Natural(32 * 3 * 65_537 * 65_537), only_knowing(known), stage => told.push(stage))
+  exponents = [5, 2, 1, 2, 2]
+  expect told[..5]
+    == List.filled_by(5, at => Stage.known(Power { base: known[at], exponent: exponents[at] }))
+  expect told[5..].all(stage => stage is not :known(_))
+}
+
+test "the pieces that known factors leave are taken from the smallest up" {
+  (p, q) = (Natural(65_537), Natural(1_000_003))
+  value = hard().times(p).times(q).times_word(6)
+  var pieces = List<Natural>()
+  _ = factor(value, only_knowing([q.times_word(3), hard().times_word(2)]), stage => {
+    if stage is :piece(piece) { pieces.push(piece) }
+  })
+
+  expect pieces == [p, q, hard()]
+}
+
+test "a known factor is sieved if its own length allows, and what's left isn't" {
+  known = number("4295229443")
+  settings = Settings { ..no_search, sieve_digits: 10, known: [known] }
+  expect factor(known.to_power(3).times(hard()), settings, _ => {}).factors == [
+    Factor { base: Natural(65_537), exponent: 3, standing: :prime },
+    Factor { base: Natural(65_539), exponent: 3, standing: :prime },
+    Factor { base: hard(), exponent: 1, standing: :unsplit },
+  ]
+}
+
+const model_primes: [u64; 5] = [3, 65_537, 65_539, 99_991, 1_000_003]
+
+fn with_exponents(exponents: [Int]) -> Natural {
+  var total = Natural(1)
+  for at, prime in model_primes { total = total.times(Natural(prime).to_power(exponents[at])) }
+  total
+}
+
+// Each row has the exponents of a number. No gcd or exact division of those numbers can part two
+// primes whose exponents are in the same ratio in every row, and some can part any other two.
+fn stay_together(rows: [List<Int>], a: Size, b: Size) -> Bool {
+  rows.all(row => row[a] * rows[0][b] == row[b] * rows[0][a])
+}
+
+test "known factors part all the primes that they can, with no search or sieve" (
+  whole: [u8; 5],
+  drawn: List<[u8; 5]>,
+) {
+  exponents = whole.map(byte => Int(byte % 3) + 1)
+  parts = drawn.first_items(3)
+    .map(bytes => List.filled_by(5, at => Int(bytes[at]) % (exponents[at] + 1)))
+    .filter(row => row.sum() > 0)
+
+  value = with_exponents(exponents)
+  known = parts.map(row => with_exponents(row))
+  found = factor(value, only_knowing(known), _ => {}).factors
+  homes = model_primes.map(prime => found.find_where(each => each.base.modulo_word(prime) == 0))
+  expect found[0] == Factor { base: Natural(3), exponent: exponents[0], standing: :prime }
+  for a in 1..5 {
+    for b in 1..a {
+      expect (homes[a] == homes[b]) == stay_together([exponents] + parts, a, b)
+    }
+  }
+
+  // A run that may search and sieve ends as it would have without them.
+  expect factor(value, Settings { known }, _ => {}).factors
+    == factor(value, Settings {}, _ => {}).factors
+}
+
 type Stop {}
 
 // These meet a power, a sieve that reports progress, a lucky divisor and a piece that's too long.

@@ -40,6 +40,7 @@ fn shape(row_count: Int, column_count: Int) -> Text {
 pub fn stage_text(stage: Stage, elapsed: Duration, is_verbose: Bool) -> Text? {
   time = seconds(elapsed).pad_start(time_width)
   match stage {
+    :known(power) => time + line("Known", power_text(power.base, power.exponent))
     :trial_division(limit, found) => {
       powers = found.map(factor => power_text(factor.base, factor.exponent))
       outcome = if found.is_empty() { "no factor" } else { powers.join(" * ") }

@@ -9,6 +9,7 @@ import ./relations { Relation }
 import ./squares { Congruence }
 
 pub type Stage =
+  | known(Power)
   | trial_division(limit: Int, found: List<Factor>)
   | piece(Natural)
   | power_test(Power?)

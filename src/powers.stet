@@ -86,6 +86,7 @@ pub fn coprime(powers: [Power]) -> List<Power> {
 // of powers of those bases too. Just dividing by each in turn would lose what an overlap shows:
 // with 6 and 10 as divisors of 30, what's left after the first has no 10 in it.
 pub fn split_along(number: Natural, divisors: [Natural]) -> List<Power> {
-  // With an exponent of 0, a divisor breaks up the bases and leaves the product as it is.
-  coprime([Power { base: number, exponent: 1 }] + divisors.map(base => Power { base, exponent: 0 }))
+  // With an exponent of 0, a divisor breaks up the bases and leaves the product as it is. The
+  // number goes last, so that it isn't compared with every base again for each divisor.
+  coprime(divisors.map(base => Power { base, exponent: 0 }) + [Power { base: number, exponent: 1 }])
 }

@@ -1,4 +1,6 @@
 // Whole roots, the test for a perfect power, and products of powers.
+part proofs/powers
+
 import ./natural { Natural, divides }
 import ./small_primes
 
@@ -56,7 +58,11 @@ pub fn highest_dividing(number: Natural, base: Natural) -> Power {
     invariant rest.value() * base.value().power(exponent) == number.value()
 
     (quotient, remainder) = rest.divide(base)
-    if not remainder.is_zero() { return Power { base, exponent } }
+    if not remainder.is_zero() {
+      proof no_higher_power_divides(quotient.value(), remainder.value(), base.value(), exponent)
+      return Power { base, exponent }
+    }
+
     rest = quotient
     exponent += 1
   }

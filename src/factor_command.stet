@@ -55,8 +55,9 @@ pub fn run(digits: Str, options: Options) -> u8 {
   claim if fails { output.show failed _ }
   claim if succeeds and is_valid { last output.show returned _ }
 
-  // Nothing else gets an answer, or any work or report.
+  // Anything else is refused, before any work or report.
   claim if not is_valid { factoring.factor never called and output.show never called }
+  claim if not is_valid { succeeds and result == 2 }
 
   // The work is given every known factor.
   claim before factoring.factor(_, settings) {

@@ -23,9 +23,12 @@ pub spec fn are_factors(entries: [Text], number: Int) -> Bool {
 
 // Empty entries are kept, so that they can be refused.
 pub fn entries(lists: [Text]) -> List<Text> {
-  claim if lists.is_empty() { result.is_empty() }
+  claim lists.is_empty() == result.is_empty()
+  claim result.join(",") == lists.join(",")
+  claim every entry in result { not entry.has(',') }
 
-  lists.flat_map(list => list.split(',').map(entry => "{entry}"))
+  if lists.is_empty() { return [] }
+  lists.join(",").split(',').map(entry => "{entry}")
 }
 
 // Returns the entries' numbers in rising order, each once.

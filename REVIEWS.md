@@ -1,0 +1,45 @@
+# Reviews
+
+## 2027-01-07, after `--known`
+One bug, of speed. I saw no wrong answer, panic or lost line. Times are from four cores.
+
+### Bug: a long product of five-digit primes takes eight minutes
+- **Input:** the product of the primes below 100,000, which has 43,293 digits.
+
+      tmp/main factor $(python3 -X int_max_str_digits=0 -c 'import math
+      print(math.prod(p for p in range(2, 100000) if all(p % d for d in range(2, math.isqrt(p) + 1))))')
+
+- **Right answer:** its 9,592 primes, in seconds. Primorials are numbers that a factor hunter tries,
+  and no factor of this one has more than five digits. The run has the first 6,542 after 0.3 s, and
+  with the other 3,050 given to `--known` it's done in 6 s.
+- **What it did:** it printed the right factors after 490 s. Of those, 474 s were waits for a "Prime
+  test" line, the longest about a minute and a half each. The primes below 85,000 take 99 s, and
+  those below 75,000 take 12 s. The binomial coefficient C(140000, 70000) hadn't finished its first
+  prime test when I stopped it at 60 s.
+
+### For the owner to decide
+All of these gave the right answer.
+- The check that no search or sieve is spent on a known factor says nothing of one that has a prime
+  below 65,536, as the ticket's 2^149 + 1 does. Every such list that I tried was used properly, but
+  only tests would catch a slip. Should the check cover those too?
+- Very long powers are slow. 65537^20011 takes 112 s, and 2^430000 with `--known 2` takes 42 s.
+  65537^2000 * 65539 takes 38 s, or 0.1 s with `--known 65537`. Do numbers this long matter?
+- A long `--known` list is slow, as README.md says: 1,000 primes took 0.6 s, and 4,000 took 9.5 s.
+- `matrix 100000 --weight 10000 --no-plain` needs no `--huge`, and takes 3.2 GB with no warning.
+  That's twice what a trial of that size takes with `--weight 20` and the comparison.
+
+### What I tried
+- 17,000 numbers built from known primes, with repeated primes, extreme seeds, every table width and
+  low limits. 12,000 had the search off, and nearly 2,500 had overlapping, repeated or zero-padded
+  `--known` lists. I checked the factors, labels, exit codes and "Known" lines.
+- 1,057 numbers that a hunter would try, against another prime test: 2^n ± 1, 10^n ± 1, n! ± 1,
+  Fibonacci numbers, strong pseudoprimes and the neighbors of 2^64. Also every fourth 2^n - 1 from
+  300 to 400, and 2^2520 - 1, with each algebraic factor 2^d - 1 known.
+- Every relation and tried dependency of verbose runs from 30 to 72 digits, from the printed text,
+  and a product of two primes with 79 digits. I sieved nothing longer.
+- The search's rate on primes that begin with 9: it found 200 of 200 at 5 digits, 197 of 200 at 8,
+  188 of 200 at 12 and 97 of 100 at 16. It split all of 2,000 pieces that had only short factors.
+- 3,000 matrix trials, many at the edges of words and strips, with the ranks and dependencies of
+  those under 600 rows worked out again. Also trials of 100,000 rows, and sparse ones of 1,000,000.
+- About 40 odd command lines, such as empty, signed, spaced and non-UTF-8 entries of `--known`, and
+  a full or closed standard output.

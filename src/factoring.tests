@@ -170,6 +170,33 @@ test "nothing more is told once telling of a stage fails" {
   }
 }
 
+// The largest come first, since small positions are drawn most often.
+const short_primes: List<small_primes.Modulus> = small_primes.below(1_000_000).reversed()
+
+const ten_to_1000: Natural = Natural(10).to_power(1000)
+
+type ShortPrimeAt = Int where 0 <= it < short_primes.size
+
+// A prime test's time grows with the cube of the piece's length, and each split brings another.
+test "no piece of over 1,000 digits has a prime of up to six" (
+  repeated: ShortPrimeAt,
+  others: List<(ShortPrimeAt, u8)>,
+) {
+  var value = hard(), primes: List<u64> = [u64(short_primes[repeated])]
+  while value.is_below(ten_to_1000) { value = value.times_word(primes[0]) }
+  for (at, times) in others.first_items(4) {
+    prime = u64(short_primes[at])
+    value = value.times(Natural(prime).to_power(Int(times % 3) + 1))
+    primes.push(prime)
+  }
+
+  _ = factor(value, only_knowing([]), stage => {
+    if stage is :piece(piece) and not piece.is_below(ten_to_1000) {
+      expect primes.all(prime => piece.modulo_word(prime) != 0)
+    }
+  })
+}
+
 // Divides by every number in turn.
 fn plain_factors(value: u64) -> List<u64> {
   var factors = List<u64>(), rest = value, divisor: u64 = 2

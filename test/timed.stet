@@ -18,7 +18,12 @@ pub fn product(powers: [Power]) -> Natural {
 
 // Factors a product of powers of rising primes, and fails unless the run lists just those. Returns
 // the report's lines. The limit is on processor time, since other scripts run beside this one.
-pub fn expect_factors(title: Str, primes: [Power], seconds: Int, known: [Natural] = []) -> List<Text> {
+pub fn expect_factors(
+  title: Str,
+  primes: [Power],
+  seconds: Int,
+  known: [Natural] = [],
+) -> List<Text> {
   program = Env.get("PROGRAM") else fail error.other("PROGRAM isn't set")
   digits = product(primes).decimal()
   command: Command = if known.is_empty() {

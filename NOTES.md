@@ -24,11 +24,15 @@ None.
     copy of a listed prime.
 11. No search or sieve is spent on finding a factor that I gave.
 12. A mistyped factor that doesn't divide my number is always refused, before any work.
+13. Primes of up to six digits never cost me minutes, however long my number is.
 
 ## Other rules that a user would notice
 - The number is written in decimal digits alone, and may have zeros in front. 0 is refused, and 1 is
   reported as having no prime factors.
 - The factors are listed in rising order, each once, with an exponent if it's repeated.
+- With the default options, primes of up to six digits add under 30 s to a run, however many there
+  are and however often they're repeated, in any number that fits on a command line.
+- It's the whole number's length, without zeros in front, that sets how far trial division goes.
 - `--known` takes whole numbers in any order, with commas between them. Each is in digits alone, and
   may have zeros in front. One may be my number itself, or a prime that trial division would find.
   Giving one twice is the same as once, and giving the option twice joins its lists.

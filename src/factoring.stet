@@ -11,15 +11,19 @@ import ./small_primes
 import ./stages { Stage }
 
 const trial_bits = 16
-const trial_limit = 1 << trial_bits
-const trial_divisors: TrialDivisors = TrialDivisors.below(trial_limit)
+const usual_divisors: TrialDivisors = TrialDivisors.below(1 << trial_bits)
 
-type TrialDivisors { primes: List<small_primes.Modulus> }
+// A number of over 1,000 digits is divided by every prime of up to six. Leaving those to the search
+// would cost a long prime test after each split.
+const first_long_number: Natural = Natural(10).to_power(1000)
+const long_divisors: TrialDivisors = TrialDivisors.below(1_000_000)
+
+type TrialDivisors { limit: Size, primes: List<small_primes.Modulus> }
   claim every prime in @primes { small_primes.is_prime(prime) }
   claim every at in 1..@primes.size { @primes[at - 1] < @primes[at] }
 
 fn TrialDivisors.below(limit: Size) -> TrialDivisors {
-  TrialDivisors { primes: small_primes.below(limit) }
+  TrialDivisors { limit, primes: small_primes.below(limit) }
 }
 
 pub type SieveDigits = Int where 0 <= it <= parameters.max_digits
@@ -82,8 +86,9 @@ pub fn factor<E>(number: Natural, settings: Settings, tell: fn(Stage) fails E) -
   claim before quadratic_sieve.find_divisor(piece) { not hides_any(piece, settings.known) }
 
   for known in settings.known { tell(:known(powers.highest_dividing(number, known))) }
-  (small_factors, rest) = trial_divide(number, trial_divisors)
-  tell(:trial_division(trial_limit, small_factors))
+  divisors = if number.is_below(first_long_number) { usual_divisors } else { long_divisors }
+  (small_factors, rest) = trial_divide(number, divisors)
+  tell(:trial_division(divisors.limit, small_factors))
 
   var factors = small_factors, pieces = first_pieces(rest, settings.known)
   while pieces.pop() is some(piece) {
@@ -151,7 +156,7 @@ fn check_hides_none(piece: Natural, known: [Natural]) {
   }
 }
 
-// The piece has no factor below the trial limit.
+// The piece has no factor below 2^trial_bits.
 fn examine<E>(
   piece: Natural,
   edit position: Position,

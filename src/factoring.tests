@@ -180,19 +180,19 @@ type ShortPrimeAt = Int where 0 <= it < short_primes.size
 // A prime test's time grows with the cube of the piece's length, and each split brings another.
 test "no piece of over 1,000 digits has a prime of up to six" (
   repeated: ShortPrimeAt,
-  others: List<(ShortPrimeAt, u8)>,
+  others: [(ShortPrimeAt, u8); 4],
 ) {
   var value = hard(), primes: List<u64> = [u64(short_primes[repeated])]
   while value.is_below(ten_to_1000) { value = value.times_word(primes[0]) }
-  for (at, times) in others.first_items(4) {
+  for (at, times) in others {
     prime = u64(short_primes[at])
     value = value.times(Natural(prime).to_power(Int(times % 3) + 1))
     primes.push(prime)
   }
 
   _ = factor(value, only_knowing([]), stage => {
-    if stage is :piece(piece) and not piece.is_below(ten_to_1000) {
-      expect primes.all(prime => piece.modulo_word(prime) != 0)
+    if stage is :piece(piece) {
+      expect piece.is_below(ten_to_1000) or primes.all(prime => piece.modulo_word(prime) != 0)
     }
   })
 }

@@ -130,9 +130,10 @@ fn trial_divide(number: Natural, divisors: TrialDivisors) -> (List<Factor>, Natu
     invariant are_rising(factors)
     invariant every found in factors { at > 0 and found.base.value() <= divisors.primes[at - 1] }
 
-    exponent = rest.divide_out(u64(prime))
-    if exponent > 0 {
-      factors.push(Factor { base: Natural(u64(prime)), exponent, standing: :prime })
+    if small_primes.residue(rest, prime) == 0 {
+      base = Natural(u64(prime))
+      exponent = rest.divide_out(base)
+      factors.push(Factor { base, exponent, standing: :prime })
     }
   }
 

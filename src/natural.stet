@@ -299,16 +299,29 @@ pub fn Natural.modulo_word(self, divisor: u64) -> u64 {
 }
 
 // Divides by `divisor` as many times as it goes exactly, and returns how many that was.
-pub fn Natural.divide_out(edit self, divisor: u64) -> Size {
-  require divisor > 1, @limbs.size > 0
+pub fn Natural.divide_out(edit self, divisor: Natural) -> Size {
+  require Natural(1).is_below(divisor), not @is_zero()
+  claim @value() * divisor.value().power(result) == (old self).value()
+  claim not divides(divisor.value(), @value())
 
-  var count = 0
-  while @modulo_word(divisor) == 0 {
-    self = @divide_by_word(divisor).0
+  var count: Size = 0
+  loop {
+    invariant @value() * divisor.value().power(count) == (old self).value()
+
+    (quotient, remainder) = @divide(divisor)
+    if not remainder.is_zero() { return count }
+    self = quotient
     count += 1
-  }
 
-  count
+    // A divisor that's repeated goes in pairs, and those in pairs, so a high power takes few steps.
+    if count == 2 {
+      pairs = @divide_out(divisor.times(divisor))
+      proof power_of_product(divisor.value(), divisor.value(), pairs)
+      proof power_of_sum(divisor.value(), pairs, pairs)
+      proof power_of_sum(divisor.value(), 2, 2 * pairs)
+      count += 2 * pairs
+    }
+  }
 }
 
 // Returns the high and low words of a * b + c + d, which always fits in two.

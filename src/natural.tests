@@ -71,6 +71,15 @@ test "long division is right on every mix of edge limbs" {
   }
 }
 
+test "a divisor is divided out as often as it goes, at every count" {
+  divisor = each(Natural(2), Natural(65_521), from_limbs([Limb.full, :one]))
+  cofactor = each(Natural(1), divisor.times(divisor).plus(Natural(1)))
+  for count in 0..=130 {
+    var rest = divisor.to_power(count).times(cofactor)
+    expect rest.divide_out(divisor) == count and rest == cofactor
+  }
+}
+
 test "the greatest common divisor agrees with the reference" (x: List<Limb>, y: Limb, z: Limb) {
   common = from_limbs([y, z])
   a = from_limbs(x).times(common)

@@ -53,19 +53,10 @@ pub fn highest_dividing(number: Natural, base: Natural) -> Power {
   claim result.base == base and divides(base.value().power(result.exponent), number.value())
   claim not divides(base.value().power(result.exponent + 1), number.value())
 
-  var rest = copy number, exponent: Size = 0
-  loop {
-    invariant rest.value() * base.value().power(exponent) == number.value()
-
-    (quotient, remainder) = rest.divide(base)
-    if not remainder.is_zero() {
-      proof no_higher_power_divides(quotient.value(), remainder.value(), base.value(), exponent)
-      return Power { base, exponent }
-    }
-
-    rest = quotient
-    exponent += 1
-  }
+  var rest = copy number
+  exponent = rest.divide_out(base)
+  proof no_higher_power_divides(rest.value(), base.value(), exponent)
+  Power { base, exponent }
 }
 
 // Rewrites a product of powers so that no two bases have a common divisor, and none is 1.

@@ -62,7 +62,10 @@ test "it finds most of the values that dividing at every position shows to be sm
     for position in 0..sieve.width {
       root = family.root_at(index, position)
       var rest = root.times(root).distance(sieve.base.scaled)
-      for prime in [u32(2)] + sieve.base.primes { _ = rest.divide_out(prime) }
+      for prime in [u32(2)] + sieve.base.primes {
+        while rest.modulo_word(prime) == 0 { rest = rest.divide_by_word(prime).0 }
+      }
+
       if rest.is_one() { smooth.push(root) }
     }
   }

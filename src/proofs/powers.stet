@@ -1,7 +1,7 @@
 // Facts about the powers that divide a number.
 part of powers
 
-proof fn no_higher_power_divides(quotient: Int, remainder: Int, base: Int, exponent: Int) {
-  require quotient >= 0, 0 < remainder < base, exponent >= 0
-  claim not divides(base.power(exponent + 1), (quotient * base + remainder) * base.power(exponent))
+proof fn no_higher_power_divides(rest: Int, base: Int, exponent: Int) {
+  require rest >= 0, base > 0, exponent >= 0, not divides(base, rest)
+  claim not divides(base.power(exponent + 1), rest * base.power(exponent))
 }

@@ -57,7 +57,12 @@ pub fn Natural.limb(self, at: Size) -> u64 {
 }
 
 pub fn Natural.bit_width(self) -> Size {
+  claim @value() < 1 << result
+
   top = @limbs.last() else return 0
+  proof place_is_shift(@limbs.size - 1)
+  proof shift_of_sum((@limbs.size - 1) * limb_bits, top.bit_width())
+  proof products_rise(top + 1, 1 << top.bit_width(), place_value(@limbs.size - 1))
   (@limbs.size - 1) * limb_bits + top.bit_width()
 }
 

@@ -6,15 +6,23 @@ import ./small_primes
 
 pub data Power { base: Natural, exponent: Size }
 
+// The number is some whole number to this exponent.
+spec fn has_exponent(number: Int, exponent: Int) -> Bool {
+  any base in 0..=number { base.power(exponent) == number }
+}
+
 // Returns the largest number whose power of this degree is at most `number`, by Newton's method.
 pub fn root(number: Natural, degree: Size) -> Natural {
   require degree >= 2
+  claim result.value().power(degree) <= number.value() < (result.value() + 1).power(degree)
 
   if number.is_zero() { return number }
 
   // One step from any guess lands on or above the root, and the steps after it go down to the root.
   var guess = newton_step(number, degree, estimate(number.log2() / F64(degree)))
   loop {
+    invariant number.value() < (guess.value() + 1).power(degree)
+
     next = newton_step(number, degree, guess)
     if not next.is_below(guess) { return guess }
     guess = next
@@ -30,8 +38,14 @@ fn estimate(bits: F64) -> Natural {
 fn whole_part(x: F64) -> Int { x.to_int() else panic("a root's size is out of range") }
 
 fn newton_step(number: Natural, degree: Size, guess: Natural) -> Natural {
+  require degree >= 2
+  claim number.value() < (result.value() + 1).power(degree)
+  claim if result.value() >= guess.value() { guess.value().power(degree) <= number.value() }
+
   quotient = number.quotient(guess.to_power(degree - 1))
-  guess.times_word(u64(degree - 1)).plus(quotient).divide_by_word(u64(degree)).0
+  next = guess.times_word(u64(degree - 1)).plus(quotient).divide_by_word(u64(degree)).0
+  proof step_is_bounded(number.value(), degree, guess.value(), quotient.value(), next.value())
+  next
 }
 
 // Writes the number as a power with the smallest prime exponent that it has, if any. Only bases of
@@ -39,9 +53,34 @@ fn newton_step(number: Natural, degree: Size, guess: Natural) -> Natural {
 pub fn perfect_power(number: Natural, min_base_bits: Size) -> Power? {
   require min_base_bits >= 1
 
-  for exponent in small_primes.below(number.bit_width().ceil_div(min_base_bits)) {
+  // A perfect power is always recognized, and nothing else is called one.
+  claim if result is some(found) {
+    found.exponent >= 2 and found.base.value().power(found.exponent) == number.value()
+  }
+
+  claim if result is none {
+    every power: Power {
+      if power.exponent >= 2 and power.base.value() >= 1 << min_base_bits {
+        power.base.value().power(power.exponent) != number.value()
+      }
+    }
+  } by {
+    if power.exponent >= 2
+        and power.base.value() >= 1 << min_base_bits
+        and power.base.value().power(power.exponent) == number.value() {
+      has_prime_exponent(power.base.value(), power.exponent, min_base_bits, number.bit_width())
+    }
+  }
+
+  exponents = small_primes.below(number.bit_width().ceil_div(min_base_bits))
+  for at, exponent in exponents {
+    invariant every tried in exponents[..at] { not has_exponent(number.value(), tried) }
+
     base = root(number, exponent)
-    if base.to_power(exponent) == number { return Power { base, exponent } }
+    raised = base.to_power(exponent)
+    proof natural.one_form(raised, number)
+    if raised == number { return Power { base, exponent } }
+    proof only_the_root(number.value(), exponent, base.value())
   }
 
   none

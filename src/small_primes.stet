@@ -12,12 +12,23 @@ pub spec fn is_prime(number: Int) -> Bool {
 // Uses the sieve of Eratosthenes.
 pub fn below(limit: Size) -> List<Modulus> {
   claim every prime in result { is_prime(prime) }
+  claim every number in 2..limit {
+    if is_prime(number) {
+      any prime in result { prime == number }
+    }
+  }
+
   claim every at in 1..result.size { result[at - 1] < result[at] }
 
   var is_crossed = List.filled(limit, false), primes = List<Modulus>()
   for candidate in 2..limit {
     invariant every number in 0..limit { is_crossed[number] == is_struck(number, candidate) }
     invariant every prime in primes { is_prime(prime) and prime < candidate }
+    invariant every number in 2..candidate {
+      if is_prime(number) {
+        any prime in primes { prime == number }
+      }
+    }
 
     if is_crossed[candidate] {
       prove every number in 0..limit {

@@ -43,3 +43,32 @@ proof fn shorter_is_smaller(a: Natural, b: Natural) {
 
   if a.limbs.size < b.limbs.size { places_rise(a.limbs.size, b.limbs.size - 1) }
 }
+
+proof fn place_is_shift(at: Int) {
+  require at >= 0
+  claim place_value(at) == 1 << (at * limb_bits)
+
+  if at > 0 {
+    place_is_shift(at - 1)
+    shift_of_sum((at - 1) * limb_bits, limb_bits)
+  }
+}
+
+pub proof fn one_form(a: Natural, b: Natural) {
+  claim (a == b) == (a.value() == b.value())
+
+  shorter_is_smaller(a, b)
+  shorter_is_smaller(b, a)
+  if a.value() == b.value() { same_limbs(a.limbs, b.limbs) }
+}
+
+proof fn same_limbs(a: [u64], b: [u64]) {
+  require a.size == b.size, limbs_value(a) == limbs_value(b)
+  claim a == b
+
+  if a.size > 0 {
+    one_limb_lower(a, 0)
+    one_limb_lower(b, 0)
+    same_limbs(a[1..], b[1..])
+  }
+}

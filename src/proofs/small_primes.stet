@@ -32,3 +32,12 @@ proof fn smaller_divisor_strikes(number: Int, divisor: Int) {
     if divisor <= other { prove strikes(divisor, number) } else { prove strikes(other, number) }
   }
 }
+
+// Returns the first divisor from `start` up, if none is below that.
+pub spec fn least_divisor(number: Int, start: Int) -> Int {
+  require 2 <= start <= number, every divisor in 2..start { number % divisor != 0 }
+  decreases number - start
+  claim 2 <= result <= number and number % result == 0 and is_prime(result)
+
+  if number % start == 0 { start } else { least_divisor(number, start + 1) }
+}

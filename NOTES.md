@@ -25,6 +25,7 @@ None.
 11. No search or sieve is spent on finding a factor that I gave.
 12. A mistyped factor that doesn't divide my number is always refused, before any work.
 13. Primes of up to six digits never cost me minutes, however long my number is.
+14. A perfect power is always recognized, and nothing else is called one.
 
 ## Other rules that a user would notice
 - The number is written in decimal digits alone, and may have zeros in front. 0 is refused, and 1 is
@@ -32,6 +33,8 @@ None.
 - The factors are listed in rising order, each once, with an exponent if it's repeated.
 - With the default options, primes of up to six digits add under 30 s to a run, however many there
   are and however often they're repeated, in any number that fits on a command line.
+- A power that fits on a command line takes under 30 s if its base is a prime of up to 100 digits.
+  It takes under 5 s if that prime is below 65,536, even when it's given to `--known`.
 - It's the whole number's length, without zeros in front, that sets how far trial division goes.
 - `--known` takes whole numbers in any order, with commas between them. Each is in digits alone, and
   may have zeros in front. One may be my number itself, or a prime that trial division would find.

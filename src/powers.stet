@@ -4,6 +4,9 @@ part proofs/powers
 import ./natural { Natural, divides }
 import ./small_primes
 
+// How many remainders a number has to pass before its root is taken.
+const remainder_count = 8
+
 pub data Power { base: Natural, exponent: Size }
 
 // The number is some whole number to this exponent.
@@ -76,6 +79,7 @@ pub fn perfect_power(number: Natural, min_base_bits: Size) -> Power? {
   for at, exponent in exponents {
     invariant every tried in exponents[..at] { not has_exponent(number.value(), tried) }
 
+    if not could_have_exponent(number, exponent) { continue }
     base = root(number, exponent)
     raised = base.to_power(exponent)
     proof natural.one_form(raised, number)
@@ -84,6 +88,30 @@ pub fn perfect_power(number: Natural, min_base_bits: Size) -> Power? {
   }
 
   none
+}
+
+// A root of a long number is slow, so this rules out nearly every wrong exponent by remainders.
+// Modulo a prime that's k * exponent + 1, a power is its own (k + 1)th power, by Fermat's little
+// theorem. Only about one in `exponent` of other numbers is.
+fn could_have_exponent(number: Natural, exponent: Size) -> Bool {
+  require exponent >= 2
+  claim if not result { not has_exponent(number.value(), exponent) }
+
+  var k = 0, passed = 0
+  while passed < remainder_count {
+    k += 2
+    modulus = k * exponent + 1
+    if not small_primes.passes_trial_division(modulus) { continue }
+    residue = small_primes.residue(number, modulus)
+    if small_primes.power(residue, k + 1, modulus) != residue {
+      proof remainder_rules_out(number.value(), exponent, k)
+      return false
+    }
+
+    passed += 1
+  }
+
+  true
 }
 
 // Returns the highest power of `base` that divides the number.

@@ -22,6 +22,21 @@ test "the smallest base is found at the largest exponent" {
   expect perfect_power(base.to_power(53), 16) == Power { base, exponent: 53 }
 }
 
+// It's 1 modulo each of the primes that a square's or a cube's remainders are taken by.
+test "a number that passes every remainder isn't called a power for that" {
+  var primorial = Natural(1)
+  for prime in small_primes.below(200) { primorial = primorial.times_word(u64(prime)) }
+  number = primorial.plus(Natural(1))
+  expect could_have_exponent(number, 2) and could_have_exponent(number, 3)
+  expect perfect_power(number, 1) is none
+  expect perfect_power(number.to_power(5), 1) == Power { base: number, exponent: 5 }
+}
+
+test "remainders rule out the wrong exponents" {
+  number = Natural(1_000_000_007).to_power(101)
+  expect small_primes.below(200).filter(exponent => could_have_exponent(number, exponent)) == [101]
+}
+
 test "the perfect powers below 130" {
   found = List.filled_by(130, n => u64(n)).filter(n => perfect_power(Natural(n), 1) is not none)
   expect found == [4, 8, 9, 16, 25, 27, 32, 36, 49, 64, 81, 100, 121, 125, 128]

@@ -1,5 +1,5 @@
 // Primes that fit in 31 bits, and arithmetic modulo them. The product of two residues fits an Int.
-part proofs/small_primes
+part proofs/fermat, proofs/small_primes
 
 import ./natural { Natural }
 
@@ -54,6 +54,22 @@ pub fn below(limit: Size) -> List<Modulus> {
   }
 
   primes
+}
+
+pub fn passes_trial_division(number: Modulus) -> Bool {
+  claim result == is_prime(number)
+
+  var divisor = 2
+  while divisor * divisor <= number {
+    invariant not is_struck(number, divisor)
+
+    if number % divisor == 0 { return false }
+    divisor += 1
+  }
+
+  if number < 2 { return false }
+  proof unstruck_is_prime(number)
+  true
 }
 
 pub fn residue(number: Natural, modulus: Modulus) -> Int { Int(number.modulo_word(u64(modulus))) }
@@ -126,9 +142,16 @@ pub fn square_root(value: Int, prime: Modulus) -> Int? {
   root
 }
 
-fn power(base: Int, exponent: Size, modulus: Modulus) -> Int {
-  var product = 1
+pub fn power(base: Int, exponent: Size, modulus: Modulus) -> Int {
+  require 0 <= base < modulus
+  claim result == base.power(exponent) % modulus
+
+  var product = 1 % modulus
   for bit in reverse 0..exponent.bit_width() {
+    invariant product == base.power(exponent >> bit) % modulus
+
+    proof one_more_bit(base, exponent >> bit, modulus)
+    prove (exponent >> bit) / 2 == exponent >> (bit + 1)
     product = product * product % modulus
     if (exponent >> bit) & 1 == 1 { product = product * base % modulus }
   }

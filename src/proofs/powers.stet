@@ -74,3 +74,23 @@ proof fn has_prime_exponent(base: Int, exponent: Int, min_bits: Int, width: Int)
   prove base.power(exponent / prime).power(prime) == base.power(exponent)
   prove has_exponent(base.power(exponent), prime)
 }
+
+proof fn remainder_rules_out(number: Int, exponent: Int, k: Int) {
+  spec prime = k * exponent + 1
+
+  require number >= 0, exponent >= 1, k >= 0, small_primes.is_prime(prime)
+  require (number % prime).power(k + 1) % prime != number % prime
+
+  claim not has_exponent(number, exponent)
+
+  power_of_remainder(number, k + 1, prime)
+  prove every base in 0..=number { base.power(exponent) != number } by {
+    power_of_power(base, exponent, k + 1)
+    power_of_sum(base, prime, exponent - 1)
+    power_grows_with_base(0, base, prime)
+    power_grows_with_base(0, base, exponent - 1)
+    small_primes.fermat(base, prime)
+    small_primes.product_of_remainders(base.power(prime), base.power(exponent - 1), prime)
+    small_primes.product_of_remainders(base, base.power(exponent - 1), prime)
+  }
+}

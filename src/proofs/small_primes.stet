@@ -41,3 +41,26 @@ pub spec fn least_divisor(number: Int, start: Int) -> Int {
 
   if number % start == 0 { start } else { least_divisor(number, start + 1) }
 }
+
+proof fn one_more_bit(base: Int, exponent: Int, modulus: Int) {
+  require base >= 0, exponent >= 0, modulus > 0
+
+  spec half = base.power(exponent / 2) % modulus
+  claim base.power(exponent) % modulus
+    == if exponent % 2 == 1 {
+      half * half % modulus * base % modulus
+    } else {
+      half * half % modulus
+    }
+
+  power_of_sum(base, exponent / 2, exponent / 2)
+  power_of_remainder(base, exponent / 2, modulus)
+  product_of_remainders(base.power(exponent / 2), base.power(exponent / 2), modulus)
+  product_of_remainders(base.power(exponent / 2 * 2), base, modulus)
+}
+
+pub proof fn product_of_remainders(a: Int, b: Int, modulus: Int) {
+  require a >= 0, b >= 0, modulus > 0
+  claim a % modulus * b % modulus == a * b % modulus
+  claim a % modulus * (b % modulus) % modulus == a * b % modulus
+}

@@ -18,12 +18,23 @@ const usual_divisors: TrialDivisors = TrialDivisors.below(1 << trial_bits)
 const first_long_number: Natural = Natural(10).to_power(1000)
 const long_divisors: TrialDivisors = TrialDivisors.below(1_000_000)
 
-type TrialDivisors { limit: Size, primes: List<small_primes.Modulus> }
+// A long number is divided once by the product of this many primes, and they're tried on what's
+// left over.
+const batch_size = 128
+
+type TrialDivisors { limit: Size, primes: List<small_primes.Modulus>, products: List<Natural> }
   claim every prime in @primes { small_primes.is_prime(prime) }
   claim every at in 1..@primes.size { @primes[at - 1] < @primes[at] }
 
 fn TrialDivisors.below(limit: Size) -> TrialDivisors {
-  TrialDivisors { limit, primes: small_primes.below(limit) }
+  primes = small_primes.below(limit)
+  products = primes.chunks(batch_size).map(batch => {
+    var product = Natural(1)
+    for prime in batch { product = product.times_word(u64(prime)) }
+    product
+  })
+
+  TrialDivisors { limit, primes, products }
 }
 
 pub type SieveDigits = Int where 0 <= it <= parameters.max_digits
@@ -121,7 +132,7 @@ fn trial_divide(number: Natural, divisors: TrialDivisors) -> (List<Factor>, Natu
 
   claim are_rising(result.0)
 
-  var factors = List<Factor>(), rest = copy number
+  var factors = List<Factor>(), rest = copy number, remainder = Natural(0)
   for at, prime in divisors.primes {
     invariant every found in factors {
       found.standing is :prime and small_primes.is_prime(found.base.value())
@@ -130,7 +141,8 @@ fn trial_divide(number: Natural, divisors: TrialDivisors) -> (List<Factor>, Natu
     invariant are_rising(factors)
     invariant every found in factors { at > 0 and found.base.value() <= divisors.primes[at - 1] }
 
-    if small_primes.residue(rest, prime) == 0 {
+    if at % batch_size == 0 { remainder = rest.modulo(divisors.products[at / batch_size]) }
+    if small_primes.residue(remainder, prime) == 0 {
       base = Natural(u64(prime))
       exponent = rest.divide_out(base)
       factors.push(Factor { base, exponent, standing: :prime })

@@ -1,4 +1,5 @@
 // Primes of up to six digits add under 30 s to a run, however long the number is.
+import error
 import random
 import /src/powers { Power }
 import /src/small_primes
@@ -28,6 +29,14 @@ fn main() {
   // These are the last to be found, and the number is at its longest until then.
   largest = short.last_items(max_bits / 20).map(prime => power_of(prime))
   _ = expect_factors("the largest primes of six digits", largest, 30)
+
+  for batch in short.chunks(10_000) {
+    title = "the primes from {batch[0]}"
+    lines = expect_factors(title, batch.map(prime => power_of(prime)), 30)
+    if lines.any(line => line.starts_with("Piece")) {
+      fail error.other("{title}: trial division missed one")
+    }
+  }
 }
 
 // Returns the factors of C(2 * half, half), by Legendre's formula.

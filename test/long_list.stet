@@ -1,9 +1,10 @@
-// A list of 10,000 known primes takes under 30 s.
+// A long list of known factors takes under 30 s, if it leaves nothing to find.
 import error
+import random
 import /src/natural { Natural }
 import /src/powers { Power }
 import /src/primality
-import ./timed { expect_factors }
+import ./timed { expect_factors, product }
 
 fn main() {
   primes = primes_above(1_000_000_000, 10_000)
@@ -13,6 +14,22 @@ fn main() {
   if shown.join(",") != primes.map(prime => prime.decimal()).join(",") {
     fail error.other("wrong Known lines")
   }
+
+  var generator = random.new(1), shuffled = primes_above(1_000_000, 10_000)
+  repeated = shuffled.map(base => Power { base, exponent: generator.between(1, 3) })
+  generator.shuffle(edit shuffled)
+  _ = expect_factors("repeated primes", repeated, 30, shuffled)
+
+  // Each of these has primes from all over the list.
+  long = shuffled.chunks(100).map(some_primes => {
+    product(some_primes.map(base => Power { base, exponent: 1 }))
+  })
+
+  _ = expect_factors("primes, and long products of them", repeated, 30, shuffled + long)
+
+  // No entry is a prime, but each has one in common with the next.
+  pairs = List.filled_by(shuffled.size - 1, at => shuffled[at].times(shuffled[at + 1]))
+  _ = expect_factors("overlapping pairs", repeated, 30, pairs)
 }
 
 fn primes_above(start: u64, count: Size) -> List<Natural> {

@@ -29,7 +29,7 @@ pub fn expect_factors(
   command: Command = if known.is_empty() {
     "{program} factor {any_argument(digits)}"
   } else {
-    lists = known.chunks(1000).map(entries => entries.map(entry => entry.decimal()).join(","))
+    lists = known.chunks(100).map(entries => entries.map(entry => entry.decimal()).join(","))
     "{program} factor --known={any_argument(lists)} {any_argument(digits)}"
   }
 

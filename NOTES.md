@@ -39,6 +39,7 @@ None.
 - `--known` takes whole numbers in any order, with commas between them. Each is in digits alone, and
   may have zeros in front. One may be my number itself, or a prime that trial division would find.
   Giving one twice is the same as once, and giving the option twice joins its lists.
+- A list of 10,000 primes of ten digits, in any order, takes under 30 s if they're all there is.
 - The list is refused if an entry is empty, isn't in digits alone, is 0 or 1, or doesn't divide my
   number. The run prints nothing on standard output, and exits with 2. Its message names `--known`,
   and gives the first such entry in full, as I typed it, or says that it's empty.

@@ -109,7 +109,6 @@ pub fn factor<E>(number: Natural, settings: Settings, tell: fn(Stage) fails E) -
 
     invariant are_rising(factors)
 
-    check_hides_none(piece.base, settings.known)
     var position = copy piece.position
     match examine(piece.base, edit position, settings, tell) {
       :settled(standing) => {
@@ -195,6 +194,7 @@ fn examine<E>(
     :composite => {}
   }
 
+  check_hides_none(piece, settings.known)
   length = piece.decimal().size
   can_sieve = length <= settings.sieve_digits
   depth = depths.limit(length, can_sieve, settings.search_digits)

@@ -63,6 +63,38 @@ test "coprime powers have the same product, and no common divisor" (drawn: List<
   }
 }
 
+// Compares each base with every one that's done, from the first.
+fn plain_coprime(powers: [Power]) -> List<Power> {
+  var done = List<Power>(), waiting = powers.reversed()
+  while waiting.pop() is some(next) {
+    if next.base.is_one() { continue }
+    at = done.find_where(other => not other.base.gcd(next.base).is_one()) else {
+      done.push(next)
+      continue
+    }
+
+    other = done.remove(at)
+    common = other.base.gcd(next.base)
+    waiting.push(Power { base: other.base.quotient(common), exponent: other.exponent })
+    waiting.push(Power { base: next.base.quotient(common), exponent: next.exponent })
+    waiting.push(Power { base: common, exponent: other.exponent + next.exponent })
+  }
+
+  done
+}
+
+// The order shows in a "Regrouped" line, and in the pieces after it.
+test "skipping comparisons changes neither the powers nor their order" (
+  drawn: List<(u16, [u8; 4], u8)>,
+) {
+  given = drawn.first_items(8).map(((extra, exponents, times)) => Power {
+    base: product_of_primes(exponents).times_word(u64(extra) + 1),
+    exponent: Int(times % 3),
+  })
+
+  expect coprime(given) == plain_coprime(given)
+}
+
 expect highest_dividing(Natural(343_001_029), Natural(7)) == power_of(7, 3)
 expect highest_dividing(Natural(32), Natural(4)) == power_of(4, 2)
 expect highest_dividing(Natural(15), Natural(15)) == power_of(15, 1)

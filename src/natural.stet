@@ -76,6 +76,12 @@ pub fn Natural.trailing_zeros(self) -> Size {
   at * limb_bits + @limbs[at].trailing_zeros()
 }
 
+fn Natural.to_int(self) -> Int? {
+  claim if result is some(value) { value == @value() }
+
+  if @limbs.size > 1 { none } else { Int.of(@limb(0)) }
+}
+
 // This is within a few of a float's last bits.
 pub fn Natural.to_float(self) -> F64 {
   var total = 0.0
@@ -259,6 +265,23 @@ pub fn Natural.gcd(self, other: Natural) -> Natural {
     invariant every d: Natural {
       (divides(d.value(), a.value()) and divides(d.value(), b.value()))
         == (divides(d.value(), @value()) and divides(d.value(), other.value()))
+    }
+
+    // The last steps need no allocation, and for short numbers they're all the steps.
+    if a.to_int() is some(x) and b.to_int() is some(y) {
+      common = x.gcd(y)
+      prove every d: Natural {
+        divides(d.value(), common) == (divides(d.value(), x) and divides(d.value(), y))
+      } by {
+        if divides(d.value(), common) {
+          divisors_chain(d.value(), common, x)
+          divisors_chain(d.value(), common, y)
+        } else if divides(d.value(), y) {
+          prove d.value() <= y
+        }
+      }
+
+      return Natural(u64(common))
     }
 
     (a, b) = (b, a.modulo(b))

@@ -87,6 +87,11 @@ test "the greatest common divisor agrees with the reference" (x: List<Limb>, y: 
   expect reference(a.gcd(b)) == reference(a).gcd(reference(b))
 }
 
+test "so does that of two words" (x: Limb, y: Limb) {
+  (a, b) = (from_limbs([x]), from_limbs([y]))
+  expect reference(a.gcd(b)) == reference(a).gcd(reference(b))
+}
+
 test "modular powers agree with the reference" (x: List<Limb>, y: Limb, z: Limb) {
   base = from_limbs(x)
   exponent = from_limbs([z, y])

@@ -1,3 +1,5 @@
+import sim
+import tasks
 import ./numbers { number }
 
 const no_search: Settings = Settings { search_digits: 0 }
@@ -145,6 +147,32 @@ test "known factors part all the primes that they can, with no search or sieve" 
 }
 
 type Stop {}
+
+// Says whether the piece gets as far as its search or its sieve.
+fn is_let_through(piece: Natural, settings: Settings) -> Bool {
+  sim.allow_panics(1)
+  tasks.isolated(() => {
+    var position = Position.start()
+    _ = examine(piece, edit position, settings, stage => {
+      if stage is not :piece(_) | :power_test(_) | :prime_test(_) { fail Stop {} }
+    })
+
+    true
+  }) catch e {
+    e is Stop(_)
+  }
+}
+
+// 3 and 1193 are all that trial division finds in 2^298 - 1, and both divide 2^149 + 1.
+test "a piece that a known factor with small primes would split isn't searched or sieved" {
+  known = Natural(1).shifted_left(149).plus(Natural(1))
+  whole = Natural(1).shifted_left(298).minus(Natural(1))
+  small = Natural(3 * 1193)
+  settings = Settings { known: [known], sieve_digits: 100, search_digits: each(0, 5) }
+  expect not is_let_through(whole.quotient(small), settings)
+  expect is_let_through(known.quotient(small), settings)
+  expect is_let_through(whole.quotient(known), settings)
+}
 
 // These meet a power, a sieve that reports progress, a lucky divisor and a piece that's too long.
 // The search splits the last two, and goes through its depths on the others.

@@ -72,10 +72,10 @@ pub spec fn are_rising(factors: [Factor]) -> Bool {
   every at in 1..factors.size { factors[at - 1].base.value() < factors[at].base.value() }
 }
 
-// Splitting the piece could turn up a factor that's already known.
+// Splitting the piece could turn up all or part of a factor that's already known.
 spec fn hides_any(piece: Natural, known: [Natural]) -> Bool {
   any factor in known {
-    factor.value() < piece.value() and divides(factor.value(), piece.value())
+    not divides(piece.value(), factor.value()) and not factorization.share_nothing(piece, factor)
   }
 }
 
@@ -92,7 +92,8 @@ pub fn factor<E>(number: Natural, settings: Settings, tell: fn(Stage) fails E) -
 
   claim if succeeds { are_rising(result.factors) }
 
-  // No search or sieve is spent on finding a known factor.
+  // No search or sieve is spent on finding a known factor. A piece that gets one either divides
+  // that factor or has no common divisor with it.
   claim before search.Position.find_divisor(_, piece) { not hides_any(piece, settings.known) }
   claim before quadratic_sieve.find_divisor(piece) { not hides_any(piece, settings.known) }
 
@@ -161,6 +162,7 @@ fn first_pieces(rest: Natural, known: [Natural]) -> List<Piece> {
 }
 
 fn check_hides_none(piece: Natural, known: [Natural]) {
+  require not piece.is_zero()
   claim not hides_any(piece, known)
 
   if known.any(factor => factor.is_below(piece) and piece.modulo(factor).is_zero()) {

@@ -32,7 +32,7 @@ pub spec fn are_coprime(factors: [Factor]) -> Bool {
   }
 }
 
-spec fn share_nothing(a: Natural, b: Natural) -> Bool {
+pub spec fn share_nothing(a: Natural, b: Natural) -> Bool {
   every d: Natural {
     if divides(d.value(), a.value()) and divides(d.value(), b.value()) { d.value() == 1 }
   }

@@ -22,7 +22,8 @@ None.
 9. A run that exits with 0 or 1 has written the whole of its report.
 10. No two listed factors have a common divisor above 1, so an unsplit piece never hides another
     copy of a listed prime.
-11. No search or sieve is spent on finding a factor that I gave.
+11. No search or sieve is spent on finding a factor that I gave, whatever primes it has. Every run
+    checks that a piece that gets one either divides that factor or has no common divisor with it.
 12. A mistyped factor that doesn't divide my number is always refused, before any work.
 13. Primes of up to six digits never cost me minutes, however long my number is.
 14. A perfect power is always recognized, and nothing else is called one.

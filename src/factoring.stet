@@ -1,4 +1,6 @@
 // Takes a number apart, one piece at a time.
+part proofs/factoring
+
 import ./depths { SearchDigits }
 import ./factorization { Factor, Factorization, Standing }
 import ./natural { Natural, divides }
@@ -165,9 +167,30 @@ fn check_hides_none(piece: Natural, known: [Natural]) {
   require not piece.is_zero()
   claim not hides_any(piece, known)
 
-  if known.any(factor => factor.is_below(piece) and piece.modulo(factor).is_zero()) {
-    panic("a known factor was left in a piece")
+  // One gcd with this product stands for one with each factor that the piece doesn't divide.
+  var product = Natural(1)
+  for at, factor in known {
+    invariant every earlier in known[..at] {
+      divides(piece.value(), earlier.value()) or keeps_common_divisors(product, piece, earlier)
+    }
+
+    remainder = factor.modulo(piece)
+    if not remainder.is_zero() {
+      next = product.times_modulo(remainder, piece)
+      prove every d: Natural {
+        if divides(d.value(), piece.value())
+            and (divides(d.value(), product.value()) or divides(d.value(), factor.value())) {
+          divides(d.value(), next.value())
+        }
+      } by {
+        divides_reduced_product(d.value(), product.value(), factor.value(), piece.value())
+      }
+
+      product = next
+    }
   }
+
+  if not piece.gcd(product).is_one() { panic("a known factor was left in a piece") }
 }
 
 // The piece has no factor below 2^trial_bits.

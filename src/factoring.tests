@@ -174,6 +174,18 @@ test "a piece that a known factor with small primes would split isn't searched o
   expect is_let_through(whole.quotient(known), settings)
 }
 
+test "a piece is let through just if it divides each known factor or is coprime to it" (
+  drawn: List<[u8; 5]>,
+) {
+  rows = drawn.first_items(3)
+    .map(bytes => List.filled_by(5, at => Int(bytes[at] % 3)))
+    .filter(row => row.sum() > 0)
+
+  piece = with_exponents([0, 1, 2, 0, 0])
+  expect is_let_through(piece, only_knowing(rows.map(row => with_exponents(row))))
+    == rows.all(row => (row[1] >= 1 and row[2] >= 2) or (row[1] == 0 and row[2] == 0))
+}
+
 // These meet a power, a sieve that reports progress, a lucky divisor and a piece that's too long.
 // The search splits the last two, and goes through its depths on the others.
 test "nothing more is told once telling of a stage fails" {

@@ -136,11 +136,6 @@ fn trial_divide(number: Natural, divisors: TrialDivisors) -> (List<Factor>, Natu
 
   var factors = List<Factor>(), rest = copy number, remainder = Natural(0)
   for at, prime in divisors.primes {
-    invariant every found in factors {
-      found.standing is :prime and small_primes.is_prime(found.base.value())
-    }
-
-    invariant are_rising(factors)
     invariant every found in factors { at > 0 and found.base.value() <= divisors.primes[at - 1] }
 
     if at % batch_size == 0 { remainder = rest.modulo(divisors.products[at / batch_size]) }

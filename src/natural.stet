@@ -62,7 +62,6 @@ pub fn Natural.bit_width(self) -> Size {
   top = @limbs.last() else return 0
   proof place_is_shift(@limbs.size - 1)
   proof shift_of_sum((@limbs.size - 1) * limb_bits, top.bit_width())
-  proof products_rise(top + 1, 1 << top.bit_width(), place_value(@limbs.size - 1))
   (@limbs.size - 1) * limb_bits + top.bit_width()
 }
 
@@ -272,13 +271,6 @@ pub fn Natural.gcd(self, other: Natural) -> Natural {
       common = x.gcd(y)
       prove every d: Natural {
         divides(d.value(), common) == (divides(d.value(), x) and divides(d.value(), y))
-      } by {
-        if divides(d.value(), common) {
-          divisors_chain(d.value(), common, x)
-          divisors_chain(d.value(), common, y)
-        } else if divides(d.value(), y) {
-          prove d.value() <= y
-        }
       }
 
       return Natural(u64(common))

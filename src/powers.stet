@@ -24,6 +24,7 @@ pub fn root(number: Natural, degree: Size) -> Natural {
   // One step from any guess lands on or above the root, and the steps after it go down to the root.
   var guess = newton_step(number, degree, estimate(number.log2() / F64(degree)))
   loop {
+    // The guess is never below the root.
     invariant number.value() < (guess.value() + 1).power(degree)
 
     next = newton_step(number, degree, guess)

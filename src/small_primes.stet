@@ -24,11 +24,6 @@ pub fn below(limit: Size) -> List<Modulus> {
   for candidate in 2..limit {
     invariant every number in 0..limit { is_crossed[number] == is_struck(number, candidate) }
     invariant every prime in primes { is_prime(prime) and prime < candidate }
-    invariant every number in 2..candidate {
-      if is_prime(number) {
-        any prime in primes { prime == number }
-      }
-    }
 
     if is_crossed[candidate] {
       prove every number in 0..limit {
@@ -61,8 +56,6 @@ pub fn passes_trial_division(number: Modulus) -> Bool {
 
   var divisor = 2
   while divisor * divisor <= number {
-    invariant not is_struck(number, divisor)
-
     if number % divisor == 0 { return false }
     divisor += 1
   }

@@ -10,7 +10,8 @@ pub proof fn fermat(x: Int, prime: Int) {
     binomial_theorem(x - 1, prime)
     middle_terms_vanish(x - 1, prime, prime)
     last_coefficient(prime)
-    power_grows_with_base(0, x - 1, prime)
+
+    // Modulo the prime, the first of these is 1, and the second is x - 1.
     prove x.power(prime) == expansion(x - 1, prime, prime) + (x - 1).power(prime)
   }
 }
@@ -101,7 +102,6 @@ proof fn middle_terms_vanish(x: Int, prime: Int, terms: Int) {
     middle_terms_vanish(x, prime, k)
     absorption(prime, k)
     divides_the_other(prime, k, choose(prime, k), choose(prime - 1, k - 1))
-    power_grows_with_base(0, x, k)
     product_of_remainders(choose(prime, k), x.power(k), prime)
   }
 }

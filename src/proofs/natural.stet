@@ -72,8 +72,3 @@ proof fn same_limbs(a: [u64], b: [u64]) {
     same_limbs(a[1..], b[1..])
   }
 }
-
-proof fn divisors_chain(low: Int, middle: Int, high: Int) {
-  require high >= 0, divides(low, middle), divides(middle, high)
-  claim divides(low, high)
-}

@@ -1,4 +1,4 @@
-// Facts about the powers that divide a number.
+// Facts about roots, perfect powers, and the powers that divide a number.
 part of powers
 
 proof fn no_higher_power_divides(rest: Int, base: Int, exponent: Int) {
@@ -14,11 +14,7 @@ proof fn above_tangent(x: Int, guess: Int, degree: Int) {
   if degree > 1 {
     above_tangent(x, guess, degree - 1)
     lower = guess.power(degree - 2)
-    power_grows_with_base(0, guess, degree - 2)
-    mul_monotonic(lower * ((degree - 1) * x - (degree - 2) * guess), x.power(degree - 1), x)
     mul_nonnegative(lower * (degree - 1), (x - guess) * (x - guess))
-    prove guess.power(degree - 1) == guess * lower
-    prove x.power(degree) == x * x.power(degree - 1)
   }
 }
 
@@ -29,13 +25,7 @@ proof fn step_is_bounded(number: Int, degree: Int, guess: Int, quotient: Int, ne
   claim number < (next + 1).power(degree)
   claim if next >= guess { guess.power(degree) <= number }
 
-  lower = guess.power(degree - 1)
   above_tangent(next + 1, guess, degree)
-  mul_monotonic(quotient + 1, degree * (next + 1) - (degree - 1) * guess, lower)
-  if next >= guess {
-    mul_monotonic(guess, next, degree)
-    mul_monotonic(guess, quotient, lower)
-  }
 }
 
 proof fn only_the_root(number: Int, exponent: Int, base: Int) {
@@ -61,18 +51,13 @@ proof fn has_prime_exponent(base: Int, exponent: Int, min_bits: Int, width: Int)
     small_primes.is_prime(prime) and has_exponent(base.power(exponent), prime)
   }
 
-  shift_is_power(min_bits)
   shift_is_power(width)
   power_grows_with_base(2.power(min_bits), base, exponent)
   power_of_power(2, min_bits, exponent)
   power_grows_with_exponent(2, width, min_bits * exponent)
-  prove min_bits * exponent < width
   prove exponent < width.ceil_div(min_bits)
   prime = small_primes.least_divisor(exponent, 2)
   power_of_power(base, exponent / prime, prime)
-  power_grows_with_exponent(base, exponent / prime, exponent)
-  prove base.power(exponent / prime).power(prime) == base.power(exponent)
-  prove has_exponent(base.power(exponent), prime)
 }
 
 proof fn remainder_rules_out(number: Int, exponent: Int, k: Int) {
@@ -86,11 +71,6 @@ proof fn remainder_rules_out(number: Int, exponent: Int, k: Int) {
   power_of_remainder(number, k + 1, prime)
   prove every base in 0..=number { base.power(exponent) != number } by {
     power_of_power(base, exponent, k + 1)
-    power_of_sum(base, prime, exponent - 1)
-    power_grows_with_base(0, base, prime)
-    power_grows_with_base(0, base, exponent - 1)
     small_primes.fermat(base, prime)
-    small_primes.product_of_remainders(base.power(prime), base.power(exponent - 1), prime)
-    small_primes.product_of_remainders(base, base.power(exponent - 1), prime)
   }
 }

@@ -1,4 +1,4 @@
-// Why the sieve of Eratosthenes leaves only primes.
+// Why the sieve of Eratosthenes leaves just the primes, and facts about divisors and remainders.
 part of small_primes
 
 spec fn strikes(divisor: Int, number: Int) -> Bool {
@@ -59,7 +59,7 @@ proof fn one_more_bit(base: Int, exponent: Int, modulus: Int) {
   product_of_remainders(base.power(exponent / 2 * 2), base, modulus)
 }
 
-pub proof fn product_of_remainders(a: Int, b: Int, modulus: Int) {
+proof fn product_of_remainders(a: Int, b: Int, modulus: Int) {
   require a >= 0, b >= 0, modulus > 0
   claim a % modulus * b % modulus == a * b % modulus
   claim a % modulus * (b % modulus) % modulus == a * b % modulus

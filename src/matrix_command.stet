@@ -15,7 +15,7 @@ pub type Side = Int where 1 <= it <= 1_000_000
 // Each bit is drawn separately. At this limit, ten thousand rows take about a second.
 pub type Weight = Int where 1 <= it <= 10_000
 
-// A larger trial needs --huge. A sparse one of this size takes 1.6 GB.
+// A larger trial needs --huge. One of this size takes up to 3.6 GB, at the largest weight.
 const max_ordinary_size = 100_000
 
 const wanted_dependencies = 64

@@ -41,9 +41,9 @@ timeout 1 "$PROGRAM" factor --sieve-digits 100 --known "$known" "$number" > repo
 [ "$(sed -n 's/^ *[0-9.]* s  Known  *//p' report)" = "$known" ]
 if grep -e Search -e 'Factor base' report; then exit 1; fi
 
-# The first 500 primes after trial division are all known, from the largest down.
+# The first 500 primes after a long number's trial division are all known, from the largest down.
 awk 'BEGIN {
-  for (candidate = 65537; count < 500; candidate += 2) {
+  for (candidate = 1000003; count < 500; candidate += 2) {
     for (divisor = 3; divisor * divisor <= candidate && candidate % divisor; divisor += 2) {}
     if (divisor * divisor > candidate) { print candidate; count++ }
   }

@@ -2,6 +2,7 @@
 # Runs the jobs that are too long for the gate, in about twenty minutes. Use
 # `stet build && slow/large.sh`.
 set -eu
+. "$(dirname "$0")/../test/helpers.sh"
 program=${PROGRAM:-tmp/main}
 
 # This has many strips, and its rows are tossed in many parts.
@@ -19,13 +20,8 @@ expect_split() {
   echo "$report" | grep " $3  (probable prime)"
 }
 
-ninety=382706284159102255102121591646877019058659013
-ninety=${ninety}722509385618724265253879697803008490790534677
-expect_split "$ninety" \
+expect_split "$ninety_digits" \
   572997527700850733699664476326196226136939279 667902156043690113516517119834841711114871963
 
 # RSA-100 is as long as a piece can be.
-rsa=15226050279225333605356183781326374297180681149613
-rsa=${rsa}80688657908494580122963258952897654000350692006139
-expect_split "$rsa" 37975227936943673922808872755445627854565536638199 \
-  40094690950920881030683735292761468389214899724061
+expect_split "$rsa_100" "$rsa_p" "$rsa_q"

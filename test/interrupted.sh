@@ -1,6 +1,7 @@
 #!/bin/sh
 # A long run's finished stages reach a file as it goes, and are still there if it's killed.
 set -eu
+. "$(dirname "$0")/helpers.sh"
 
 # Kills a run once it has shown one stage, which has to be before it shows a later one.
 expect_shown_early() {
@@ -21,5 +22,4 @@ expect_shown_early() {
 }
 
 expect_shown_early Pruning 'Four Russians' matrix 80000 --table-width 1 --no-plain
-expect_shown_early Polynomials Matrix factor --sieve-digits 90 --search-digits 0 \
-  382706284159102255102121591646877019058659013722509385618724265253879697803008490790534677
+expect_shown_early Polynomials Matrix factor --sieve-digits 90 --search-digits 0 "$ninety_digits"

@@ -1,9 +1,7 @@
 #!/bin/sh
 # A run whose output can't be written stops there, however much work is left.
 set -eu
-
-rsa=15226050279225333605356183781326374297180681149613
-rsa=${rsa}80688657908494580122963258952897654000350692006139
+. "$(dirname "$0")/helpers.sh"
 
 # Runs a command with the caller's standard output, and keeps its exit code and its errors.
 run() {
@@ -21,22 +19,22 @@ expect_ended() {
 
 lost="qsieve: the report couldn't be written"
 
-run 1 factor --sieve-digits 100 "$rsa" > /dev/full
+run 1 factor --sieve-digits 100 "$rsa_100" > /dev/full
 expect_ended 'a sieve' 101 "$lost: the disk is full"
 
 run 10 matrix 100000 > /dev/full
 expect_ended 'a trial' 101 "$lost: the disk is full"
 
-run 10 factor --quiet --search-digits 0 "$rsa" > /dev/full
+run 10 factor --quiet --search-digits 0 "$rsa_100" > /dev/full
 expect_ended 'an unsplit piece' 101 "$lost: the disk is full"
 
 # A file of 512 bytes fills up just before the sieve would start.
-(ulimit -f 1; run 30 factor --sieve-digits 100 --search-digits 0 "$rsa" > out)
+(ulimit -f 1; run 30 factor --sieve-digits 100 --search-digits 0 "$rsa_100" > out)
 expect_ended 'a file that fills' 101 "$lost: it's too large"
 grep -q 'Prime test' out
 
 # One of 1,024 bytes fills up during a search that would take hours.
-(ulimit -f 2; run 30 factor --search-digits 40 "$rsa" > out)
+(ulimit -f 2; run 30 factor --search-digits 40 "$rsa_100" > out)
 expect_ended 'a search' 101 "$lost: it's too large"
 grep -q 'Search' out
 

@@ -2,6 +2,7 @@
 # Splits numbers from 66 digits, where a value can first have two large primes, to the default
 # limit. That takes seconds with --thorough, and minutes in a development build.
 set -eu
+. "$(dirname "$0")/helpers.sh"
 
 expect_split() {
   number=$1
@@ -23,7 +24,6 @@ expect_split 6018727006192002815099656579382463752079892760682658857446344231689
 
 # One more digit is past the default limit.
 longer=219802183924300422523256103289473842091281767025329408768075384501861503273794143
-code=0
-"$PROGRAM" factor --quiet "$longer" > out || code=$?
-[ "$code" = 1 ]
-printf '%s =\n    %s  (composite, unsplit)\n' "$longer" "$longer" | diff - out
+expect_factors 1 600 "$longer" <<END
+    $longer  (composite, unsplit)
+END

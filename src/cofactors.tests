@@ -1,21 +1,17 @@
+import /test/made_numbers { prime_from }
 import ./natural { Natural }
-import ./primality
-
-fn prime_above(start: u64) -> u64 {
-  var candidate = start | 1
-  while primality.classify(Natural(candidate)) is :composite { candidate += 2 }
-  candidate
-}
 
 // The count leaves the last block with spare lanes.
 test "nearly every product of two primes is split, and no prime is" {
   (small_bits, large_bits) = each((15, 16), (17, 26), (22, 26))
   (small, large) = (u64(1) << small_bits, u64(1) << large_bits)
-  pairs = List.filled_by(
-    45,
-    at => (prime_above(small + u64(at) * 601), prime_above(large + u64(at) * 1009)),
-  )
-  numbers = pairs.flat_map(((p, q)) => [p * q, prime_above(p * q)])
+  pairs = List.filled_by(45, at => {
+    p = prime_from(Natural(small + u64(at) * 601)).limb(0)
+    q = prime_from(Natural(large + u64(at) * 1009)).limb(0)
+    (p, q)
+  })
+
+  numbers = pairs.flat_map(((p, q)) => [p * q, prime_from(Natural(p * q)).limb(0)])
   found = divisors(numbers)
   for at, (p, q) in pairs {
     expect found[2 * at] is none or found[2 * at] == p or found[2 * at] == q

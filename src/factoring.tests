@@ -1,5 +1,6 @@
 import sim
 import tasks
+import /test/made_numbers { hard, power_of, product }
 import ./numbers { number }
 
 const no_search: Settings = Settings { search_digits: 0 }
@@ -43,11 +44,8 @@ test "a piece is sieved up to the limit on its digits, and no further" {
     == Factor { base: number("4295229443"), exponent: 2, standing: :unsplit }
 }
 
-// Its two primes have 20 digits, which no seed's search finds at these depths.
-fn hard() -> Natural { number("4767644479788524513103359497637924948383") }
-
 test "an unsplit piece hides no copy of a prime that the search found" (seed: Int, times: [u8; 4]) {
-  bases = [Natural(65_537), Natural(65_539), Natural(99_991), hard()]
+  bases = [Natural(65_537), Natural(65_539), Natural(99_991), hard]
   var value = Natural(1), expected = List<Factor>()
   for at, base in bases {
     exponent = Int(times[at] % 4) + 1
@@ -60,7 +58,7 @@ test "an unsplit piece hides no copy of a prime that the search found" (seed: In
 }
 
 test "a part's search carries on from its parent's, and it's sieved once it's short enough" {
-  value = hard().times_word(1_000_003).times_word(10_000_019).times_word(100_000_007)
+  value = hard.times_word(1_000_003).times_word(10_000_019).times_word(100_000_007)
   var depths_done = List<Int>(), sieve_count = 0
   found = factor(value, Settings { sieve_digits: 40, search_digits: 13 }, stage => {
     if stage is :searched(effort) { depths_done.push(effort.digits) }
@@ -88,31 +86,29 @@ test "each known factor is told with its highest power in the whole number, befo
 
 test "the pieces that known factors leave are taken from the smallest up" {
   (p, q) = (Natural(65_537), Natural(1_000_003))
-  value = hard().times(p).times(q).times_word(6)
+  value = hard.times(p).times(q).times_word(6)
   var pieces = List<Natural>()
-  _ = factor(value, only_knowing([q.times_word(3), hard().times_word(2)]), stage => {
+  _ = factor(value, only_knowing([q.times_word(3), hard.times_word(2)]), stage => {
     if stage is :piece(piece) { pieces.push(piece) }
   })
 
-  expect pieces == [p, q, hard()]
+  expect pieces == [p, q, hard]
 }
 
 test "a known factor is sieved if its own length allows, and what's left isn't" {
   known = number("4295229443")
   settings = Settings { ..no_search, sieve_digits: 10, known: [known] }
-  expect factor(known.to_power(3).times(hard()), settings, _ => {}).factors == [
+  expect factor(known.to_power(3).times(hard), settings, _ => {}).factors == [
     Factor { base: Natural(65_537), exponent: 3, standing: :prime },
     Factor { base: Natural(65_539), exponent: 3, standing: :prime },
-    Factor { base: hard(), exponent: 1, standing: :unsplit },
+    Factor { base: hard, exponent: 1, standing: :unsplit },
   ]
 }
 
-const model_primes: [u64; 5] = [3, 65_537, 65_539, 99_991, 1_000_003]
+const model_primes: [Int; 5] = [3, 65_537, 65_539, 99_991, 1_000_003]
 
 fn with_exponents(exponents: [Int]) -> Natural {
-  var total = Natural(1)
-  for at, prime in model_primes { total = total.times(Natural(prime).to_power(exponents[at])) }
-  total
+  product(List.filled_by(5, at => power_of(model_primes[at], exponents[at])))
 }
 
 // Each row has the exponents of a number. No gcd or exact division of those numbers can part two
@@ -133,7 +129,8 @@ test "known factors part all the primes that they can, with no search or sieve" 
   value = with_exponents(exponents)
   known = parts.map(row => with_exponents(row))
   found = factor(value, only_knowing(known), _ => {}).factors
-  homes = model_primes.map(prime => found.find_where(each => each.base.modulo_word(prime) == 0))
+  homes =
+    model_primes.map(prime => found.find_where(each => each.base.modulo_word(u64(prime)) == 0))
   expect found[0] == Factor { base: Natural(3), exponent: exponents[0], standing: :prime }
   for a in 1..5 {
     for b in 1..a {
@@ -222,7 +219,7 @@ test "no piece of over 1,000 digits has a prime of up to six" (
   repeated: ShortPrimeAt,
   others: [(ShortPrimeAt, u8); 4],
 ) {
-  var value = hard(), primes: List<u64> = [u64(short_primes[repeated])]
+  var value = hard, primes: List<u64> = [u64(short_primes[repeated])]
   while value.is_below(ten_to_1000) { value = value.times_word(primes[0]) }
   for (at, times) in others {
     prime = u64(short_primes[at])

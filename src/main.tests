@@ -2,6 +2,9 @@
 import big
 import system { FakeEnv, FakeLog, FakeStdout }
 import server/scenarios { CommandResult, run_command }
+import /test/made_numbers { hard, power_of, product }
+import ./natural { Natural }
+import ./numbers { number }
 
 fn with_tool(scene: fn()) { scenarios.run(main, autostart: false, scene) }
 
@@ -104,7 +107,8 @@ fn read_relation(text: Str) -> Printed {
   Printed { root: integer(words[1].trim_suffix("^2")), exponents }
 }
 
-fn product(exponents: Map<Int, Int>) -> big.Integer {
+// This can't be the tests' usual `product`, which is in the program's own arithmetic.
+fn big_product(exponents: Map<Int, Int>) -> big.Integer {
   var total = big.Integer.from_int(1)
   for base, exponent in exponents { total = total.mul(big.Integer.from_int(base).pow(exponent)) }
   total
@@ -122,7 +126,7 @@ test "every printed relation is true, and each dependency's exponents are even" 
     lines = output.lines().map(line => line.trim())
     relations = lines.filter_map(line => line.strip_prefix("relation ")).map(read_relation)
     for relation in relations {
-      expect is_congruent(relation.root.pow(2), product(relation.exponents), integer(digits))
+      expect is_congruent(relation.root.pow(2), big_product(relation.exponents), integer(digits))
     }
 
     expect lines.any(line => line.starts_with("relations "))
@@ -140,7 +144,7 @@ test "every printed relation is true, and each dependency's exponents are even" 
       x = integer(lines[at + 1].trim_prefix("x = "))
       y = integer(lines[at + 2].trim_prefix("y = "))
       expect is_congruent(x, roots, integer(digits))
-      expect is_congruent(y.pow(2), product(sums), integer(digits))
+      expect is_congruent(y.pow(2), big_product(sums), integer(digits))
     }
   })
 }
@@ -170,16 +174,16 @@ test "an unsplit piece is labelled, and sets the exit code" with scenarios {
 
 test "powers of nearly ten thousand digits are factored" with scenarios {
   (digits, factors) = each(
-    (integer("65537").pow(1999), "    65537^1999  (prime)\n"),
+    (Natural(65_537).to_power(1999), "    65537^1999  (prime)\n"),
     (
-      integer("618970019642690137449562111").pow(360),
+      number("618970019642690137449562111").to_power(360),
       """
             618970019642690137449562111^360  (probable prime)
 
         """,
     ),
     (
-      product(Map.of_pairs([(12, 1), (65_537, 1000), (65_539, 1000)])),
+      product([power_of(12), power_of(65_537, 1000), power_of(65_539, 1000)]),
       """
             2^2         (prime)
           * 3           (prime)
@@ -208,7 +212,7 @@ test "trial division goes further from 1,001 digits" with scenarios {
 
 test "a long piece that's nearly a power is unsplit with no search, after both tests"
     with scenarios {
-  digits = product(Map.of_pairs([(65_537, 17), (65_539, 1)]))
+  digits = product([power_of(65_537, 17), power_of(65_539)])
   with_tool(() => {
     expect run_command("factor -q {digits} --search-digits 0")
       == CommandResult { exit_code: 1, stdout: "{digits} =\n    {digits}  (composite, unsplit)\n" }
@@ -273,7 +277,7 @@ test "a search shows each depth, its find, and how deep an unsplit piece went" w
 }
 
 test "a prime that's left in both parts of a split is gathered" with scenarios {
-  digits = product(Map.of_pairs([(65_537, 17), (65_539, 1)]))
+  digits = product([power_of(65_537, 17), power_of(65_539)])
   with_tool(() => {
     expect run_command("factor -q {digits}")
       == CommandResult { stdout: "{digits} =\n    65537^17  (prime)\n  * 65539     (prime)\n" }
@@ -334,7 +338,7 @@ test "known factors are each shown once, in rising order, before any piece" with
 const rsa_p = "37975227936943673922808872755445627854565536638199"
 const rsa_q = "40094690950920881030683735292761468389214899724061"
 
-fn rsa_100() -> big.Integer { integer(rsa_p).mul(integer(rsa_q)) }
+fn rsa_100() -> Natural { number(rsa_p).times(number(rsa_q)) }
 
 test "RSA-100 needs no search or sieve once a factor is known" with scenarios {
   with_tool(() => {
@@ -362,7 +366,7 @@ test "RSA-100 needs no search or sieve once a factor is known" with scenarios {
 }
 
 test "a known factor is divided out as often as it goes" with scenarios {
-  digits = rsa_100().mul(integer(rsa_p).pow(2)).mul(integer("12"))
+  digits = rsa_100().times(number(rsa_p).to_power(2)).times_word(12)
   with_tool(() => {
     expect run_command("factor {digits} -q --known {rsa_p},3,00{rsa_p} --search-digits 0")
       == CommandResult {
@@ -379,10 +383,9 @@ test "a known factor is divided out as often as it goes" with scenarios {
 }
 
 test "a known factor that's composite is taken apart, and may be the number" with scenarios {
-  known = "4767644479788524513103359497637924948383"
-  digits = integer(known).pow(2).mul(rsa_100())
+  digits = hard.to_power(2).times(rsa_100())
   with_tool(() => {
-    expect run_command("factor {digits} -q --known {known} --search-digits 0") == CommandResult {
+    expect run_command("factor {digits} -q --known {hard} --search-digits 0") == CommandResult {
       exit_code: 1,
       stdout: """
         {digits} =
@@ -393,9 +396,9 @@ test "a known factor that's composite is taken apart, and may be the number" wit
         """,
     }
 
-    expect run_command("factor {known} -q --known {known}") == CommandResult {
+    expect run_command("factor {hard} -q --known {hard}") == CommandResult {
       stdout: """
-        {known} =
+        {hard} =
             48514814308861679881  (probable prime)
           * 98271930908280733543  (probable prime)
 

@@ -1,3 +1,4 @@
+import /test/made_numbers { power_of, product }
 import ./numbers { Limb, from_limbs }
 
 test "a root is the largest number whose power isn't too large" (x: List<Limb>, step: u8) {
@@ -42,19 +43,11 @@ test "the perfect powers below 130" {
   expect found == [4, 8, 9, 16, 25, 27, 32, 36, 49, 64, 81, 100, 121, 125, 128]
 }
 
-fn power_of(base: u64, exponent: Size) -> Power { Power { base: Natural(base), exponent } }
-
-fn product(powers: [Power]) -> Natural {
-  var total = Natural(1)
-  for power in powers { total = total.times(power.base.to_power(power.exponent)) }
-  total
-}
-
 expect coprime([power_of(35, 1), power_of(6, 2)]) == [power_of(35, 1), power_of(6, 2)]
 expect coprime([power_of(3 * 1024, 1), power_of(2, 1)]) == [power_of(2, 11), power_of(3, 1)]
 
 test "coprime powers have the same product, and no common divisor" (drawn: List<(u16, u8)>) {
-  given = drawn.first_items(5).map(((base, times)) => power_of(u64(base) + 1, Int(times % 3) + 1))
+  given = drawn.first_items(5).map(((base, times)) => power_of(Int(base) + 1, Int(times % 3) + 1))
   found = coprime(given)
   expect product(found) == product(given)
   for at, power in found {
@@ -122,7 +115,7 @@ expect split_words(36, [6, 12]) == [power_of(2, 2), power_of(3, 2)]
 
 // The generated bytes pick exponents of 2, 3, 5 and 7, which are at most 3.
 fn product_of_primes(exponents: [u8; 4]) -> Natural {
-  primes: [u64; 4] = [2, 3, 5, 7]
+  primes = [2, 3, 5, 7]
   product(List.filled_by(4, at => power_of(primes[at], Int(exponents[at] % 4))))
 }
 

@@ -1,14 +1,4 @@
-import ./numbers { number }
-import ./primality
-
-// These two primes are beyond any search here.
-fn hard() -> Natural { number("4767644479788524513103359497637924948383") }
-
-fn prime_below(start: u64) -> Natural {
-  var candidate = Natural((start - 2) | 1)
-  while not primality.passes(candidate) { candidate = candidate.minus(Natural(2)) }
-  candidate
-}
+import /test/made_numbers { hard }
 
 fn searched(
   edit position: Position,
@@ -28,32 +18,34 @@ fn finished_depths(told: [Stage]) -> List<Int> {
 
 test "a fruitless search finishes each depth up to its limit, and a later one carries on" {
   var position = Position.start()
-  expect searched(edit position, hard(), 4, 1) == []
-  expect finished_depths(searched(edit position, hard(), 7, 1)) == [5, 6, 7]
-  expect searched(edit position, hard(), 6, 1) == []
-  expect finished_depths(searched(edit position, hard(), 9, 1)) == [8, 9]
+  expect searched(edit position, hard, 4, 1) == []
+  expect finished_depths(searched(edit position, hard, 7, 1)) == [5, 6, 7]
+  expect searched(edit position, hard, 6, 1) == []
+  expect finished_depths(searched(edit position, hard, 9, 1)) == [8, 9]
 }
 
+// These are the first two primes after trial division, and the last two of five and of seven
+// digits.
 test "a product of two primes that are five digits short of the limit is split" {
-  (top, limit) = each((u64(65_540), 5), (u64(99_999), 10), (u64(9_999_999), 12))
-  p = prime_below(top + 1)
-  q = prime_below(p.limb(0))
+  (larger, smaller, limit) =
+    each((65_539, 65_537, 5), (99_991, 99_989, 10), (9_999_991, 9_999_973, 12))
+  (p, q) = (Natural(u64(larger)), Natural(u64(smaller)))
   var position = Position.start()
   divisor = position.find_divisor(p.times(q), limit, each(-1..9), _ => {})
   expect divisor == p or divisor == q
 }
 
 test "a part gets the finds of its parent's last batch, with no more curves" {
-  var rest = hard().times_word(65_537 * 65_539).times_word(65_543 * 65_551)
+  var rest = hard.times_word(65_537 * 65_539).times_word(65_543 * 65_551)
   var position = Position.start()
-  while rest != hard() {
+  while rest != hard {
     rest = rest.quotient(position.find_divisor(rest, 5, 1, _ => {}) else panic("no find"))
     expect position.depth == 5 and position.curves_done == 32
   }
 }
 
 test "the curve that's told finds the divisor again, and the seed picks it" {
-  piece = hard().times_word(1_000_000_007)
+  piece = hard.times_word(1_000_000_007)
   var sigmas = Set<Int>()
   for seed in 1..=3 {
     var position = Position.start()

@@ -1,4 +1,5 @@
 import big
+import /test/made_numbers { prime_from }
 import ./coefficients { Chooser }
 import ./numbers { number, reference }
 import ./primality
@@ -76,14 +77,8 @@ test "it finds most of the values that dividing at every position shows to be sm
 
 // Returns a product of two primes that has just this many bits.
 fn semiprime(bits: Size) -> Natural {
-  prime_above(Natural(3).shifted_left(bits / 2 - 2))
-    .times(prime_above(Natural(7).shifted_left(bits - bits / 2 - 3)))
-}
-
-fn prime_above(even: Natural) -> Natural {
-  var candidate = even.plus(Natural(1))
-  while primality.classify(candidate) is :composite { candidate = candidate.plus(Natural(2)) }
-  candidate
+  prime_from(Natural(3).shifted_left(bits / 2 - 2))
+    .times(prime_from(Natural(7).shifted_left(bits - bits / 2 - 3)))
 }
 
 // These are the sizes of the rows of parameters, from 40 digits to 100.

@@ -1,13 +1,12 @@
 // A long list of known factors takes under 30 s, if it leaves nothing to find.
 import error
 import random
-import /src/natural { Natural }
 import /src/powers { Power }
-import /src/primality
-import ./timed { expect_factors, product }
+import ./made_numbers { primes_from, product }
+import ./timed { expect_factors }
 
 fn main() {
-  primes = primes_above(1_000_000_000, 10_000)
+  primes = primes_from(1_000_000_000, 10_000)
   factors = primes.map(base => Power { base, exponent: 1 })
   lines = expect_factors("10,000 known primes", factors, 30, primes.reversed())
   shown = lines.filter_map(line => line.cut_text(" s Known ").1)
@@ -15,7 +14,7 @@ fn main() {
     fail error.other("wrong Known lines")
   }
 
-  var generator = random.new(1), shuffled = primes_above(1_000_000, 10_000)
+  var generator = random.new(1), shuffled = primes_from(1_000_000, 10_000)
   repeated = shuffled.map(base => Power { base, exponent: generator.between(1, 3) })
   generator.shuffle(edit shuffled)
   _ = expect_factors("repeated primes", repeated, 30, shuffled)
@@ -30,14 +29,4 @@ fn main() {
   // No entry is a prime, but each has one in common with the next.
   pairs = List.filled_by(shuffled.size - 1, at => shuffled[at].times(shuffled[at + 1]))
   _ = expect_factors("overlapping pairs", repeated, 30, pairs)
-}
-
-fn primes_above(start: u64, count: Size) -> List<Natural> {
-  var primes = List<Natural>(), candidate = Natural(start)
-  while primes.size < count {
-    candidate = candidate.plus(Natural(1))
-    if primality.passes(candidate) { primes.push(candidate) }
-  }
-
-  primes
 }

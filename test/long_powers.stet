@@ -1,11 +1,10 @@
 // A power of a prime of up to 100 digits takes under 30 s, and of one below 65,536 under 5 s.
 import error
 import random
-import /src/natural { Natural }
 import /src/powers { Power }
-import /src/primality
 import /src/small_primes
-import ./timed { expect_factors, max_bits, power_of }
+import ./made_numbers { power_of, random_prime }
+import ./timed { expect_factors, max_bits }
 
 fn main() {
   expect_long_base(power_of(1_000_000_007, 10_007))
@@ -16,28 +15,17 @@ fn main() {
   var generator = random.new(1)
   for bits in [21, 65, 332] {
     exponent = small_primes.below(max_bits / bits).reversed()[0]
-    expect_long_base(Power { base: random_prime(bits, edit generator), exponent })
+    expect_long_base(Power { base: random_prime(bits, 2, edit generator), exponent })
   }
 
   // One with many factors takes many roots.
   for (bits, exponent) in [(22, 128 * 9 * 17), (332, 16 * 81)] {
-    expect_long_base(Power { base: random_prime(bits, edit generator), exponent })
+    expect_long_base(Power { base: random_prime(bits, 2, edit generator), exponent })
   }
 
   for bits in [2, 3, 6, 11, 16] {
-    base = random_prime(bits, edit generator)
+    base = random_prime(bits, 2, edit generator)
     expect_short_base(Power { base, exponent: max_bits / bits })
-  }
-}
-
-fn random_prime(bits: Size, edit generator: random.Rng) -> Natural {
-  loop {
-    var candidate = Natural(1)
-    for _ in 1..bits {
-      candidate = candidate.times_word(2).plus(Natural(generator.next() % 2))
-    }
-
-    if primality.passes(candidate) { return candidate }
   }
 }
 

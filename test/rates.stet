@@ -3,9 +3,8 @@
 // `stet build test/rates.stet -o tmp/rates && tmp/rates 15 1000` and the like.
 import random
 import /src/depths { Depth }
-import /src/natural { Natural }
-import /src/primality
 import /src/search { Position }
+import ./made_numbers { random_prime }
 
 fn main() -> u8 {
   trials: List<(Depth, Size)> = match Env.args() {
@@ -24,23 +23,12 @@ fn main() -> u8 {
 
 fn whole(digits: Str) -> Int { digits.to_int() else panic("not a number") }
 
-// The other factor is the prime 2^127 - 1.
+// The prime begins with a 9, since the largest of a length are the hardest to find. The other
+// factor is the prime 2^127 - 1.
 fn is_found(depth: Depth, trial: Size) -> Bool {
-  prime = random_prime(depth, trial)
+  var generator = random.stream(depth, trial)
+  prime = random_prime(depth, 10, edit generator)
   piece = prime.shifted_left(127).minus(prime)
   var position = Position.start()
   position.find_divisor(piece, depth, 1, _ => {}) is not none
-}
-
-// It begins with a 9, since the largest primes of a length are the hardest to find.
-fn random_prime(digits: Size, trial: Size) -> Natural {
-  var generator = random.stream(digits, trial)
-  loop {
-    var candidate = Natural(9)
-    for _ in 1..digits {
-      candidate = candidate.times_word(10).plus(Natural(u64(generator.below(10))))
-    }
-
-    if primality.passes(candidate) { return candidate }
-  }
 }

@@ -3,7 +3,8 @@ import error
 import random
 import /src/powers { Power }
 import /src/small_primes
-import ./timed { expect_factors, max_bits, power_of }
+import ./made_numbers { power_of }
+import ./timed { expect_factors, max_bits }
 
 fn main() {
   for limit in [100_000, 300_000] {

@@ -3,18 +3,10 @@ import error
 import exec { any_argument }
 import /src/natural { Natural }
 import /src/powers { Power }
+import ./made_numbers { product }
 
 // Linux takes an argument of up to 131,071 bytes, and a number of this many bits has fewer digits.
 pub const max_bits = 435_000
-
-pub fn power_of(base: Int, exponent: Size = 1) -> Power {
-  Power { base: Natural(u64(base)), exponent }
-}
-
-pub fn product(powers: [Power]) -> Natural {
-  if powers.size == 1 { return powers[0].base.to_power(powers[0].exponent) }
-  product(powers[..powers.size / 2]).times(product(powers[powers.size / 2..]))
-}
 
 // Factors a product of powers of rising primes, and fails unless the run lists just those. Returns
 // the report's lines. The limit is on processor time, since other scripts run beside this one.

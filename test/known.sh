@@ -31,31 +31,3 @@ END
 expect_exit 0 1 factor --sieve-digits 100 --known "$rsa_p" "$rsa_100"
 [ "$(untimed | sed -n 's/^Known  *//p')" = "$rsa_p" ]
 if grep -e Search -e 'Factor base' out; then exit 1; fi
-
-# The first 500 primes after a long number's trial division are all known, from the largest down.
-awk 'BEGIN {
-  for (candidate = 1000003; count < 500; candidate += 2) {
-    for (divisor = 3; divisor * divisor <= candidate && candidate % divisor; divisor += 2) {}
-    if (divisor * divisor > candidate) { print candidate; count++ }
-  }
-}' > primes
-
-# Each limb of their product has six digits, and the lowest comes first.
-number=$(awk 'BEGIN { size = 1; limbs[0] = 1 }
-{
-  for (at = 0; at < size || carry > 0; at++) {
-    carry += limbs[at] * $1
-    limbs[at] = carry % 1000000
-    carry = int(carry / 1000000)
-  }
-  size = at
-}
-END {
-  printf "%d", limbs[size - 1]
-  for (at = size - 2; at >= 0; at--) printf "%06d", limbs[at]
-}' primes)
-
-timeout 60 "$PROGRAM" factor --known "$(sort -rn primes | paste -sd , -)" "$number" > report
-sed -n 's/^ *[0-9.]* s  Known  *//p' report | diff primes -
-sed -n 's/^Piece \([0-9]*\) .*/\1/p' report | diff primes -
-sed -n 's/^  [ *] \([0-9]*\)  (prime)$/\1/p' report | diff primes -

@@ -2,7 +2,7 @@
 part proofs/factoring
 
 import ./depths { SearchDigits }
-import ./factorization { Factor, Factorization, Standing }
+import ./factorization { Factor, Factorization, Standing, are_rising }
 import ./natural { Natural, divides }
 import ./parameters
 import ./powers { Power }
@@ -11,33 +11,7 @@ import ./quadratic_sieve
 import ./search { Position }
 import ./small_primes
 import ./stages { Stage }
-
-const trial_bits = 16
-const usual_divisors: TrialDivisors = TrialDivisors.below(1 << trial_bits)
-
-// A number of over 1,000 digits is divided by every prime of up to six. Leaving those to the search
-// would cost a long prime test after each split.
-const first_long_number: Natural = Natural(10).to_power(1000)
-const long_divisors: TrialDivisors = TrialDivisors.below(1_000_000)
-
-// A long number is divided once by the product of this many primes, and they're tried on what's
-// left over.
-const batch_size = 128
-
-type TrialDivisors { limit: Size, primes: List<small_primes.Modulus>, products: List<Natural> }
-  claim every prime in @primes { small_primes.is_prime(prime) }
-  claim every at in 1..@primes.size { @primes[at - 1] < @primes[at] }
-
-fn TrialDivisors.below(limit: Size) -> TrialDivisors {
-  primes = small_primes.below(limit)
-  products = primes.chunks(batch_size).map(batch => {
-    var product = Natural(1)
-    for prime in batch { product = product.times_word(u64(prime)) }
-    product
-  })
-
-  TrialDivisors { limit, primes, products }
-}
+import ./trial_division
 
 pub type SieveDigits = Int where 0 <= it <= parameters.max_digits
 
@@ -69,11 +43,6 @@ pub spec fn is_honest(number: Natural, standing: Standing, sieve_digits: Int) ->
   }
 }
 
-// They're in rising order, and no two have the same base.
-pub spec fn are_rising(factors: [Factor]) -> Bool {
-  every at in 1..factors.size { factors[at - 1].base.value() < factors[at].base.value() }
-}
-
 // Splitting the piece could turn up all or part of a factor that's already known.
 spec fn hides_any(piece: Natural, known: [Natural]) -> Bool {
   any factor in known {
@@ -100,11 +69,10 @@ pub fn factor<E>(number: Natural, settings: Settings, tell: fn(Stage) fails E) -
   claim before quadratic_sieve.find_divisor(piece) { not hides_any(piece, settings.known) }
 
   for known in settings.known { tell(:known(powers.highest_dividing(number, known))) }
-  divisors = if number.is_below(first_long_number) { usual_divisors } else { long_divisors }
-  (small_factors, rest) = trial_divide(number, divisors)
-  tell(:trial_division(divisors.limit, small_factors))
+  division = trial_division.divide(number)
+  tell(:trial_division(division.limit, division.found))
 
-  var factors = small_factors, pieces = first_pieces(rest, settings.known)
+  var factors = copy division.found, pieces = first_pieces(division.rest, settings.known)
   while pieces.pop() is some(piece) {
     invariant every found in factors {
       is_honest(found.base, found.standing, settings.sieve_digits)
@@ -124,29 +92,6 @@ pub fn factor<E>(number: Natural, settings: Settings, tell: fn(Stage) fails E) -
   }
 
   Factorization.checked(number, factors) else panic("the factors overlap or don't multiply back")
-}
-
-// Returns the prime factors below the limit, and what's left of the number.
-fn trial_divide(number: Natural, divisors: TrialDivisors) -> (List<Factor>, Natural) {
-  claim every found in result.0 {
-    found.standing is :prime and small_primes.is_prime(found.base.value())
-  }
-
-  claim are_rising(result.0)
-
-  var factors = List<Factor>(), rest = copy number, remainder = Natural(0)
-  for at, prime in divisors.primes {
-    invariant every found in factors { at > 0 and found.base.value() <= divisors.primes[at - 1] }
-
-    if at % batch_size == 0 { remainder = rest.modulo(divisors.products[at / batch_size]) }
-    if small_primes.residue(remainder, prime) == 0 {
-      base = Natural(u64(prime))
-      exponent = rest.divide_out(base)
-      factors.push(Factor { base, exponent, standing: :prime })
-    }
-  }
-
-  (factors, rest)
 }
 
 // Splits what trial division left along the known factors. The smallest piece is last, so that it's
@@ -188,7 +133,7 @@ fn check_hides_none(piece: Natural, known: [Natural]) {
   if not piece.gcd(product).is_one() { panic("a known factor was left in a piece") }
 }
 
-// The piece has no factor below 2^trial_bits.
+// The piece has to divide what trial division left.
 fn examine<E>(
   piece: Natural,
   edit position: Position,
@@ -202,7 +147,7 @@ fn examine<E>(
   tell(:piece(piece))
 
   // This comes first because on a long piece the prime test takes hundreds of times as long.
-  power = powers.perfect_power(piece, trial_bits)
+  power = powers.perfect_power(piece, trial_division.cleared_bits)
   tell(:power_test(power))
   if power is some(found) { return :broken([found]) }
 

@@ -26,6 +26,11 @@ pub spec fn product(factors: [Factor]) -> Int {
   product(factors[..factors.size - 1]) * last.base.value().power(last.exponent)
 }
 
+// They're in rising order, and no two have the same base.
+pub spec fn are_rising(factors: [Factor]) -> Bool {
+  every at in 1..factors.size { factors[at - 1].base.value() < factors[at].base.value() }
+}
+
 pub spec fn are_coprime(factors: [Factor]) -> Bool {
   every later in 0..factors.size {
     every earlier in 0..later { share_nothing(factors[earlier].base, factors[later].base) }

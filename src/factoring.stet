@@ -1,9 +1,8 @@
 // Takes a number apart, one piece at a time.
-part proofs/factoring
-
 import ./depths { SearchDigits }
 import ./factorization { Factor, Factorization, Standing, are_rising }
-import ./natural { Natural, divides }
+import ./known_check { check_hides_none, hides_any }
+import ./natural { Natural }
 import ./parameters
 import ./powers { Power }
 import ./primality
@@ -40,13 +39,6 @@ pub spec fn is_honest(number: Natural, standing: Standing, sieve_digits: Int) ->
     :prime => small_primes.is_prime(value) or (value < 1 << 64 and primality.passes(number))
     :probable_prime => value >= 1 << 64 and primality.passes(number)
     :unsplit => signed_decimal(value).size > sieve_digits and not primality.passes(number)
-  }
-}
-
-// Splitting the piece could turn up all or part of a factor that's already known.
-spec fn hides_any(piece: Natural, known: [Natural]) -> Bool {
-  any factor in known {
-    not divides(piece.value(), factor.value()) and not factorization.share_nothing(piece, factor)
   }
 }
 
@@ -103,37 +95,8 @@ fn first_pieces(rest: Natural, known: [Natural]) -> List<Piece> {
   parts.map(part => Piece { base: part.base, exponent: part.exponent, position: Position.start() })
 }
 
-fn check_hides_none(piece: Natural, known: [Natural]) {
-  require not piece.is_zero()
-  claim not hides_any(piece, known)
-
-  // One gcd with this product stands for one with each factor that the piece doesn't divide.
-  var product = Natural(1)
-  for at, factor in known {
-    invariant every earlier in known[..at] {
-      divides(piece.value(), earlier.value()) or keeps_common_divisors(product, piece, earlier)
-    }
-
-    remainder = factor.modulo(piece)
-    if not remainder.is_zero() {
-      next = product.times_modulo(remainder, piece)
-      prove every d: Natural {
-        if divides(d.value(), piece.value())
-            and (divides(d.value(), product.value()) or divides(d.value(), factor.value())) {
-          divides(d.value(), next.value())
-        }
-      } by {
-        divides_reduced_product(d.value(), product.value(), factor.value(), piece.value())
-      }
-
-      product = next
-    }
-  }
-
-  if not piece.gcd(product).is_one() { panic("a known factor was left in a piece") }
-}
-
-// The piece has to divide what trial division left.
+// Tests a piece for being a power or a prime, and tries to take apart any other. It has to divide
+// what trial division left.
 fn examine<E>(
   piece: Natural,
   edit position: Position,
@@ -154,9 +117,24 @@ fn examine<E>(
   verdict = primality.classify(piece)
   tell(:prime_test(verdict))
   match verdict {
-    :prime => return :settled(:prime)
-    :probable_prime => return :settled(:probable_prime)
-    :composite => {}
+    :prime => :settled(:prime)
+    :probable_prime => :settled(:probable_prime)
+    :composite => {
+      parts = take_apart(piece, edit position, settings, tell) else return :settled(:unsplit)
+      :broken(parts)
+    }
+  }
+}
+
+// Searches a composite piece, and sieves it if that fails. Returns none if it's too long for that.
+fn take_apart<E>(
+  piece: Natural,
+  edit position: Position,
+  settings: Settings,
+  tell: fn(Stage) fails E,
+) -> List<Power>? {
+  claim if succeeds and result is none {
+    signed_decimal(piece.value()).size > settings.sieve_digits
   }
 
   check_hides_none(piece, settings.known)
@@ -164,20 +142,23 @@ fn examine<E>(
   can_sieve = length <= settings.sieve_digits
   depth = depths.limit(length, can_sieve, settings.search_digits)
   if position.find_divisor(piece, depth, settings.search_seed, tell) is some(divisor) {
-    // A part may end up unsplit, so it can't be left with a copy of another part's prime.
-    halves = split(piece, divisor, tell)
-    parts = powers.coprime(halves)
-    if parts != halves { tell(:regrouped(parts)) }
-    return :broken(parts)
+    return regrouped(split(piece, divisor, tell), tell)
   }
 
   if not can_sieve {
     if depth > 0 { tell(:search_ended(depth)) }
     tell(:too_long(settings.sieve_digits))
-    return :settled(:unsplit)
+    return none
   }
 
-  :broken(split(piece, quadratic_sieve.find_divisor(piece, settings.sieve, tell), tell))
+  split(piece, quadratic_sieve.find_divisor(piece, settings.sieve, tell), tell)
+}
+
+// After a search, a part may end up unsplit, so it can't be left with a copy of the other's prime.
+fn regrouped<E>(halves: List<Power>, tell: fn(Stage) fails E) -> List<Power> {
+  parts = powers.coprime(halves)
+  if parts != halves { tell(:regrouped(parts)) }
+  parts
 }
 
 fn split<E>(piece: Natural, divisor: Natural, tell: fn(Stage) fails E) -> List<Power> {

@@ -1,5 +1,5 @@
 // Why one gcd can check a piece against every known factor.
-part of factoring
+part of known_check
 
 // Whatever divides both the piece and the factor divides the product.
 spec fn keeps_common_divisors(product: Natural, piece: Natural, factor: Natural) -> Bool {

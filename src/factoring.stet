@@ -1,4 +1,5 @@
 // Takes a number apart, one piece at a time.
+import ./coprime_bases { coprime, split_along }
 import ./depths { SearchDigits }
 import ./factorization { Factor, Factorization, Standing, are_rising }
 import ./known_check { check_hides_none, hides_any }
@@ -90,7 +91,7 @@ pub fn factor<E>(number: Natural, settings: Settings, tell: fn(Stage) fails E) -
 // taken first.
 fn first_pieces(rest: Natural, known: [Natural]) -> List<Piece> {
   // The gcd leaves out a known factor's small primes, which trial division has found.
-  var parts = powers.split_along(rest, known.map(factor => rest.gcd(factor)))
+  var parts = split_along(rest, known.map(factor => rest.gcd(factor)))
   parts.sort_with((a, b) => b.base.is_below(a.base))
   parts.map(part => Piece { base: part.base, exponent: part.exponent, position: Position.start() })
 }
@@ -156,7 +157,7 @@ fn take_apart<E>(
 
 // After a search, a part may end up unsplit, so it can't be left with a copy of the other's prime.
 fn regrouped<E>(halves: List<Power>, tell: fn(Stage) fails E) -> List<Power> {
-  parts = powers.coprime(halves)
+  parts = coprime(halves)
   if parts != halves { tell(:regrouped(parts)) }
   parts
 }

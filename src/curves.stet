@@ -3,7 +3,7 @@
 // A curve finds a prime if its point's order modulo that prime has only small factors. Stage 1
 // takes out those up to B1, and stage 2 looks for one more up to B2. The curves are Montgomery's,
 // in Suyama's family, as in most programs. Everything is kept as a ratio, so nothing is inverted.
-import ./montgomery { Modulus, Values, lane_count }
+import ./montgomery { LongModulus, Values, lane_count }
 import ./natural { Natural }
 import ./small_primes
 
@@ -49,7 +49,7 @@ type Point { x: Values, z: Values }
 // `point`, and stage 2 gathers its differences in `product`.
 pub type Curves { above: Values, below: Values, point: Point, product: Values }
 
-pub fn Curves.new(modulus: Modulus, sigmas: [Sigma]) -> Curves {
+pub fn Curves.new(modulus: LongModulus, sigmas: [Sigma]) -> Curves {
   require sigmas.size == lane_count
 
   number = modulus.number
@@ -69,7 +69,7 @@ pub fn Curves.new(modulus: Modulus, sigmas: [Sigma]) -> Curves {
 }
 
 // The steps have to be taken in order.
-pub fn Curves.take_step(edit self, modulus: Modulus, plan: Plan, step: Size) {
+pub fn Curves.take_step(edit self, modulus: LongModulus, plan: Plan, step: Size) {
   require step < step_count
 
   if step < first_stage_steps {
@@ -86,7 +86,7 @@ fn share(total: Size, part: Size, part_count: Size) -> (Size, Size) {
 }
 
 // Returns the divisor that each curve has found by the end of a stage. It may be 1 or the number.
-pub fn Curves.divisors(self, modulus: Modulus, stage: Int) -> List<Natural> {
+pub fn Curves.divisors(self, modulus: LongModulus, stage: Int) -> List<Natural> {
   residues = modulus.residues(if stage == 1 { @point.z } else { @product })
 
   // Usually none has found anything, and one gcd shows that.
@@ -98,7 +98,13 @@ pub fn Curves.divisors(self, modulus: Modulus, stage: Int) -> List<Natural> {
 
 // If the point's order is g * stride + b or g * stride - b, then its multiples by g * stride and by
 // b have the same first coordinate. This tries `count` values of g, from `first` up.
-fn Curves.compare_multiples(edit self, modulus: Modulus, stride: Size, first: Size, count: Size) {
+fn Curves.compare_multiples(
+  edit self,
+  modulus: LongModulus,
+  stride: Size,
+  first: Size,
+  count: Size,
+) {
   var points = List<Point>()
   twice = @doubled(modulus, @point)
   var last = copy @point, next = copy @point
@@ -122,7 +128,7 @@ fn Curves.compare_multiples(edit self, modulus: Modulus, stride: Size, first: Si
 }
 
 // Returns each point's x times all the other points' z.
-fn over_one_denominator(modulus: Modulus, points: [Point]) -> List<Values> {
+fn over_one_denominator(modulus: LongModulus, points: [Point]) -> List<Values> {
   var xs = List<Values>(), before = ones(modulus), after = ones(modulus)
   for point in points {
     xs.push(modulus.times(point.x, before))
@@ -137,10 +143,10 @@ fn over_one_denominator(modulus: Modulus, points: [Point]) -> List<Values> {
   xs
 }
 
-fn ones(modulus: Modulus) -> Values { modulus.values(List.filled(lane_count, Natural(1))) }
+fn ones(modulus: LongModulus) -> Values { modulus.values(List.filled(lane_count, Natural(1))) }
 
 // This is Montgomery's ladder, in which `high` is always `low` plus the point.
-fn Curves.multiple(self, modulus: Modulus, point: Point, times: Size) -> Point {
+fn Curves.multiple(self, modulus: LongModulus, point: Point, times: Size) -> Point {
   require times >= 1
 
   if times == 1 { return point }
@@ -157,7 +163,7 @@ fn Curves.multiple(self, modulus: Modulus, point: Point, times: Size) -> Point {
   if times % 2 == 1 { sum(modulus, low, high, point) } else { @doubled(modulus, low) }
 }
 
-fn Curves.doubled(self, modulus: Modulus, point: Point) -> Point {
+fn Curves.doubled(self, modulus: LongModulus, point: Point) -> Point {
   (plus, minus) =
     (squared(modulus, point.x.plus(point.z)), squared(modulus, point.x.minus(point.z)))
   gap = plus.minus(minus)
@@ -169,7 +175,7 @@ fn Curves.doubled(self, modulus: Modulus, point: Point) -> Point {
 }
 
 // First coordinates only give a sum if the difference is known.
-fn sum(modulus: Modulus, a: Point, b: Point, difference: Point) -> Point {
+fn sum(modulus: LongModulus, a: Point, b: Point, difference: Point) -> Point {
   left = modulus.times(a.x.minus(a.z), b.x.plus(b.z))
   right = modulus.times(a.x.plus(a.z), b.x.minus(b.z))
   Point {
@@ -178,4 +184,4 @@ fn sum(modulus: Modulus, a: Point, b: Point, difference: Point) -> Point {
   }
 }
 
-fn squared(modulus: Modulus, values: Values) -> Values { modulus.times(values, values) }
+fn squared(modulus: LongModulus, values: Values) -> Values { modulus.times(values, values) }

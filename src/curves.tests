@@ -42,7 +42,7 @@ fn is_prime(number: Int) -> Bool {
 
 test "each stage finds a prime just when the point's order says that it should" {
   (prime, b1) = each((20_011, 15), (65_537, 30), (150_001, 105))
-  modulus = Modulus(Natural(2_305_843_009_213_693_951).times_word(u64(prime)))
+  modulus = LongModulus(Natural(2_305_843_009_213_693_951).times_word(u64(prime)))
   plan = Plan(b1)
   var outcomes = Set<Text>()
   for first in 6..46 by lane_count {

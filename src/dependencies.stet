@@ -10,7 +10,7 @@ import ./rank_check
 import ./tiles { TableWidth }
 
 // The size of what pruning left, and how much it removed.
-pub data Core { row_count: Int, column_count: Int, pruned_rows: Int, round_count: Int }
+pub data PruningSummary { row_count: Int, column_count: Int, pruned_rows: Int, round_count: Int }
 
 // The rank and the rows' numbers are those of the original matrix. `available` is how many
 // independent dependencies it has.
@@ -42,7 +42,7 @@ pub fn solve<E>(
   matrix: Matrix,
   table_width: TableWidth,
   wanted: Size,
-  on_pruned: fn(Core) fails E,
+  on_pruned: fn(PruningSummary) fails E,
 ) -> Solution {
   claim if succeeds {
     every rows in result.dependencies { cancel_out(matrix, rows) }
@@ -87,7 +87,7 @@ fn eliminate<E>(
   targets: [u64],
   table_width: TableWidth,
   wanted: Size,
-  on_pruned: fn(Core) fails E,
+  on_pruned: fn(PruningSummary) fails E,
 ) -> Elimination {
   match matrix {
     :packed(packed) => solve_packed(packed, targets, table_width, wanted, on_pruned)
@@ -103,10 +103,10 @@ fn solve_packed<E>(
   targets: [u64],
   table_width: TableWidth,
   wanted: Size,
-  on_pruned: fn(Core) fails E,
+  on_pruned: fn(PruningSummary) fails E,
 ) -> Elimination {
   pruned = pruning.prune(matrix)
-  on_pruned(Core {
+  on_pruned(PruningSummary {
     row_count: pruned.rows.size,
     column_count: pruned.columns.size,
     pruned_rows: pruned.removed.size,
@@ -138,10 +138,10 @@ fn solve_unpruned<E>(
   targets: [u64],
   table_width: TableWidth,
   wanted: Size,
-  on_pruned: fn(Core) fails E,
+  on_pruned: fn(PruningSummary) fails E,
 ) -> Elimination {
   (row_count, column_count) = (matrix.row_count(), matrix.column_count)
-  on_pruned(Core { row_count, column_count, pruned_rows: 0, round_count: 0 })
+  on_pruned(PruningSummary { row_count, column_count, pruned_rows: 0, round_count: 0 })
   var reader = matrix.reader()
   four_russians.eliminate(
     row_count,

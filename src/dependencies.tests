@@ -7,9 +7,10 @@ test "a dependency has the rows' original numbers" {
 }
 
 test "a matrix that's pruned to nothing has full rank" {
-  var cores = List<Core>()
-  solution = solve(:packed(drawn("110 011 001")), 8, 64, core => cores.push(core))
-  expect cores == [Core { row_count: 0, column_count: 0, pruned_rows: 3, round_count: 3 }]
+  var summaries = List<PruningSummary>()
+  solution = solve(:packed(drawn("110 011 001")), 8, 64, summary => summaries.push(summary))
+  expect summaries
+    == [PruningSummary { row_count: 0, column_count: 0, pruned_rows: 3, round_count: 3 }]
   expect solution.rank == 3 and solution.dependencies.is_empty()
 }
 
@@ -43,12 +44,12 @@ test "pruning loses no rank and no dependency" (row_count: u8, column_count: u8,
 // The small ones have columns to prune.
 test "coin tosses are pruned and solved as their packed form is" {
   tossed = CoinMatrix(each(1, 2, 3, 5, 8, 12, 40), each(1, 4, 12, 600), each(1, 2))
-  var cores = List<Core>()
+  var summaries = List<PruningSummary>()
   for matrix in [Matrix.tossed(tossed), :packed(tossed.packed())] {
-    _ = solve(matrix, 8, 1, core => cores.push(core))
+    _ = solve(matrix, 8, 1, summary => summaries.push(summary))
   }
 
-  expect cores[0] == cores[1]
+  expect summaries[0] == summaries[1]
   expect_agreement(:tossed(tossed))
 }
 

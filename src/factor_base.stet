@@ -5,10 +5,10 @@
 import parallel
 import ./natural { Natural }
 import ./residues { Moduli, block_size, whole }
-import ./small_primes { Modulus, jacobi, residue }
+import ./small_primes { SmallModulus, jacobi, residue }
 
 const multiplier_limit = 256
-const scoring_primes: List<Modulus> = small_primes.below(1000)[1..].list()
+const scoring_primes: List<SmallModulus> = small_primes.below(1000)[1..].list()
 
 // Each odd multiplier's Jacobi symbols over the scoring primes.
 const multiplier_symbols: List<List<i8>> = List.filled_by(multiplier_limit / 2, at => {

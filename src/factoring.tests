@@ -208,7 +208,7 @@ test "nothing more is told once telling of a stage fails" {
 }
 
 // The largest come first, since small positions are drawn most often.
-const short_primes: List<small_primes.Modulus> = small_primes.below(1_000_000).reversed()
+const short_primes: List<small_primes.SmallModulus> = small_primes.below(1_000_000).reversed()
 
 const ten_to_1000: Natural = Natural(10).to_power(1000)
 

@@ -10,7 +10,7 @@ import ./large_hits { LargeBlock, Spots }
 import ./packing { block_of, lanes, low_bits, pack }
 import ./polynomials { Family, Step }
 import ./residues { Moduli, block_size }
-import ./small_primes as words { wrapping_inverse }
+import ./small_primes { wrapping_inverse }
 
 // A position plus a small prime has to fit in 16 bits.
 pub const max_width = 1 << 15
@@ -23,12 +23,12 @@ pub type Width = Int where 0 < it <= max_width
 // There's a total for every u16, so that a hit needn't be tested for being in the interval.
 pub type Totals = [u8; 1 << 16]
 
-// What's the same for every polynomial. The first primes are skipped by the sieve, and there's one
-// of `skipped_logs` for each. Small prime i divides a u16 just when that number times `inverses[i]`
-// wraps around to at most `quotient_limits[i]`.
+// What's the same for every polynomial. `small_base` has the base's small primes. The first are
+// skipped by the sieve, and there's one of `skipped_logs` for each. Small prime i divides a u16
+// just when that number times `inverses[i]` wraps around to at most `quotient_limits[i]`.
 pub type Layout {
   width: Width,
-  small_primes: List<u16>,
+  small_base: List<u16>,
   inverses: List<u16>,
   quotient_limits: List<u16>,
   skipped_logs: List<u16>,
@@ -68,13 +68,13 @@ pub fn Layout.new(base: FactorBase, width: Width, skipped_count: Size) -> Layout
   require skipped_count % block_size == 0
 
   small_count = count_small(base, width)
-  small_primes = base.primes[..small_count].map(prime => u16(prime))
+  small_base = base.primes[..small_count].map(prime => u16(prime))
   large_blocks = base.primes[small_count..].chunks(block_size).list()
   Layout {
-    inverses: small_primes.map(prime => u16.wrap(wrapping_inverse(prime))),
-    quotient_limits: small_primes.map(prime => u16.max_value() / prime),
+    inverses: small_base.map(prime => u16.wrap(wrapping_inverse(prime))),
+    quotient_limits: small_base.map(prime => u16.max_value() / prime),
     skipped_logs: base.primes[..skipped_count].map(prime => u16(rounded_log(prime))),
-    small_rounds: small_primes.chunks(block_size).map(primes => Rounds {
+    small_rounds: small_base.chunks(block_size).map(primes => Rounds {
       sure: width / primes[block_size - 1],
       most: width.ceil_div(primes[0]),
     }),
@@ -82,7 +82,7 @@ pub fn Layout.new(base: FactorBase, width: Width, skipped_count: Size) -> Layout
     large_blocks: large_blocks.map(primes => LargeBlock(primes, width)),
     large_bands: bands(base.primes[small_count..], 0),
     width,
-    small_primes,
+    small_base,
   }
 }
 
@@ -113,7 +113,7 @@ pub simd fn Hits.new(base: FactorBase, layout: Layout, family: Family) -> Hits {
     moduli = Moduli(base.primes[start..start + block_size])
     roots = residues.of(base.square_roots[start..start + block_size])
     (first, second) = family.place(moduli, roots, edit moves)
-    if start < layout.small_primes.size {
+    if start < layout.small_base.size {
       hits.firsts.extend(low_bits(first))
       hits.seconds.extend(low_bits(second))
       for j, edit each in hits.moves { each.small.extend(low_bits(moves[j])) }
@@ -127,7 +127,7 @@ pub simd fn Hits.new(base: FactorBase, layout: Layout, family: Family) -> Hits {
 }
 
 fn Hits.reserved(layout: Layout, move_count: Size) -> Hits {
-  (small, large) = (layout.small_primes.size, layout.large_blocks.size)
+  (small, large) = (layout.small_base.size, layout.large_blocks.size)
   round_counts = layout.small_bands.map(band => {
     layout.small_rounds[band.start..band.end].sum(rounds => rounds.most)
   })
@@ -155,7 +155,7 @@ fn with_room<T>(size: Size) -> List<T> {
 // Steps to the family's next polynomial.
 pub fn Hits.move(edit self, layout: Layout, step: Step) {
   moves = @moves[step.term]
-  move_small(edit @firsts, edit @seconds, moves.small, layout.small_primes, step.is_up)
+  move_small(edit @firsts, edit @seconds, moves.small, layout.small_base, step.is_up)
 
   var count: Size = 0
   for at, band in layout.large_bands {
@@ -186,7 +186,7 @@ simd fn Hits.land_small(edit self, layout: Layout, band: Band) -> Size {
   var count: Size = 0
   for at in band.start..band.end {
     Rounds { sure, most } = layout.small_rounds[at]
-    prime = block_of(layout.small_primes, at)
+    prime = block_of(layout.small_base, at)
     var first = block_of(@firsts, at), second = block_of(@seconds, at)
     for _ in 0..sure {
       edit window = out[count..count + 2 * block_size]
@@ -244,7 +244,7 @@ inline fn is_hit(ahead: u16, first: u16, second: u16, inverse: u16, limit: u16) 
 pub inline fn Hits.skipped_logs(self, layout: Layout, position: u16) -> u16 {
   size = layout.skipped_logs.size
   (primes, inverses, limits) =
-    (layout.small_primes[..size], layout.inverses[..size], layout.quotient_limits[..size])
+    (layout.small_base[..size], layout.inverses[..size], layout.quotient_limits[..size])
   (firsts, seconds, logs) = (@firsts[..size], @seconds[..size], layout.skipped_logs[..size])
   var sums = [u16(0); block_size]
   for start in 0..size - block_size + 1 by block_size {
@@ -264,19 +264,13 @@ pub inline fn Hits.skipped_logs(self, layout: Layout, position: u16) -> u16 {
 pub fn Hits.list_primes(self, layout: Layout, positions: [u16], edit found: List<List<Place>>) {
   found.grow_to(positions.size, [])
   for at, position in positions { @list_small(layout, position, edit found[at]) }
-  large_hits.list_primes(
-    @large,
-    layout.large_blocks,
-    layout.small_primes.size,
-    positions,
-    edit found,
-  )
+  large_hits.list_primes(@large, layout.large_blocks, layout.small_base.size, positions, edit found)
 }
 
 simd fn Hits.list_small(self, layout: Layout, position: u16, edit found: List<Place>) {
-  size = layout.small_primes.size
+  size = layout.small_base.size
   (primes, inverses, limits) =
-    (layout.small_primes[..size], layout.inverses[..size], layout.quotient_limits[..size])
+    (layout.small_base[..size], layout.inverses[..size], layout.quotient_limits[..size])
   (firsts, seconds) = (@firsts[..size], @seconds[..size])
 
   // Testing a block at a time would take a branch that can't be predicted for each.

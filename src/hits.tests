@@ -7,7 +7,7 @@ const samples: List<Text> = ["4295229443", "340282366920938463463374607431768211
 fn dividing(base: FactorBase, family: Family, index: Size, position: Size) -> List<Int> {
   value = family.root_at(index, position).to_power(2).distance(base.scaled)
   others(base, family, List.filled_by(base.primes.size, at => at))
-    .filter(at => words.residue(value, base.primes[at]) == 0)
+    .filter(at => small_primes.residue(value, base.primes[at]) == 0)
 }
 
 fn others(base: FactorBase, family: Family, places: [Int]) -> List<Int> {
@@ -51,8 +51,8 @@ test "a large prime never hits where it doesn't divide, and seldom misses" {
       expected = dividing(base, family, polynomial.index, position)
       expect found.all(at => expected.has(at))
       if 77 <= position <= 30_000 {
-        found_count += found.count(at => at >= layout.small_primes.size)
-        true_count += expected.count(at => at >= layout.small_primes.size)
+        found_count += found.count(at => at >= layout.small_base.size)
+        true_count += expected.count(at => at >= layout.small_base.size)
       }
     }
   })
@@ -65,7 +65,7 @@ test "a total is the sum of the logarithms of the primes that hit there" {
   skipped_count = each(0, 32)
   layout = Layout(base, 1024, skipped_count)
   family = Family(base, [28, 31, 40], 1024)
-  small_count = layout.small_primes.size
+  small_count = layout.small_base.size
   var hits = Hits(base, layout, family)
   family.each_polynomial((_, step) => {
     var totals: Totals = [0; 1 << 16]
@@ -122,7 +122,7 @@ test "the large primes land only where they hit, and lose under a hundredth of t
   family.each_polynomial((_, step) => {
     hits.move(layout, step)
     hits.list_primes(layout, positions, edit places)
-    var waiting = places.map(found => found.count(place => place >= layout.small_primes.size))
+    var waiting = places.map(found => found.count(place => place >= layout.small_base.size))
     hit_count += waiting.sum()
     for position in hits.landings[..hits.landing_ends[layout.large_bands.size]] {
       if position >= width { continue }

@@ -237,7 +237,7 @@ test "it says why a piece wasn't sieved" with scenarios {
   })
 }
 
-test "a search shows each depth, its find, and how deep an unsplit piece went" with scenarios {
+test "a search shows each depth, what it found, and how deep an unsplit piece went" with scenarios {
   with_tool(() => {
     outcome = run_command(
       "factor 853973428245383619111524117576755324349 --sieve-digits 0 --search-digits 9"

@@ -75,8 +75,8 @@ fn run_trial(size: Side, options: Options) {
   if options.verbose { print_rows(matrix) }
 
   start = Clock.monotonic()
-  solution = dependencies.solve(matrix, options.table_width, wanted_dependencies, core => {
-    output.show(report.pruning_line(core))
+  solution = dependencies.solve(matrix, options.table_width, wanted_dependencies, pruned => {
+    output.show(report.pruning_line(pruned))
   })
 
   print_rank("Four Russians", solution.rank, start)

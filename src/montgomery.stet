@@ -18,9 +18,9 @@ pub type Values { limbs: List<Lanes> }
 
 // The work is done modulo a multiple of the number whose lowest limb is -1, which makes it simple
 // to clear a product's lowest limb. `successor` has the limbs of that multiple plus 1.
-pub type Modulus { pub readonly number: Natural, limb_bits: Size, successor: List<F64> }
+pub type LongModulus { pub readonly number: Natural, limb_bits: Size, successor: List<F64> }
 
-pub fn Modulus.new(number: Natural) -> Modulus {
+pub fn LongModulus.new(number: Natural) -> LongModulus {
   require number.has_bit(0)
 
   // A column of a product adds up to less than 2 * size * base^2, which has to be exact in a float.
@@ -30,7 +30,7 @@ pub fn Modulus.new(number: Natural) -> Modulus {
   scale = (0 -% small_primes.wrapping_inverse(number.limb(0))) % (u64(1) << limb_bits)
   successor = number.times_word(scale).plus(Natural(1))
   limbs = List.filled_by(limb_count(number, limb_bits), at => limb_of(successor, at, limb_bits))
-  Modulus { number, limb_bits, successor: limbs }
+  LongModulus { number, limb_bits, successor: limbs }
 }
 
 // The multiple is a limb longer than the number. With four more bits, a product of two sums is
@@ -43,7 +43,7 @@ fn limb_of(number: Natural, at: Size, limb_bits: Size) -> F64 {
   F64(number.shifted_right(at * limb_bits).limb(0) % (u64(1) << limb_bits))
 }
 
-pub fn Modulus.values(self, numbers: [Natural]) -> Values {
+pub fn LongModulus.values(self, numbers: [Natural]) -> Values {
   require numbers.size == lane_count
 
   residues = numbers.map(number => number.modulo(@number))
@@ -55,7 +55,7 @@ pub fn Modulus.values(self, numbers: [Natural]) -> Values {
 }
 
 // Returns each lane's value, from 0 up to the number.
-pub fn Modulus.residues(self, values: Values) -> List<Natural> {
+pub fn LongModulus.residues(self, values: Values) -> List<Natural> {
   List.filled_by(lane_count, k => {
     above = @positive_part(values.limbs.map(limb => limb[k]))
     below = @positive_part(values.limbs.map(limb => -limb[k]))
@@ -63,7 +63,7 @@ pub fn Modulus.residues(self, values: Values) -> List<Natural> {
   })
 }
 
-fn Modulus.positive_part(self, limbs: [F64]) -> Natural {
+fn LongModulus.positive_part(self, limbs: [F64]) -> Natural {
   var total = Natural(0)
   for limb in reverse limbs {
     whole = limb.to_int() else panic("a limb isn't a whole number")
@@ -92,7 +92,7 @@ pub simd fn Values.minus(self, other: Values) -> Values {
 
 // Each pass adds b times two of a's limbs, and the multiples of the modulus that clear the total's
 // two lowest limbs, which it then drops.
-pub simd fn Modulus.times(self, a: Values, b: Values) -> Values {
+pub simd fn LongModulus.times(self, a: Values, b: Values) -> Values {
   require a.limbs.size == @successor.size, b.limbs.size == @successor.size, @successor.size >= 2
 
   (size, radix) = (@successor.size, @radix())
@@ -121,7 +121,7 @@ pub simd fn Modulus.times(self, a: Values, b: Values) -> Values {
 
 type Radix { base: F64, reciprocal: F64 }
 
-inline fn Modulus.radix(self) -> Radix {
+inline fn LongModulus.radix(self) -> Radix {
   base = F64(1 << @limb_bits)
   Radix { base, reciprocal: 1.0 / base }
 }

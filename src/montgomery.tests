@@ -1,7 +1,7 @@
 import ./numbers { Limb, from_limbs }
 
 // Multiplies as the lanes do, and compares each with what exact arithmetic gives.
-fn checked_product(modulus: Modulus, a: Values, b: Values) -> Values {
+fn checked_product(modulus: LongModulus, a: Values, b: Values) -> Values {
   product = modulus.times(a, b)
   (xs, ys, number) = (modulus.residues(a), modulus.residues(b), modulus.number)
   for k, found in modulus.residues(product) {
@@ -16,7 +16,7 @@ fn checked_product(modulus: Modulus, a: Values, b: Values) -> Values {
 
 test "it agrees with exact arithmetic" (limbs: List<Limb>, x: List<Limb>, y: List<Limb>) {
   number = from_limbs(limbs.first_items(6)).times_word(2).plus(Natural(3))
-  modulus = Modulus(number)
+  modulus = LongModulus(number)
   xs = List.filled_by(lane_count, k => from_limbs(x).times_word(u64(k)))
   ys = List.filled_by(lane_count, k => from_limbs(y).plus(Natural(u64(k))))
   (a, b) = (modulus.values(xs), modulus.values(ys))
@@ -33,7 +33,7 @@ test "it agrees with exact arithmetic" (limbs: List<Limb>, x: List<Limb>, y: Lis
 // These are the longest numbers for each width of limb, and the next ones.
 test "the largest limbs multiply exactly, and products don't grow" {
   (bits, limb_bits) = each((356, 24), (357, 23), (1445, 23), (1446, 22), (5606, 22), (5607, 21))
-  modulus = Modulus(Natural(1).shifted_left(bits).minus(Natural(each(u64(1), (1 << 24) - 1))))
+  modulus = LongModulus(Natural(1).shifted_left(bits).minus(Natural(each(u64(1), (1 << 24) - 1))))
   expect modulus.limb_bits == limb_bits
 
   half = modulus.radix().base / 2.0

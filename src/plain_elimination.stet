@@ -7,22 +7,23 @@ import parallel
 import ./bit_matrix { each_bit, word_bits }
 import ./matrix { Matrix }
 
-// Rows are added a piece at a time. A sum stays in registers, and the pivots' pieces in the cache.
-const piece_words = 32
-type Piece = [u64; piece_words]
-const zero_piece: Piece = [0; piece_words]
+// Rows are added a segment at a time. A sum stays in registers, and the pivots' segments in the
+// cache.
+const segment_words = 32
+type Segment = [u64; segment_words]
+const zero_segment: Segment = [0; segment_words]
 
 // How many rows a core takes at once.
 const batch_rows = 128
 
-// The pivot rows of one word. `pieces[p][c]` is piece p of the row for column c, which has no bit
-// in any other of the pivot columns.
-type Pivots { word: Size, columns: u64, pieces: List<[Piece; word_bits]> }
+// The pivot rows of one word. `segments[p][c]` is segment p of the row for column c, which has no
+// bit in any other of the pivot columns.
+type Pivots { word: Size, columns: u64, segments: List<[Segment; word_bits]> }
 
 pub fn rank(matrix: Matrix) -> Int {
-  var rows = parallel.filled_by(matrix.row_count(), row => in_pieces(matrix.row(row)))
+  var rows = parallel.filled_by(matrix.row_count(), row => in_segments(matrix.row(row)))
   var pivot_count = 0
-  var pivots = Pivots { word: 0, columns: 0, pieces: [] }
+  var pivots = Pivots { word: 0, columns: 0, segments: [] }
   for word in reverse 0..matrix.column_count().ceil_div(word_bits) {
     pivots.start(word)
     for at in pivot_count..rows.size {
@@ -42,31 +43,31 @@ pub fn rank(matrix: Matrix) -> Int {
   pivot_count
 }
 
-fn in_pieces(words: [u64]) -> List<Piece> {
-  var pieces = List.filled(words.size.ceil_div(piece_words), zero_piece)
-  for at, edit piece in pieces {
-    part = words.chunk_up_to(at, piece_words)
-    piece[..part.size].copy_from(part)
+fn in_segments(words: [u64]) -> List<Segment> {
+  var segments = List.filled(words.size.ceil_div(segment_words), zero_segment)
+  for at, edit segment in segments {
+    part = words.chunk_up_to(at, segment_words)
+    segment[..part.size].copy_from(part)
   }
 
-  pieces
+  segments
 }
 
-// The rows are already zero in the pieces after this word's.
+// The rows are already zero in the segments after this word's.
 fn Pivots.start(edit self, word: Size) {
   (@word, @columns) = (word, 0)
-  @pieces.grow_to(word / piece_words + 1, [zero_piece; word_bits])
-  @pieces.truncate(word / piece_words + 1)
+  @segments.grow_to(word / segment_words + 1, [zero_segment; word_bits])
+  @segments.truncate(word / segment_words + 1)
 }
 
-fn Pivots.word_of(self, row: [Piece]) -> u64 { row[@word / piece_words][@word % piece_words] }
+fn Pivots.word_of(self, row: [Segment]) -> u64 { row[@word / segment_words][@word % segment_words] }
 
 fn Pivots.own_word(self, column: Int) -> u64 {
-  @pieces[@word / piece_words][column][@word % piece_words]
+  @segments[@word / segment_words][column][@word % segment_words]
 }
 
 // Makes the row a pivot, unless the pivots so far can clear its word.
-simd fn Pivots.add(edit self, row: [Piece]) -> Bool {
+simd fn Pivots.add(edit self, row: [Segment]) -> Bool {
   var rest = @word_of(row), holders: u64 = 0
   picked = rest & @columns
   each_bit(picked, column => { rest ^= @own_word(column) })
@@ -74,10 +75,10 @@ simd fn Pivots.add(edit self, row: [Piece]) -> Bool {
 
   column = rest.trailing_zeros()
   each_bit(@columns, other => { holders |= ((@own_word(other) >> column) & 1) << other })
-  for at, edit pieces in @pieces {
-    pivot = plus_picked(row[at], pieces, picked)
-    each_bit(holders, other => add_piece(edit pieces[other], pivot))
-    pieces[column] = pivot
+  for at, edit segments in @segments {
+    pivot = plus_picked(row[at], segments, picked)
+    each_bit(holders, other => add_segment(edit segments[other], pivot))
+    segments[column] = pivot
   }
 
   @columns |= u64(1) << column
@@ -85,24 +86,24 @@ simd fn Pivots.add(edit self, row: [Piece]) -> Bool {
 }
 
 // Nearly all the time goes here.
-simd fn Pivots.clear_word(self, edit rows: [List<Piece>]) {
+simd fn Pivots.clear_word(self, edit rows: [List<Segment>]) {
   picks = rows.map(row => @word_of(row) & @columns)
-  for at, pieces in @pieces {
+  for at, segments in @segments {
     for number, picked in picks {
       if picked != 0 {
-        rows[number][at] = plus_picked(rows[number][at], pieces, picked)
+        rows[number][at] = plus_picked(rows[number][at], segments, picked)
       }
     }
   }
 }
 
-inline fn plus_picked(piece: Piece, pivots: [Piece; word_bits], picked: u64) -> Piece {
-  var sum = zero_piece
-  each_bit(picked, column => add_piece(edit sum, pivots[column]))
-  add_piece(edit sum, piece)
+inline fn plus_picked(segment: Segment, pivots: [Segment; word_bits], picked: u64) -> Segment {
+  var sum = zero_segment
+  each_bit(picked, column => add_segment(edit sum, pivots[column]))
+  add_segment(edit sum, segment)
   sum
 }
 
-inline fn add_piece(edit sum: Piece, piece: Piece) {
-  for at in 0..piece_words { sum[at] ^= piece[at] }
+inline fn add_segment(edit sum: Segment, segment: Segment) {
+  for at in 0..segment_words { sum[at] ^= segment[at] }
 }

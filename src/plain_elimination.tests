@@ -30,7 +30,7 @@ test "it agrees with eliminating one column at a time" (
   expect rank(matrix) == model_rank(matrix)
 }
 
-test "it agrees on rows of several pieces" {
+test "it agrees on rows of several segments" {
   matrix = Matrix.packed(match each(0, 1, 2) {
     0 => dense(150, 2100, 1)
     1 => scattered(300, 4200, 1, 1)

@@ -123,8 +123,8 @@ fn try_dependencies<E>(
 ) -> Natural? {
   matrix = Matrix.packed(squares.parity_matrix(relations, primes))
   tell(:matrix(matrix.summary()))
-  solution = dependencies.solve(matrix, settings.table_width, settings.surplus, core => {
-    tell(:pruned(core))
+  solution = dependencies.solve(matrix, settings.table_width, settings.surplus, pruned => {
+    tell(:pruned(pruned))
   })
 
   tell(:solved(solution))

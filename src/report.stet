@@ -1,9 +1,9 @@
 // The wording of what the program prints.
 import ./bit_matrix
-import ./dependencies { Core, Solution }
+import ./dependencies { PruningSummary, Solution }
 import ./natural { Natural }
 import ./relations { Relation }
-import ./stages { Attempt, BaseSummary, Effort, Find, Progress, Stage }
+import ./stages { Attempt, BaseSummary, CurveDivisor, Effort, Progress, Stage }
 
 const label_width = 16
 const time_width = 10
@@ -18,9 +18,9 @@ pub fn matrix_line(matrix: bit_matrix.Summary) -> Text {
   line("Matrix", "{shape(matrix.row_count, matrix.column_count)}, with {ones} set")
 }
 
-pub fn pruning_line(core: Core) -> Text {
-  removed = "{core.pruned_rows.with_noun("row")} in {core.round_count.with_noun("round")}"
-  line("Pruning", "removed {removed}, leaving {shape(core.row_count, core.column_count)}")
+pub fn pruning_line(pruned: PruningSummary) -> Text {
+  removed = "{pruned.pruned_rows.with_noun("row")} in {pruned.round_count.with_noun("round")}"
+  line("Pruning", "removed {removed}, leaving {shape(pruned.row_count, pruned.column_count)}")
 }
 
 pub fn dependencies_line(solution: Solution) -> Text {
@@ -52,7 +52,7 @@ pub fn stage_text(stage: Stage, elapsed: Duration, is_verbose: Bool) -> Text? {
     :prime_test(verdict) => time + line("Prime test", verdict.name.replace("_", " "))
     :searching(effort, tenths) => time + depth_line(effort, "{10 * tenths}% of ", "")
     :searched(effort) => time + depth_line(effort, "", " found nothing")
-    :search_find(find) => time + find_line(find)
+    :curve_divisor(found) => time + curve_line(found)
     :search_ended(digits) => {
       time + line("Search", "stopped at {digits.with_noun("digit")}, and may have missed a factor")
     }
@@ -62,7 +62,7 @@ pub fn stage_text(stage: Stage, elapsed: Duration, is_verbose: Bool) -> Text? {
     :sieving(progress) => time + progress_line(progress)
     :relations(found) => if is_verbose { relation_lines(found) } else { none }
     :matrix(matrix) => time + matrix_line(matrix)
-    :pruned(core) => time + pruning_line(core)
+    :pruned(pruned) => time + pruning_line(pruned)
     :solved(solution) => {
       rank = line("Four Russians", "rank {solution.rank.with_commas()}")
       time + rank + "\n" + time + dependencies_line(solution)
@@ -81,9 +81,9 @@ fn depth_line(effort: Effort, before: Str, after: Str) -> Text {
   line("Search", "to {effort.digits} digits: {before}{curves}{after}")
 }
 
-fn find_line(find: Find) -> Text {
-  curve = "Suyama's sigma = {find.sigma}, {bounds(find.effort)}"
-  line("Search", "found {find.divisor} in stage {find.stage} of ECM, with {curve}")
+fn curve_line(found: CurveDivisor) -> Text {
+  curve = "Suyama's sigma = {found.sigma}, {bounds(found.effort)}"
+  line("Search", "found {found.divisor} in stage {found.stage} of ECM, with {curve}")
 }
 
 // These have no commas, so that they can be pasted into another program.

@@ -3,9 +3,9 @@ import parallel
 import random
 import ./curves { Curves, Plan, Sigma, step_count }
 import ./depths { Depth, SearchDigits }
-import ./montgomery { Modulus, lane_count }
+import ./montgomery { LongModulus, lane_count }
 import ./natural { Natural, divides }
-import ./stages { Effort, Find, Stage }
+import ./stages { CurveDivisor, Effort, Stage }
 
 // Curves are run in batches, on all cores. A batch's size doesn't depend on how many cores there
 // are, so that a run is the same on every machine. It's about a tenth of a depth, but no less than
@@ -14,7 +14,11 @@ const batch_step = 4 * lane_count
 
 // Where a search has got to. Every depth below `depth` is finished. `leads` has all that the last
 // batch found, so that the parts of a piece don't have to run those curves again.
-pub type Position { depth: Int = depths.min_depth, curves_done: Size = 0, leads: List<Find> = [] }
+pub type Position {
+  depth: Int = depths.min_depth,
+  curves_done: Size = 0,
+  leads: List<CurveDivisor> = [],
+}
 
 pub fn Position.start() -> Position { Position {} }
 
@@ -35,9 +39,9 @@ pub fn Position.find_divisor<E>(
   claim if succeeds and result is none { @depth > limit }
 
   loop {
-    if first_split(piece, @leads) is some(find) {
-      tell(:search_find(find))
-      return find.divisor
+    if first_split(piece, @leads) is some(lead) {
+      tell(:curve_divisor(lead))
+      return lead.divisor
     }
 
     if @depth > limit { return none }
@@ -57,20 +61,21 @@ pub fn Position.find_divisor<E>(
 
 // A curve that finds all of a piece's primes at once doesn't split it. The depths begin so low that
 // other curves tell those primes apart first.
-fn first_split(piece: Natural, leads: [Find]) -> Find? {
-  claim if result is some(find) {
-    1 < find.divisor.value() < piece.value() and divides(find.divisor.value(), piece.value())
+fn first_split(piece: Natural, leads: [CurveDivisor]) -> CurveDivisor? {
+  claim if result is some(lead) {
+    1 < lead.divisor.value() < piece.value() and divides(lead.divisor.value(), piece.value())
   }
 
   for lead in leads {
     divisor = piece.gcd(lead.divisor)
-    if not divisor.is_one() and divisor.is_below(piece) { return Find { ..lead, divisor } }
+    if not divisor.is_one() and divisor.is_below(piece) { return CurveDivisor { ..lead, divisor } }
   }
 
   none
 }
 
-// Runs a depth's curves from `start` up to `end`, and returns their finds, with stage 1's first.
+// Runs a depth's curves from `start` up to `end`, and returns what they found, with stage 1's
+// first.
 fn run_batch<E>(
   piece: Natural,
   plan: Plan,
@@ -79,8 +84,8 @@ fn run_batch<E>(
   end: Size,
   seed: Int,
   tell: fn(Stage) fails E,
-) -> List<Find> {
-  modulus = Modulus(piece)
+) -> List<CurveDivisor> {
+  modulus = LongModulus(piece)
   sigmas = List.filled_by(end - start, at => sigma_for(seed, effort.digits, start + at))
   var groups = sigmas.chunks(lane_count).map(lanes => Curves(modulus, lanes))
   is_long = depths.is_long(effort.digits, piece.decimal().size)
@@ -92,16 +97,16 @@ fn run_batch<E>(
     }
   }
 
-  var finds = List<Find>()
+  var leads = List<CurveDivisor>()
   for stage in 1..=2 {
     divisors = parallel.map(groups, group => group.divisors(modulus, stage))
     for at, sigma in sigmas {
       divisor = divisors[at / lane_count][at % lane_count]
-      if not divisor.is_one() { finds.push(Find { divisor, sigma, stage, effort }) }
+      if not divisor.is_one() { leads.push(CurveDivisor { divisor, sigma, stage, effort }) }
     }
   }
 
-  finds
+  leads
 }
 
 // Returns how much of a depth is done, once a batch has taken this many steps.

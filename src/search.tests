@@ -8,7 +8,7 @@ fn searched(
 ) -> List<Stage> {
   var told = List<Stage>()
   found = position.find_divisor(piece, limit, seed, stage => told.push(stage))
-  expect found == if told.last() is some(:search_find(find)) { find.divisor } else { none }
+  expect found == if told.last() is some(:curve_divisor(lead)) { lead.divisor } else { none }
   told
 }
 
@@ -35,11 +35,11 @@ test "a product of two primes that are five digits short of the limit is split" 
   expect divisor == p or divisor == q
 }
 
-test "a part gets the finds of its parent's last batch, with no more curves" {
+test "a part gets the leads of its parent's last batch, with no more curves" {
   var rest = hard.times_word(65_537 * 65_539).times_word(65_543 * 65_551)
   var position = Position.start()
   while rest != hard {
-    rest = rest.quotient(position.find_divisor(rest, 5, 1, _ => {}) else panic("no find"))
+    rest = rest.quotient(position.find_divisor(rest, 5, 1, _ => {}) else panic("nothing was found"))
     expect position.depth == 5 and position.curves_done == 32
   }
 }
@@ -49,13 +49,14 @@ test "the curve that's told finds the divisor again, and the seed picks it" {
   var sigmas = Set<Int>()
   for seed in 1..=3 {
     var position = Position.start()
-    some(:search_find(find)) = searched(edit position, piece, 14, seed).last() else panic("no find")
-    (modulus, plan) = (Modulus(piece), Plan(find.effort.b1))
-    var again = Curves(modulus, List<Sigma>.filled(lane_count, find.sigma))
+    some(:curve_divisor(lead)) =
+      searched(edit position, piece, 14, seed).last() else panic("nothing was found")
+    (modulus, plan) = (LongModulus(piece), Plan(lead.effort.b1))
+    var again = Curves(modulus, List<Sigma>.filled(lane_count, lead.sigma))
     for step in 0..step_count { again.take_step(modulus, plan, step) }
-    expect again.divisors(modulus, find.stage)[0] == Natural(1_000_000_007)
-    expect find.divisor == Natural(1_000_000_007) and find.effort.b2 == plan.b2()
-    sigmas.add(find.sigma)
+    expect again.divisors(modulus, lead.stage)[0] == Natural(1_000_000_007)
+    expect lead.divisor == Natural(1_000_000_007) and lead.effort.b2 == plan.b2()
+    sigmas.add(lead.sigma)
   }
 
   expect sigmas.size == 3

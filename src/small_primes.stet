@@ -3,14 +3,14 @@ part proofs/fermat, proofs/small_primes
 
 import ./natural { Natural }
 
-pub type Modulus = Int where 1 <= it < 1 << 31
+pub type SmallModulus = Int where 1 <= it < 1 << 31
 
 pub spec fn is_prime(number: Int) -> Bool {
   number >= 2 and every divisor in 2..number { number % divisor != 0 }
 }
 
 // Uses the sieve of Eratosthenes.
-pub fn below(limit: Size) -> List<Modulus> {
+pub fn below(limit: Size) -> List<SmallModulus> {
   claim every prime in result { is_prime(prime) }
   claim every number in 2..limit {
     if is_prime(number) {
@@ -20,7 +20,7 @@ pub fn below(limit: Size) -> List<Modulus> {
 
   claim every at in 1..result.size { result[at - 1] < result[at] }
 
-  var is_crossed = List.filled(limit, false), primes = List<Modulus>()
+  var is_crossed = List.filled(limit, false), primes = List<SmallModulus>()
   for candidate in 2..limit {
     invariant every number in 0..limit { is_crossed[number] == is_struck(number, candidate) }
     invariant every prime in primes { is_prime(prime) and prime < candidate }
@@ -51,7 +51,7 @@ pub fn below(limit: Size) -> List<Modulus> {
   primes
 }
 
-pub fn passes_trial_division(number: Modulus) -> Bool {
+pub fn passes_trial_division(number: SmallModulus) -> Bool {
   claim result == is_prime(number)
 
   var divisor = 2
@@ -65,11 +65,13 @@ pub fn passes_trial_division(number: Modulus) -> Bool {
   true
 }
 
-pub fn residue(number: Natural, modulus: Modulus) -> Int { Int(number.modulo_word(u64(modulus))) }
+pub fn residue(number: Natural, modulus: SmallModulus) -> Int {
+  Int(number.modulo_word(u64(modulus)))
+}
 
 // Returns the Jacobi symbol. For a prime, that's 1 if `value` is a square modulo it, -1 if it
 // isn't, and 0 if the prime divides it.
-pub fn jacobi(value: Int, modulus: Modulus) -> Int {
+pub fn jacobi(value: Int, modulus: SmallModulus) -> Int {
   require modulus % 2 == 1
 
   var top = value.floor_mod(modulus), bottom: Int = modulus, sign = 1
@@ -85,7 +87,7 @@ pub fn jacobi(value: Int, modulus: Modulus) -> Int {
 }
 
 // Returns the value's reciprocal, by Euclid's algorithm. The prime can't divide the value.
-pub fn inverse(value: Int, prime: Modulus) -> Int {
+pub fn inverse(value: Int, prime: SmallModulus) -> Int {
   require 0 < value < prime
 
   // Each remainder is its coefficient times the value, modulo the prime.
@@ -108,7 +110,7 @@ pub fn wrapping_inverse(odd: u64) -> u64 {
 }
 
 // Returns a square root modulo an odd prime, if there is one, by the method of Tonelli and Shanks.
-pub fn square_root(value: Int, prime: Modulus) -> Int? {
+pub fn square_root(value: Int, prime: SmallModulus) -> Int? {
   require 0 <= value < prime
 
   if value == 0 { return 0 }
@@ -135,7 +137,7 @@ pub fn square_root(value: Int, prime: Modulus) -> Int? {
   root
 }
 
-pub fn power(base: Int, exponent: Size, modulus: Modulus) -> Int {
+pub fn power(base: Int, exponent: Size, modulus: SmallModulus) -> Int {
   require 0 <= base < modulus
   claim result == base.power(exponent) % modulus
 

@@ -1,6 +1,6 @@
 // What the work tells its caller as it goes, so that it can be shown.
 import ./bit_matrix
-import ./dependencies { Core, Solution }
+import ./dependencies { PruningSummary, Solution }
 import ./factorization { Factor }
 import ./natural { Natural }
 import ./powers { Power }
@@ -16,7 +16,7 @@ pub type Stage =
   | prime_test(Primality)
   | searching(Effort, tenths: Int)
   | searched(Effort)
-  | search_find(Find)
+  | curve_divisor(CurveDivisor)
   | search_ended(digits: Int)
   | too_long(digit_limit: Int)
   | lucky_divisor(Int)
@@ -24,7 +24,7 @@ pub type Stage =
   | sieving(Progress)
   | relations(Frozen<List<Relation>>)
   | matrix(bit_matrix.Summary)
-  | pruned(Core)
+  | pruned(PruningSummary)
   | solved(Solution)
   | attempt(Attempt)
   | split(Natural, Natural)
@@ -34,7 +34,7 @@ pub type Stage =
 pub data Effort { digits: Int, curve_count: Size, b1: Size, b2: Size }
 
 // The curve with this sigma found the divisor, in its first stage or its second.
-pub data Find { divisor: Natural, sigma: Int, stage: Int, effort: Effort }
+pub data CurveDivisor { divisor: Natural, sigma: Int, stage: Int, effort: Effort }
 
 pub data BaseSummary {
   multiplier: Int,

@@ -23,7 +23,7 @@ const long_divisors: Divisors = Divisors.below(long_limit)
 // left over.
 const batch_size = 128
 
-type Divisors { limit: Size, primes: List<small_primes.Modulus>, products: List<Natural> }
+type Divisors { limit: Size, primes: List<small_primes.SmallModulus>, products: List<Natural> }
   claim every prime in @primes { small_primes.is_prime(prime) }
   claim every at in 1..@primes.size { @primes[at - 1] < @primes[at] }
 

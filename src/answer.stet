@@ -1,5 +1,7 @@
 // The last thing that a factoring run prints: the number, and a labelled line for each factor.
 import ./factorization { Factor, Factorization }
+import ./notation { power_text }
+import ./powers { Power }
 
 // A factor that's longer than this doesn't push the other factors' labels off the screen.
 const max_aligned = 56
@@ -26,13 +28,14 @@ spec fn factor_lines(factors: [Factor], width: Int) -> [u8] {
 
   factor_lines(factors[..factors.size - 1], width)
     + sign
-    + written(last).pad_end(width, ' ')
+    + written(last.power).pad_end(width, ' ')
     + label
 }
 
-spec fn written(factor: Factor) -> [u8] {
-  base = signed_decimal(factor.base.value())
-  if factor.exponent == 1 { base } else { base + "^" + signed_decimal(factor.exponent) }
+// This is what `power_text` is proved against, so it mustn't call it.
+spec fn written(power: Power) -> [u8] {
+  base = signed_decimal(power.base.value())
+  if power.exponent == 1 { base } else { base + "^" + signed_decimal(power.exponent) }
 }
 
 pub fn text(found: Factorization) -> Text {
@@ -40,23 +43,16 @@ pub fn text(found: Factorization) -> Text {
 
   if found.factors.is_empty() { return "{found.number.decimal()} has no prime factors" }
 
-  powers = found.factors.map(power_text)
+  powers = found.factors.map(factor => power_text(factor.power))
   width: Size = powers.map(power => power.size).filter(size => size <= max_aligned).max() else 0
   var lines = ""
   for at, factor in found.factors {
     invariant lines == factor_lines(found.factors[..at], width)
 
     sign = if at == 0 { " " } else { "*" }
-    prove powers[at] == written(factor)
+    prove powers[at] == written(factor.power)
     lines.add("\n  {sign} {powers[at].pad_end(width)}  ({factor.standing.label})")
   }
 
   "{found.number.decimal()} ={lines}"
-}
-
-fn power_text(factor: Factor) -> Text {
-  claim result == written(factor)
-
-  base = factor.base.decimal()
-  if factor.exponent == 1 { base } else { "{base}^{factor.exponent}" }
 }

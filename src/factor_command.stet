@@ -45,7 +45,7 @@ pub fn run(digits: Str, options: Options) -> u8 {
       (last Console.print(printed) returned _ and answer.states(printed, given, found.factors))
         and factorization.product(found.factors) == given
         and (every each in found.factors {
-          factoring.is_honest(each.base, each.standing, options.sieve_digits)
+          factoring.is_honest(each.power.base, each.standing, options.sieve_digits)
         })
         and result == Int(any each in found.factors { each.standing is :unsplit })
     }

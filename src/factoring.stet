@@ -28,7 +28,7 @@ pub data Settings {
 }
 
 // A part of the number, and how far it has been searched.
-type Piece { base: Natural, exponent: Size, position: Position }
+type Piece { power: Power, position: Position }
 
 // A piece is either finished with, or broken into smaller ones.
 type Outcome = settled(Standing) | broken(List<Power>)
@@ -51,7 +51,9 @@ pub fn factor<E>(number: Natural, settings: Settings, tell: fn(Stage) fails E) -
   }
 
   claim if succeeds {
-    every found in result.factors { is_honest(found.base, found.standing, settings.sieve_digits) }
+    every found in result.factors {
+      is_honest(found.power.base, found.standing, settings.sieve_digits)
+    }
   }
 
   claim if succeeds { are_rising(result.factors) }
@@ -65,21 +67,21 @@ pub fn factor<E>(number: Natural, settings: Settings, tell: fn(Stage) fails E) -
   division = trial_division.divide(number)
   tell(:trial_division(division.limit, division.found))
 
-  var factors = copy division.found, pieces = first_pieces(division.rest, settings.known)
+  var factors = division.found.map(power => Factor { power, standing: :prime })
+  var pieces = first_pieces(division.rest, settings.known)
   while pieces.pop() is some(piece) {
     invariant every found in factors {
-      is_honest(found.base, found.standing, settings.sieve_digits)
+      is_honest(found.power.base, found.standing, settings.sieve_digits)
     }
 
     invariant are_rising(factors)
 
     var position = copy piece.position
-    match examine(piece.base, edit position, settings, tell) {
-      :settled(standing) => {
-        add_factor(edit factors, Factor { base: piece.base, exponent: piece.exponent, standing })
-      }
+    match examine(piece.power.base, edit position, settings, tell) {
+      :settled(standing) => add_factor(edit factors, Factor { power: piece.power, standing })
       :broken(parts) => for part in parts {
-        pieces.push(Piece { base: part.base, exponent: part.exponent * piece.exponent, position })
+        power = Power { ..part, exponent: part.exponent * piece.power.exponent }
+        pieces.push(Piece { power, position })
       }
     }
   }
@@ -93,7 +95,7 @@ fn first_pieces(rest: Natural, known: [Natural]) -> List<Piece> {
   // The gcd leaves out a known factor's small primes, which trial division has found.
   var parts = split_along(rest, known.map(factor => rest.gcd(factor)))
   parts.sort_with((a, b) => b.base.is_below(a.base))
-  parts.map(part => Piece { base: part.base, exponent: part.exponent, position: Position.start() })
+  parts.map(power => Piece { power, position: Position.start() })
 }
 
 // Tests a piece for being a power or a prime, and tries to take apart any other. It has to divide
@@ -172,9 +174,9 @@ fn add_factor(edit factors: List<Factor>, take factor: Factor) {
   proved require are_rising(factors)
   claim are_rising(factors)
 
-  at = factors.partition_point(other => other.base.is_below(factor.base))
-  if at < factors.size and not factor.base.is_below(factors[at].base) {
-    factors[at].exponent += factor.exponent
+  at = factors.partition_point(other => other.power.base.is_below(factor.power.base))
+  if at < factors.size and not factor.power.base.is_below(factors[at].power.base) {
+    factors[at].power.exponent += factor.power.exponent
   } else {
     factors.insert(at, factor)
   }

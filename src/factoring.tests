@@ -8,7 +8,9 @@ const no_search: Settings = Settings { search_digits: 0 }
 fn described(value: Natural) -> Text {
   found = factor(value, Settings {}, _ => {})
   expect factor(value, no_search, _ => {}).factors == found.factors
-  found.factors.map(each => "{each.base}^{each.exponent} {each.standing.name}").join(", ")
+  found.factors
+    .map(each => "{each.power.base}^{each.power.exponent} {each.standing.name}")
+    .join(", ")
 }
 
 expect described(Natural(1)) == ""
@@ -41,7 +43,7 @@ test "a piece is sieved up to the limit on its digits, and no further" {
   value = number("4295229443").to_power(2).times_word(3)
   expect factor(value, Settings { ..no_search, sieve_digits: 10 }, _ => {}).is_complete()
   expect factor(value, Settings { ..no_search, sieve_digits: 9 }, _ => {}).factors[1]
-    == Factor { base: number("4295229443"), exponent: 2, standing: :unsplit }
+    == Factor { power: Power { base: number("4295229443"), exponent: 2 }, standing: :unsplit }
 }
 
 test "an unsplit piece hides no copy of a prime that the search found" (seed: Int, times: [u8; 4]) {
@@ -50,7 +52,10 @@ test "an unsplit piece hides no copy of a prime that the search found" (seed: In
   for at, base in bases {
     exponent = Int(times[at] % 4) + 1
     value = value.times(base.to_power(exponent))
-    expected.push(Factor { base, exponent, standing: if at == 3 { :unsplit } else { :prime } })
+    expected.push(Factor {
+      power: Power { base, exponent },
+      standing: if at == 3 { :unsplit } else { :prime },
+    })
   }
 
   settings = Settings { sieve_digits: 0, search_digits: 5, search_seed: seed }
@@ -99,9 +104,9 @@ test "a known factor is sieved if its own length allows, and what's left isn't" 
   known = number("4295229443")
   settings = Settings { ..no_search, sieve_digits: 10, known: [known] }
   expect factor(known.to_power(3).times(hard), settings, _ => {}).factors == [
-    Factor { base: Natural(65_537), exponent: 3, standing: :prime },
-    Factor { base: Natural(65_539), exponent: 3, standing: :prime },
-    Factor { base: hard, exponent: 1, standing: :unsplit },
+    Factor { power: power_of(65_537, 3), standing: :prime },
+    Factor { power: power_of(65_539, 3), standing: :prime },
+    Factor { power: Power { base: hard, exponent: 1 }, standing: :unsplit },
   ]
 }
 
@@ -129,9 +134,10 @@ test "known factors part all the primes that they can, with no search or sieve" 
   value = with_exponents(exponents)
   known = parts.map(row => with_exponents(row))
   found = factor(value, only_knowing(known), _ => {}).factors
-  homes =
-    model_primes.map(prime => found.find_where(each => each.base.modulo_word(u64(prime)) == 0))
-  expect found[0] == Factor { base: Natural(3), exponent: exponents[0], standing: :prime }
+  homes = model_primes.map(
+    prime => found.find_where(each => each.power.base.modulo_word(u64(prime)) == 0)
+  )
+  expect found[0] == Factor { power: power_of(3, exponents[0]), standing: :prime }
   for a in 1..5 {
     for b in 1..a {
       expect (homes[a] == homes[b]) == stay_together([exponents] + parts, a, b)
@@ -253,7 +259,8 @@ fn plain_factors(value: u64) -> List<u64> {
 fn expect_plain_factors(value: u64, expected: [u64]) {
   for settings in [no_search, Settings {}, Settings { sieve_digits: 0 }] {
     found = factor(Natural(value), settings, _ => {}).factors
-    expect found.flat_map(each => List.filled(each.exponent, each.base.limb(0))) == expected
+    expect found.flat_map(each => List.filled(each.power.exponent, each.power.base.limb(0)))
+      == expected
     expect found.all(each => each.standing is :prime)
   }
 }

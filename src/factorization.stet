@@ -2,6 +2,7 @@
 part proofs/factorization
 
 import ./natural { Natural, divides }
+import ./powers { Power }
 
 pub table Standing | label: Str {
   prime            | "prime"
@@ -9,13 +10,13 @@ pub table Standing | label: Str {
   unsplit          | "composite, unsplit"
 }
 
-pub data Factor { base: Natural, exponent: Size, standing: Standing }
+pub data Factor { power: Power, standing: Standing }
 
 pub type Factorization { pub readonly number: Natural, pub readonly factors: List<Factor> }
   // The factors multiply back to the number.
   claim product(@factors) == @number.value()
   // Each one counts toward that, so none is 1 or has an exponent of 0.
-  claim every factor in @factors { factor.base.value() != 1 and factor.exponent > 0 }
+  claim every factor in @factors { factor.power.base.value() != 1 and factor.power.exponent > 0 }
   // No two have a common divisor above 1, so none hides another copy of a listed prime.
   claim are_coprime(@factors)
 
@@ -23,17 +24,21 @@ pub spec fn product(factors: [Factor]) -> Int {
   claim result >= 0
 
   last = factors.last() else return 1
-  product(factors[..factors.size - 1]) * last.base.value().power(last.exponent)
+  product(factors[..factors.size - 1]) * last.power.base.value().power(last.power.exponent)
 }
 
 // They're in rising order, and no two have the same base.
 pub spec fn are_rising(factors: [Factor]) -> Bool {
-  every at in 1..factors.size { factors[at - 1].base.value() < factors[at].base.value() }
+  every at in 1..factors.size {
+    factors[at - 1].power.base.value() < factors[at].power.base.value()
+  }
 }
 
 pub spec fn are_coprime(factors: [Factor]) -> Bool {
   every later in 0..factors.size {
-    every earlier in 0..later { share_nothing(factors[earlier].base, factors[later].base) }
+    every earlier in 0..later {
+      share_nothing(factors[earlier].power.base, factors[later].power.base)
+    }
   }
 }
 
@@ -48,7 +53,7 @@ pub spec fn share_nothing(a: Natural, b: Natural) -> Bool {
 pub fn Factorization.checked(number: Natural, factors: List<Factor>) -> Factorization? {
   claim if result is some(found) { found.number == number and found.factors == factors }
 
-  if factors.any(factor => factor.base.is_one() or factor.exponent == 0) { return none }
+  if factors.any(factor => factor.power.base.is_one() or factor.power.exponent == 0) { return none }
 
   var total = Natural(1)
   for at, factor in factors {
@@ -58,18 +63,22 @@ pub fn Factorization.checked(number: Natural, factors: List<Factor>) -> Factoriz
     invariant are_coprime(factors[..at])
 
     // One gcd with the product so far stands for one with each factor in it.
-    if not total.gcd(factor.base).is_one() { return none }
-    prove every earlier in 0..at { share_nothing(factors[earlier].base, factor.base) } by {
+    if not total.gcd(factor.power.base).is_one() { return none }
+    prove every earlier in 0..at {
+      share_nothing(factors[earlier].power.base, factor.power.base)
+    } by {
       prove every d: Natural {
-        if divides(d.value(), factors[earlier].base.value()) { divides(d.value(), total.value()) }
+        if divides(d.value(), factors[earlier].power.base.value()) {
+          divides(d.value(), total.value())
+        }
       } by {
-        if divides(d.value(), factors[earlier].base.value()) {
+        if divides(d.value(), factors[earlier].power.base.value()) {
           divides_the_product(d.value(), factors[..at], earlier)
         }
       }
     }
 
-    total = total.times(factor.base.to_power(factor.exponent))
+    total = total.times(factor.power.base.to_power(factor.power.exponent))
   }
 
   if total == number { Factorization { number, factors } } else { none }

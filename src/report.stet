@@ -2,6 +2,7 @@
 import ./bit_matrix
 import ./dependencies { PruningSummary, Solution }
 import ./natural { Natural }
+import ./notation { power_text, product_text, raised }
 import ./relations { Relation }
 import ./stages { Attempt, BaseSummary, CurveDivisor, Effort, Progress, Stage }
 
@@ -40,15 +41,14 @@ fn shape(row_count: Int, column_count: Int) -> Text {
 pub fn stage_text(stage: Stage, elapsed: Duration, is_verbose: Bool) -> Text? {
   time = seconds(elapsed).pad_start(time_width)
   match stage {
-    :known(power) => time + line("Known", power_text(power.base, power.exponent))
+    :known(power) => time + line("Known", power_text(power))
     :trial_division(limit, found) => {
-      powers = found.map(factor => power_text(factor.base, factor.exponent))
-      outcome = if found.is_empty() { "no factor" } else { powers.join(" * ") }
+      outcome = if found.is_empty() { "no factor" } else { product_text(found, power_text) }
       time + line("Trial division", "by the primes below {limit.with_commas()} found {outcome}")
     }
     :piece(number) => "\nPiece {sized(number)}"
     :power_test(none) => time + line("Power test", "not a perfect power")
-    :power_test(some(power)) => time + line("Power test", power_text(power.base, power.exponent))
+    :power_test(some(power)) => time + line("Power test", power_text(power))
     :prime_test(verdict) => time + line("Prime test", verdict.name.replace("_", " "))
     :searching(effort, tenths) => time + depth_line(effort, "{10 * tenths}% of ", "")
     :searched(effort) => time + depth_line(effort, "", " found nothing")
@@ -70,8 +70,8 @@ pub fn stage_text(stage: Stage, elapsed: Duration, is_verbose: Bool) -> Text? {
     :attempt(attempt) => time + attempt_lines(attempt, is_verbose)
     :split(a, b) => time + line("Split", "{a} * {b}")
     :regrouped(parts) => {
-      powers = parts.map(part => power_text(part.base, part.exponent))
-      time + line("Regrouped", "{powers.join(" * ")}, since those two have a common divisor")
+      product = product_text(parts, power_text)
+      time + line("Regrouped", "{product}, since those two have a common divisor")
     }
   }
 }
@@ -114,8 +114,9 @@ fn relation_lines(found: [Relation]) -> Text {
     runs = relation.factors.chunks_by(factor => factor)
 
     // Two negative values make a pair whose sign is (-1)^2.
-    powers = runs.map(run => power_text(if run[0] < 0 { "(-1)" } else { "{run[0]}" }, run.size))
-    lines.push("    relation {at + 1}: {relation.root}^2 = {powers.join(" * ")}")
+    product =
+      product_text(runs, run => raised(if run[0] < 0 { "(-1)" } else { "{run[0]}" }, run.size))
+    lines.push("    relation {at + 1}: {relation.root}^2 = {product}")
   }
 
   lines.join("\n")
@@ -140,8 +141,4 @@ fn attempt_lines(attempt: Attempt, is_verbose: Bool) -> Text {
 pub fn sized(number: Natural) -> Text {
   digits = number.decimal()
   "{digits} ({digits.size.with_noun("digit")})"
-}
-
-fn power_text<T: Shown>(base: T, exponent: Int) -> Text {
-  if exponent == 1 { "{base}" } else { "{base}^{exponent}" }
 }

@@ -1,7 +1,6 @@
 // What the work tells its caller as it goes, so that it can be shown.
 import ./bit_matrix
 import ./dependencies { PruningSummary, Solution }
-import ./factorization { Factor }
 import ./natural { Natural }
 import ./powers { Power }
 import ./primality { Primality }
@@ -10,7 +9,7 @@ import ./squares { Congruence }
 
 pub type Stage =
   | known(Power)
-  | trial_division(limit: Int, found: List<Factor>)
+  | trial_division(limit: Int, found: List<Power>)
   | piece(Natural)
   | power_test(Power?)
   | prime_test(Primality)

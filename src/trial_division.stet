@@ -1,6 +1,6 @@
 // Divides the small primes out of a number.
-import ./factorization { Factor, are_rising }
 import ./natural { Natural }
+import ./powers { Power }
 import ./small_primes
 
 // Whatever a number's length, it's left with no prime below 2^cleared_bits. The power test counts
@@ -39,17 +39,16 @@ fn Divisors.below(limit: Size) -> Divisors {
 }
 
 // The number's prime factors below the limit, and what's left of it.
-pub data Division { limit: Size, found: List<Factor>, rest: Natural }
+pub data Division { limit: Size, found: List<Power>, rest: Natural }
 
 pub fn divide(number: Natural) -> Division {
-  claim every found in result.found {
-    found.standing is :prime and small_primes.is_prime(found.base.value())
+  claim every found in result.found { small_primes.is_prime(found.base.value()) }
+  claim every at in 1..result.found.size {
+    result.found[at - 1].base.value() < result.found[at].base.value()
   }
 
-  claim are_rising(result.found)
-
   divisors = if number.is_below(first_long_number) { usual_divisors } else { long_divisors }
-  var factors = List<Factor>(), rest = copy number, remainder = Natural(0)
+  var factors = List<Power>(), rest = copy number, remainder = Natural(0)
   for at, prime in divisors.primes {
     invariant every found in factors { at > 0 and found.base.value() <= divisors.primes[at - 1] }
 
@@ -57,7 +56,7 @@ pub fn divide(number: Natural) -> Division {
     if small_primes.residue(remainder, prime) == 0 {
       base = Natural(u64(prime))
       exponent = rest.divide_out(base)
-      factors.push(Factor { base, exponent, standing: :prime })
+      factors.push(Power { base, exponent })
     }
   }
 

@@ -2,8 +2,8 @@
 part of factorization
 
 proof fn divides_the_product(divisor: Int, factors: [Factor], at: Int) {
-  require 0 <= at < factors.size, factors[at].exponent > 0
-  require divides(divisor, factors[at].base.value())
+  require 0 <= at < factors.size, factors[at].power.exponent > 0
+  require divides(divisor, factors[at].power.base.value())
   claim divides(divisor, product(factors))
 
   earlier = factors[..factors.size - 1]

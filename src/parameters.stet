@@ -2,27 +2,17 @@
 import ./hits { Width }
 import ./residues { block_size }
 
-// `width` is the length of the interval that each polynomial is sieved over. A large prime can be
-// `large_factor` times the largest in the base, and a value can have two if their product is below
-// 2^pair_bits. `member_bits` is about how long a's primes should be.
+// Each row is for a number of `bits` bits. `width` is the length of the interval that each
+// polynomial is sieved over. A large prime can be `large_factor` times the largest in the base, and
+// a value can have two if their product is below 2^pair_bits. `member_bits` is about how long a's
+// primes should be.
 //
 // The first `skipped_count` primes would cost the most to sieve and add the least, so they're
 // skipped, and `slack_bits` lowers the threshold to make up for them. Once they've been counted
 // too, `unseen_bits` allows for repeated factors, a's primes and rounding.
-pub data Parameters {
-  base_size: Size,
-  width: Width,
-  large_factor: Int,
-  pair_bits: Size,
-  skipped_count: Size,
-  slack_bits: Int,
-  unseen_bits: Int,
-  member_bits: F64,
-}
-
-// The rows from 40 to 80 digits were tuned by timing, and the others follow their trend. The base's
-// size is interpolated between rows.
-table Tier | bits: Int | base_size: Size | width: Width | large_factor: Int | pair_bits: Size
+//
+// The rows from 40 to 80 digits were tuned by timing, and the others follow their trend.
+pub table Tier | bits: Int | base_size: Size | width: Width | large_factor: Int | pair_bits: Size
     | skipped_count: Size | slack_bits: Int | unseen_bits: Int | member_bits: F64 {
   digits_0   | 0   | 32     | 512    | 10  | 0  | 0   | 2  | 4 | 11.5
   digits_15  | 50  | 64     | 2048   | 20  | 0  | 0   | 2  | 4 | 11.5
@@ -41,6 +31,9 @@ table Tier | bits: Int | base_size: Size | width: Width | large_factor: Int | pa
 // The last row covers every number of this many digits.
 pub const max_digits = 100
 
+// A number takes the nearest tier, except that its base's size is interpolated between two.
+pub data Parameters { base_size: Size, tier: Tier }
+
 pub fn for_bits(bits: Size) -> Parameters {
   require bits > 0
 
@@ -48,14 +41,5 @@ pub fn for_bits(bits: Size) -> Parameters {
   (low, high) = (Tier.all[above - 1], Tier.all[above])
   growth = (high.base_size - low.base_size) * (bits - low.bits) / (high.bits - low.bits)
   nearest = if bits - low.bits < high.bits - bits { low } else { high }
-  Parameters {
-    base_size: (low.base_size + growth).round_up(block_size),
-    width: nearest.width,
-    large_factor: nearest.large_factor,
-    pair_bits: nearest.pair_bits,
-    skipped_count: nearest.skipped_count,
-    slack_bits: nearest.slack_bits,
-    unseen_bits: nearest.unseen_bits,
-    member_bits: nearest.member_bits,
-  }
+  Parameters { base_size: (low.base_size + growth).round_up(block_size), tier: nearest }
 }

@@ -1,13 +1,13 @@
 import big
 import ./numbers { number, reference }
-import ./parameters { Parameters }
-import ./sieve { Sieve }
+import ./parameters
+import ./sieve { Sieve, with_pair_bits }
 
 const digits = "18446743979220271189"
 
 fn sample_sieve(pair_bits: Size) -> Sieve {
-  chosen = Parameters { ..parameters.for_bits(64), pair_bits }
-  Sieve(FactorBase(number(digits), chosen.base_size), chosen)
+  chosen = parameters.for_bits(64)
+  with_pair_bits(Sieve(FactorBase(number(digits), chosen.base_size), chosen.tier), pair_bits)
 }
 
 fn large_primes(find: Find, largest: Int) -> List<u32> {

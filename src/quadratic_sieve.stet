@@ -42,9 +42,9 @@ pub fn find_divisor<E>(number: Natural, settings: Settings, tell: fn(Stage) fail
 
   var wanted = squares.column_count(base.primes) + settings.surplus
   var gatherer = Gatherer {
-    chooser: Chooser(base, chosen.width, chosen.member_bits, settings.seed),
+    chooser: Chooser(base, chosen.tier.width, chosen.tier.member_bits, settings.seed),
     pool: Pool(base.largest_prime()),
-    sieve: Sieve(base, chosen),
+    sieve: Sieve(base, chosen.tier),
     polynomial_count: 0,
   }
 

@@ -9,7 +9,7 @@ import ./factor_base { FactorBase, Place }
 import ./finds { Harvest, Harvester, Limits }
 import ./hits { Hits, Layout, Totals, Width, max_width }
 import ./natural { Natural }
-import ./parameters { Parameters }
+import ./parameters { Tier }
 import ./polynomials { Family }
 import ./residues { block_size }
 
@@ -37,25 +37,25 @@ pub type Sieve {
 // worth factoring if the skipped primes take them to `whole`.
 type Thresholds { head_starts: List<u8>, sieved: u8, whole: u8 }
 
-pub fn Sieve.new(take base: FactorBase, parameters: Parameters) -> Sieve {
-  require base.primes.size % block_size == 0, parameters.width % stretch == 0
+pub fn Sieve.new(take base: FactorBase, tier: Tier) -> Sieve {
+  require base.primes.size % block_size == 0, tier.width % stretch == 0
 
   // What's left of a value is a prime if it's below the square of any that it could still have.
   // Those are the primes beyond the base, and the large ones, whose hits can be missed.
-  require parameters.large_factor * base.largest_prime()
-    <= Int(base.primes[hits.count_small(base, parameters.width) - 1]).pow(2)
+  require tier.large_factor * base.largest_prime()
+    <= Int(base.primes[hits.count_small(base, tier.width) - 1]).pow(2)
 
-  large = base.largest_prime() * parameters.large_factor
+  large = base.largest_prime() * tier.large_factor
   Sieve {
-    width: parameters.width,
+    width: tier.width,
     limits: Limits {
       large,
       least_pair: least_pair_factor * base.largest_prime().pow(2),
-      pair: 1 << parameters.pair_bits,
+      pair: 1 << tier.pair_bits,
     },
-    slack_bits: parameters.slack_bits,
-    unseen_bits: parameters.unseen_bits,
-    layout: Layout(base, parameters.width, parameters.skipped_count),
+    slack_bits: tier.slack_bits,
+    unseen_bits: tier.unseen_bits,
+    layout: Layout(base, tier.width, tier.skipped_count),
     base,
   }
 }

@@ -18,11 +18,16 @@ fn relations_of(sieve: Sieve, places: [Int]) -> List<Relation> {
   List.filled_by(harvest.finds.size, at => harvest.relation(sieve.base, at))
 }
 
+// A short number's tier takes no pairs of large primes, so a test that wants some asks for them.
+pub fn with_pair_bits(sieve: Sieve, pair_bits: Size) -> Sieve {
+  Sieve { ..sieve, limits: Limits { ..sieve.limits, pair: 1 << pair_bits } }
+}
+
 fn sieve_for(value: Natural, takes_pairs: Bool = false) -> Sieve {
   usual = parameters.for_bits(value.bit_width())
   base = FactorBase(value, usual.base_size)
   pair_bits = if takes_pairs { 2 * base.largest_prime().bit_width() + 5 } else { 0 }
-  Sieve(base, Parameters { ..usual, pair_bits })
+  with_pair_bits(Sieve(base, usual.tier), pair_bits)
 }
 
 fn large_prime_count(sieve: Sieve, relation: Relation) -> Int {
@@ -86,8 +91,8 @@ test "a whole family gives true relations at each size, with two large primes fr
   set_time_limit(240s)
   bits = each(133, 166, 199, 233, 249, 266, 299, 333)
   chosen = parameters.for_bits(bits)
-  sieve = Sieve(FactorBase(semiprime(bits), chosen.base_size), chosen)
-  var chooser = Chooser(sieve.base, sieve.width, chosen.member_bits, 1)
+  sieve = Sieve(FactorBase(semiprime(bits), chosen.base_size), chosen.tier)
+  var chooser = Chooser(sieve.base, sieve.width, chosen.tier.member_bits, 1)
   found = relations_of(sieve, chooser.next_members())
   takes_pairs = bits >= 233
   expect found.size > 10

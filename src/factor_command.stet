@@ -8,7 +8,6 @@ import ./factorization
 import ./known
 import ./natural { Natural, is_numeral }
 import ./output
-import ./quadratic_sieve
 import ./report
 import ./tiles { TableWidth, default_table_width }
 
@@ -77,8 +76,8 @@ pub fn run(digits: Str, options: Options) -> u8 {
     known: known_factors,
     sieve_digits: options.sieve_digits,
     search_digits: options.search_digits,
-    search_seed: options.seed,
-    sieve: quadratic_sieve.Settings { table_width: options.table_width, seed: options.seed },
+    table_width: options.table_width,
+    seed: options.seed,
   }
 
   start = Clock.monotonic()

@@ -11,6 +11,7 @@ import ./quadratic_sieve
 import ./search { Position }
 import ./small_primes
 import ./stages { Stage }
+import ./tiles { TableWidth, default_table_width }
 import ./trial_division
 
 pub type SieveDigits = Int where 0 <= it <= parameters.max_digits
@@ -23,8 +24,8 @@ pub data Settings {
   known: List<Natural> = [],  // Each divides the number, and is above 1.
   sieve_digits: SieveDigits = default_sieve_digits,
   search_digits: SearchDigits? = none,
-  search_seed: Int = 1,
-  sieve: quadratic_sieve.Settings = quadratic_sieve.Settings {},
+  table_width: TableWidth = default_table_width,
+  seed: Int = 1,  // It picks both the search's curves and the sieve's polynomials.
 }
 
 // A part of the number, and how far it has been searched.
@@ -144,7 +145,7 @@ fn take_apart<E>(
   length = piece.decimal().size
   can_sieve = length <= settings.sieve_digits
   depth = depths.limit(length, can_sieve, settings.search_digits)
-  if position.find_divisor(piece, depth, settings.search_seed, tell) is some(divisor) {
+  if position.find_divisor(piece, depth, settings.seed, tell) is some(divisor) {
     return regrouped(split(piece, divisor, tell), tell)
   }
 
@@ -154,7 +155,8 @@ fn take_apart<E>(
     return none
   }
 
-  split(piece, quadratic_sieve.find_divisor(piece, settings.sieve, tell), tell)
+  for_sieve = quadratic_sieve.Settings { table_width: settings.table_width, seed: settings.seed }
+  split(piece, quadratic_sieve.find_divisor(piece, for_sieve, tell), tell)
 }
 
 // After a search, a part may end up unsplit, so it can't be left with a copy of the other's prime.

@@ -58,7 +58,7 @@ test "an unsplit piece hides no copy of a prime that the search found" (seed: In
     })
   }
 
-  settings = Settings { sieve_digits: 0, search_digits: 5, search_seed: seed }
+  settings = Settings { sieve_digits: 0, search_digits: 5, seed }
   expect factor(value, settings, _ => {}).factors == expected
 }
 

@@ -312,6 +312,15 @@ test "the seed picks another search" with scenarios {
   })
 }
 
+test "the seed picks another sieve" with scenarios {
+  command = "factor 18446743979220271189 --search-digits 0"
+  with_tool(() => {
+    first = run_command(command).stdout
+    expect run_command("{command} --seed 1").stdout == first
+    expect run_command("{command} --seed 2").stdout != first
+  })
+}
+
 test "known factors are each shown once, in rising order, before any piece" with scenarios {
   known = each("1000003,7,007", "7,1000003", "1000003 --known 7")
   with_tool(() => {

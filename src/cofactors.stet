@@ -105,6 +105,8 @@ simd fn walk_round(edit walks: [Walk], edit products: [Residues; round_legs]) {
     products[leg] = product
   }
 
+  // An array that's indexed by data stays in memory, so this indexes a copy, and lets the loop
+  // above keep `place` in registers.
   places = copy place
   for k, edit walk in walks {
     (walk.place, walk.product) = (places[k], products[round_legs - 1][k])

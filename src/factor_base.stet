@@ -8,6 +8,12 @@ import ./residues { Moduli, block_size, whole }
 import ./small_primes { SmallModulus, jacobi, residue }
 
 const multiplier_limit = 256
+
+// These are all the squares of primes that could divide an odd multiplier. A square factor makes
+// the values larger, and lets no new prime into the base but its own.
+const odd_prime_squares: List<Int> =
+  small_primes.below(multiplier_limit.isqrt() + 1)[1..].map(prime => prime * prime)
+
 const scoring_primes: List<SmallModulus> = small_primes.below(1000)[1..].list()
 
 // Each odd multiplier's Jacobi symbols over the scoring primes.
@@ -111,7 +117,7 @@ fn best_multiplier(number: Natural) -> Int {
   symbols = scoring_primes.map(prime => jacobi(residue(number, prime), prime))
   candidates = List.filled_by(multiplier_limit / 8, at => 8 * at + residue(number, 8))
   square_free =
-    candidates.filter(candidate => [9, 25, 49, 121, 169].all(square => candidate % square != 0))
+    candidates.filter(candidate => odd_prime_squares.all(square => candidate % square != 0))
   square_free.max_by(candidate => score(candidate, symbols)) else panic("there's no multiplier")
 }
 

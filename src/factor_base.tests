@@ -24,3 +24,5 @@ test "a prime that divides the number is reported" {
 
 // This is a square modulo each odd prime up to 53, so any multiplier would only spoil it.
 expect best_multiplier(Natural(22_000_801)) == 1
+
+expect odd_prime_squares == [9, 25, 49, 121, 169]

@@ -59,26 +59,25 @@ pub fn Factorization.checked(number: Natural, factors: List<Factor>) -> Factoriz
   for at, factor in factors {
     invariant total.value() == product(factors[..at])
 
-    // The prover finds this by itself, but it's what the step below is for.
+    // The factors so far are coprime. The gcd below shows that they still are with this one, since
+    // whatever divides an earlier base divides the total.
     invariant are_coprime(factors[..at])
 
     // One gcd with the product so far stands for one with each factor in it.
-    if not total.gcd(factor.power.base).is_one() { return none }
-    prove every earlier in 0..at {
-      share_nothing(factors[earlier].power.base, factor.power.base)
-    } by {
+    Power { base, exponent } = factor.power
+    if not total.gcd(base).is_one() { return none }
+    prove every earlier in 0..at { share_nothing(factors[earlier].power.base, base) } by {
+      spec earlier_base = factors[earlier].power.base.value()
       prove every d: Natural {
-        if divides(d.value(), factors[earlier].power.base.value()) {
-          divides(d.value(), total.value())
-        }
+        if divides(d.value(), earlier_base) { divides(d.value(), total.value()) }
       } by {
-        if divides(d.value(), factors[earlier].power.base.value()) {
+        if divides(d.value(), earlier_base) {
           divides_the_product(d.value(), factors[..at], earlier)
         }
       }
     }
 
-    total = total.times(factor.power.base.to_power(factor.power.exponent))
+    total = total.times(base.to_power(exponent))
   }
 
   if total == number { Factorization { number, factors } } else { none }

@@ -242,6 +242,7 @@ inline fn is_hit(ahead: u16, first: u16, second: u16, inverse: u16, limit: u16) 
 
 // Returns the sum of the logarithms of the skipped primes that hit the position.
 pub inline fn Hits.skipped_logs(self, layout: Layout, position: u16) -> u16 {
+  // With every list cut to one size, the loop needs no test on its indexes.
   size = layout.skipped_logs.size
   (primes, inverses, limits) =
     (layout.small_base[..size], layout.inverses[..size], layout.quotient_limits[..size])
@@ -268,6 +269,7 @@ pub fn Hits.list_primes(self, layout: Layout, positions: [u16], edit found: List
 }
 
 simd fn Hits.list_small(self, layout: Layout, position: u16, edit found: List<Place>) {
+  // As in `skipped_logs`, these are cut to one size so that the loop needs no tests.
   size = layout.small_base.size
   (primes, inverses, limits) =
     (layout.small_base[..size], layout.inverses[..size], layout.quotient_limits[..size])

@@ -3,6 +3,7 @@ import masks
 import ./bit_matrix { each_bit }
 import ./factor_base { Place }
 import ./packing { Lanes, lanes, low_bits, pack }
+import ./registers { in_register }
 import ./residues { Lane, Moduli, Residues, block_size }
 
 // How many hits a lane's stack holds, and what's in its empty places. No position is that large.
@@ -96,7 +97,7 @@ inline fn move_sparse(
     for side in 0..2 {
       spots = moved(large[at][side], moves[at], blocks[at].low)
       large[at][side] = spots
-      reach = lanes(k => blocks[at].reach[k])
+      reach = in_register(blocks[at].reach)
       push(edit stacks, spots.low, k => spots.fraction[k] < reach[k])
     }
 
@@ -123,8 +124,8 @@ inline fn push(edit stacks: Stacks, row: Lanes, is_picked: fn(Lane) -> Bool) {
 
 // Packs the top hit of each stack that has one, and returns how many there were.
 inline fn pop(edit stacks: Stacks, edit out: [u16]) -> Size {
-  top = lanes(k => stacks[0][k])
-  for at in 1..stack_depth { stacks[at - 1] = lanes(k => stacks[at][k]) }
+  top = in_register(stacks[0])
+  for at in 1..stack_depth { stacks[at - 1] = in_register(stacks[at]) }
   stacks[stack_depth - 1] = lanes(_ => vacant)
   pack(top, k => top[k] != vacant, edit out)
 }
@@ -153,12 +154,12 @@ pub fn list_primes(
 ) {
   if large.is_empty() { return }
 
-  // One pass looks for every position that has a slot of its own, by its low bits.
+  // One pass looks for every position that has a slot of its own.
   var start: Size = 0
   while start < positions.size {
-    var slots = lanes(k => u16(k ^ 1)), end = start
-    while end < positions.size and (slots[positions[end] & 31] & 31) != (positions[end] & 31) {
-      slots[positions[end] & 31] = positions[end]
+    var slots = empty_slots(), end = start
+    while end < positions.size and is_free(slots, slot_of(positions[end])) {
+      slots[slot_of(positions[end])] = positions[end]
       end += 1
     }
 
@@ -167,7 +168,15 @@ pub fn list_primes(
   }
 }
 
-// A slot that's empty holds a number whose low bits aren't its own, so it matches nothing.
+// The slots are a small hash table of positions, with one in each lane. So a single shuffle looks
+// up a whole block of hits.
+inline fn slot_of(position: u16) -> Lane { Int(position & (block_size - 1)) }
+
+// An empty slot holds a number that belongs in another, so it matches nothing.
+inline fn empty_slots() -> Lanes { lanes(k => u16(k ^ 1)) }
+
+inline fn is_free(slots: Lanes, slot: Lane) -> Bool { slot_of(slots[slot]) != slot }
+
 simd fn list_slots(
   large: [[Spots; 2]],
   blocks: [LargeBlock],
@@ -176,7 +185,7 @@ simd fn list_slots(
   positions: [u16],
   edit found: [List<Place>],
 ) {
-  table = lanes(k => slots[k])
+  table = in_register(slots)
   for at, pair in large {
     (first, second) = (in_slots(pair[0].low, table), in_slots(pair[1].low, table))
     if first | second == 0 { continue }
@@ -190,7 +199,7 @@ simd fn list_slots(
 }
 
 inline fn in_slots(values: Lanes, slots: Lanes) -> u32 {
-  row = lanes(k => values[k])
-  held = lanes(k => slots[Int(row[k] & 31)])
+  row = in_register(values)
+  held = lanes(k => slots[slot_of(row[k])])
   masks.bitmask_x32(k => held[k] == row[k])
 }

@@ -7,7 +7,8 @@
 import parallel
 import ./bit_matrix { BitMatrix, chunk_words, each_bit, word_bits }
 import ./pivots { Pivot }
-import ./tiles { Chunk, add_chunk, by_byte, strip_columns, zero_chunk }
+import ./registers { in_register }
+import ./tiles { Chunk, add_chunk, strip_columns, zero_chunk }
 
 // A strip is heavy if its rows have at least this many bits each. It's only looked for at the
 // start.
@@ -203,7 +204,7 @@ simd fn Merged.core_strip(self, matrix: BitMatrix, strip: Size) -> List<Chunk> {
   var core = List.filled(@core_row_count(), zero_chunk)
   for at, row in @rows {
     own = if is_heavy { matrix.chunk(row, strip) } else { zero_chunk }
-    var sum = by_byte(k => own[k])
+    var sum = in_register(own)
     for slot in @slots.at(at) { add_chunk(edit sum, values[slot]) }
     if at < @pivot_count {
       values[@deferred_count + at] = sum

@@ -11,6 +11,7 @@ pub inline fn lanes(value: fn(Lane) -> u16) -> Lanes {
   row
 }
 
+// Loads a block of the values into a vector.
 pub inline fn block_of(values: [u16], at: Size) -> Lanes {
   block = values.chunk(at, block_size)
   lanes(k => block[k])
@@ -28,9 +29,14 @@ pub inline fn pack(row: Lanes, is_picked: fn(Lane) -> Bool, edit out: [u16]) -> 
   var count: Size = 0
   for group in 0..block_size / group_size {
     mask = u8.wrap(picked >> (group * group_size))
+
+    // These loops are a load, a shuffle and a store. As one loop, they take many more instructions.
     var members = [u16(0); group_size], packed = [u16(0); group_size]
     for k in 0..group_size { members[k] = row[group * group_size + k] }
-    for k in 0..group_size { packed[k] = members[Int(packing_orders[mask][k] & 7)] }
+    for k in 0..group_size {
+      packed[k] = members[Int(packing_orders[mask][k] & (group_size - 1))]
+    }
+
     for k in 0..group_size { out[count + k] = packed[k] }
     count += mask.count_ones()
   }

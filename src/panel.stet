@@ -14,6 +14,7 @@ pub fn Panel.new() -> Panel {
 
 // Makes a row the next pivot, unless it's a sum of the earlier ones.
 pub simd fn Panel.add_pivot(edit self, row: Chunk) -> Bool {
+  // This is all of them. Giving their number here spares the loops below a test on each index.
   edit sums = @sums[..strip_columns]
   var sum = by_byte(k => row[k] & ~@mask[k])
   for at in 0..chunk_bytes by 8 {

@@ -112,6 +112,8 @@ simd fn start_totals(edit totals: Totals, head_starts: [u8]) {
   require head_starts.size <= max_width / stretch
 
   for at, head_start in head_starts {
+    // `row` is a vector register, which is filled and then stored whole. With AVX2, writing the
+    // byte straight to the totals takes more instructions.
     var row = [u8(0); stretch]
     for k in 0..stretch { row[k] = head_start }
     for k in 0..stretch { totals[at * stretch + k] = row[k] }

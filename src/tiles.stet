@@ -6,6 +6,7 @@
 // A table of up to 64 entries is cut into bytes, so that each slice of it fits in a vector. One
 // shuffle then looks up a byte for 64 rows at once, which is twice as fast as reading entries from
 // the cache. That's why a tile keeps its rows side by side.
+import ./registers { in_register }
 
 // How many columns one lookup clears. A table has 2^width entries.
 pub type TableWidth = Int where 1 <= it <= 12
@@ -93,7 +94,7 @@ inline fn shuffle_thrice(from: [Chunk], edit to: [Chunk]) {
 
   for first in 0..8 {
     var eight = [zero_chunk; 8]
-    for at in 0..8 { eight[at] = by_byte(k => from[first + 8 * at][k]) }
+    for at in 0..8 { eight[at] = in_register(from[first + 8 * at]) }
     shuffled = shuffle(shuffle(shuffle(eight)))
     for at in 0..8 { to[8 * first + at] = shuffled[at] }
   }
@@ -142,6 +143,8 @@ fn Slice.plain_look_up(self, indexes: Chunk) -> Chunk {
 inline fn Slice.look_up(self, indexes: Chunk) -> Chunk {
   claim same as Slice.plain_look_up
 
+  // A shuffle takes its table from a register, so each branch first loads one, as `in_register`
+  // does.
   var found = zero_chunk
   if has_avx512() {
     var all = zero_chunk
@@ -253,7 +256,7 @@ inline fn cut_groups(band: Band, width: TableWidth, edit indexes: [Chunk]) {
 }
 
 inline fn byte_or_zero(tile: Tile, at: Size) -> Chunk {
-  if at < chunk_bytes { by_byte(k => tile[at][k]) } else { zero_chunk }
+  if at < chunk_bytes { in_register(tile[at]) } else { zero_chunk }
 }
 
 // Nearly all the time goes here. Meanwhile, the next band of the left factor is fetched.
@@ -271,7 +274,7 @@ simd fn Multiplier.add_by_shuffles(self, indexes: [Chunk], edit sum: Band, next:
     for pair in 0..@group_count / 2 {
       (picks, slices) = (indexes.chunk(pair, 2 * band_tiles), tables.chunk(pair, 2 * pass_bytes))
       var loaded = [zero_chunk; 2 * band_tiles]
-      for at in 0..2 * band_tiles { loaded[at] = by_byte(k => picks[at][k]) }
+      for at in 0..2 * band_tiles { loaded[at] = in_register(picks[at]) }
       for at in 0..pass_bytes {
         (first, second) = (slices[at], slices[pass_bytes + at])
         for tile in 0..band_tiles {
@@ -303,7 +306,7 @@ simd fn Multiplier.add_by_rows(self, band: Band, edit sum: Band) {
     tables = @tables[first << @width..]
     for at in 0..band_rows {
       word = rows[at].load_le64(start) >> shift
-      var total = by_byte(k => sums[at][k])
+      var total = in_register(sums[at])
       for group in 0..4 {
         add_chunk(edit total, tables[(group << @width) + Int((word >> (group * @width)) & mask)])
       }

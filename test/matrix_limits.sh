@@ -1,6 +1,8 @@
 #!/bin/sh
-# A trial that's ten thousand rows square takes seconds, at both ends of each option's range.
+# A trial that's ten thousand rows square takes seconds, at both ends of each option's range. One
+# beyond the range of --weight is refused.
 set -eu
+. "$(dirname "$0")/helpers.sh"
 
 ends() { "$PROGRAM" matrix --help | sed -n "s/^ *$1 N .*(\([0-9]*\) to \([0-9]*\)).*/\1 \2/p"; }
 
@@ -19,3 +21,6 @@ for option in --weight --table-width; do
     grep -q 'The ranks agree' out
   done
 done
+
+# Just drawing this one's bits would take about a minute.
+expect_exit 2 30 matrix 10000 --weight 1000000

@@ -61,3 +61,20 @@ test "a long factor doesn't move the labels of short ones" with scenarios {
       == "{prime}0 =\n    2  (prime)\n  * 5  (prime)\n  * {prime}  (probable prime)\n"
   })
 }
+
+test "factors of 56 digits still have their labels in one column" with scenarios {
+  p = number("78494357649248590430518052141531048893357129995409025551")
+  q = number("160496002632742888098764882447269773346246590838592530447")
+  digits = p.times(q).times_word(7)
+  with_tool(() => {
+    expect run_command("factor -q {digits} --known {q}") == CommandResult {
+      stdout: """
+        {digits} =
+            7{" ".repeat(55)}  (prime)
+          * {p}  (probable prime)
+          * {q}  (probable prime)
+
+        """,
+    }
+  })
+}

@@ -1,4 +1,4 @@
-import server/scenarios { run_command }
+import server/scenarios { CommandResult, run_command }
 import ./main { with_tool }
 
 test "a number has to be positive and in digits" with scenarios {
@@ -39,5 +39,23 @@ test "the seed picks another sieve" with scenarios {
     first = run_command(command).stdout
     expect run_command("{command} --seed 1").stdout == first
     expect run_command("{command} --seed 2").stdout != first
+  })
+}
+
+test "zeros in front of a number are dropped" with scenarios {
+  with_tool(() => {
+    expect run_command("factor -q 001") == CommandResult { stdout: "1 has no prime factors\n" }
+    expect run_command("factor 000")
+      == CommandResult { exit_code: 2, stderr: "qsieve: 0 has no factorization (see --help)\n" }
+
+    // Its primes are the last below 2^64 and the first above.
+    expect run_command("factor -q 00340282366920938462614824380041128836353") == CommandResult {
+      stdout: """
+        340282366920938462614824380041128836353 =
+            18446744073709551557  (prime)
+          * 18446744073709551629  (probable prime)
+
+        """,
+    }
   })
 }

@@ -131,6 +131,44 @@ test "a known factor that's composite is taken apart, and may be the number" wit
   })
 }
 
+test "two known factors that overlap give three primes, with no search or sieve" with scenarios {
+  p = number("101064948108032232350284862469590777178466187")
+  q = number("272340201834713701449415943934063718518794761")
+  r = number("848820315425536481624413096775919545792289497")
+  (first, second) = (p.times(r), q.times(r).times(r))
+  digits = p.times(second)
+  options = "--known {first} --known {second} --search-digits 0 --sieve-digits 0"
+  with_tool(() => {
+    expect run_command("factor -q {digits} {options}") == CommandResult {
+      stdout: """
+        {digits} =
+            {p}    (probable prime)
+          * {q}    (probable prime)
+          * {r}^2  (probable prime)
+
+        """,
+    }
+  })
+}
+
+test "a known factor that's too long is left unsplit, and the rest is sieved" with scenarios {
+  digits = "1230275227494026782852702416053827390234250497148248596124273"
+  known = "4577797304019619297061463827597"
+  options = "--sieve-digits 30 --search-digits 0 --table-width 12 --seed 7"
+  with_tool(() => {
+    expect run_command("factor -q {digits} --known {known} {options}") == CommandResult {
+      exit_code: 1,
+      stdout: """
+        {digits} =
+            288568358974673                  (prime)
+          * 931315884818533                  (prime)
+          * {known}  (composite, unsplit)
+
+        """,
+    }
+  })
+}
+
 test "a wrong known factor is refused, and named in full" with scenarios {
   mistyped = "40094690950920881030683735292761468389214899724063"
   long = "7".repeat(5000)

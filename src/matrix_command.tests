@@ -68,3 +68,10 @@ test "the help gives the limit that --huge lifts" with scenarios {
     expect help.lines().any(line => line.contains("--huge") and line.contains("100,000"))
   })
 }
+
+test "a weight of more than 10,000 is refused" with scenarios {
+  with_tool(() => {
+    outcome = run_command("matrix 10 --weight 10001")
+    expect outcome.exit_code == 2 and outcome.stdout == "" and outcome.stderr.contains("--weight")
+  })
+}

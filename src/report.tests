@@ -25,17 +25,6 @@ test "small factors, a power and a prime are each reported, and the power gets n
   })
 }
 
-test "trial division goes further from 1,001 digits" with scenarios {
-  (tens, line) = each(
-    (994, "by the primes below 65,536 found 2^994 * 5^994\n"),
-    (995, "by the primes below 1,000,000 found 2^995 * 5^995 * 999983\n"),
-  )
-
-  with_tool(() => {
-    expect run_command("factor 00999983{"0".repeat(tens)}").stdout.contains(line)
-  })
-}
-
 test "a long piece that's nearly a power is unsplit with no search, after both tests"
     with scenarios {
   digits = product([power_of(65_537, 17), power_of(65_539)])

@@ -34,6 +34,8 @@ proof fn top_limbs_bound(window: [u64], divisor: [u64], bound: Int) {
   at = window.size - 2
   head = window[at + 1] * (1 << 64) + window[at]
   prove limbs_value(window) < (head + 1) * place_value(at)
+
+  // The divisor is at least what this one limb of it is worth.
   prove divisor[at] * place_value(at) <= limbs_value(divisor[..at + 1]) <= limbs_value(divisor)
   products_rise(head + 1, bound * divisor[at], place_value(at))
 }

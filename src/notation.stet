@@ -12,5 +12,11 @@ pub fn power_text(power: Power) -> Text { raised(power.base.decimal(), power.exp
 
 // Writes "a^b * c".
 pub fn product_text<T>(terms: [T], term_text: fn(T) -> Text) -> Text {
-  terms.map(term_text).join(" * ")
+  var text = ""
+  for at, term in terms {
+    if at > 0 { text.add(" * ") }
+    text.add(term_text(term))
+  }
+
+  text
 }
